@@ -1,0 +1,90 @@
+// What the clocks show in one time zone. A `second` counts from 1970 in UTC, and a `reading` counts
+// from 1970 on the local clock.
+import zone
+
+pub const minute = 60
+pub const hour = 3600
+pub const day = 86_400
+
+// The length of a clock hour or a calendar day, in seconds.
+pub type PeriodLength = Int where it == hour or it == day
+
+// The clocks are `offset` seconds ahead of UTC from the second `at` on.
+data Change { at: Int, offset: zone.OffsetSeconds }
+
+// A zone's changes are copied into a list, so that proofs can rely on there being no others.
+pub type WallClock {
+  pub readonly name: Text,
+  first_offset: zone.OffsetSeconds,
+  changes: List<Change>,
+}
+  claim every i in 0..@changes.size {
+    every j in 0..i { @changes[j].at < @changes[i].at }
+  }
+
+// Returns a clock that agrees with the zone from `first` to `last`.
+pub fn WallClock.of(name: Str, source: zone.Zone, first: Moment, last: Moment) -> WallClock {
+  var changes = List<Change>(), after = first
+  while source.next_change(after) is some(at) and at <= last {
+    invariant every change in changes { change.at <= after.seconds() }
+    invariant every i in 0..changes.size {
+      every j in 0..i { changes[j].at < changes[i].at }
+    }
+
+    if at.seconds() <= after.seconds() { panic("a zone changes at most once in a second") }
+    changes.push(Change { at: at.seconds(), offset: source.offset_at(at).seconds })
+    after = at
+  }
+
+  WallClock { name, first_offset: source.offset_at(first).seconds, changes }
+}
+
+// What the clock shows at this second.
+pub spec fn WallClock.shows(self, second: Int) -> Int {
+  opaque
+  match @changes.find_last_where(change => change.at <= second) {
+    some(index) => second + @changes[index].offset
+    none => second + @first_offset
+  }
+}
+
+// The clock shows `reading`, and runs on without a jump until the second `end`.
+pub data Steady { reading: Int, end: Int }
+
+// Reads the clock at `from`, and looks for a jump as far ahead as `limit`.
+pub fn WallClock.steady_from(self, from: Int, limit: Int) -> Steady {
+  require from < limit
+  claim from < result.end <= limit
+  claim result.reading == @shows(from)
+  claim every second in from..result.end { @shows(second) == result.reading + (second - from) }
+
+  passed = @changes.partition_point(change => change.at <= from)
+  offset = if passed == 0 { @first_offset } else { @changes[passed - 1].offset }
+  end = if passed == @changes.size { limit } else { min(limit, @changes[passed].at) }
+  Steady { reading: from + offset, end }
+}
+
+// Numbers the clock hours, or the calendar days. An hour that the clock shows twice has one number.
+pub spec fn WallClock.period_number(self, second: Int, length: PeriodLength) -> Int {
+  @shows(second).floor_div(length)
+}
+
+// A clock hour or a calendar day, and the first second that's outside it.
+pub data Period { number: Int, end: Int }
+
+pub fn WallClock.period_at(self, from: Int, length: PeriodLength) -> Period {
+  claim from < result.end
+  claim every second in from..result.end { @period_number(second, length) == result.number }
+  claim @period_number(result.end, length) != result.number
+
+  number = @steady_from(from, from + 1).reading.floor_div(length)
+  var end = from
+  loop {
+    invariant from <= end
+    invariant every second in from..end { @period_number(second, length) == number }
+
+    steady = @steady_from(end, end + length)
+    if steady.reading.floor_div(length) != number { return Period { number, end } }
+    end = min(steady.end, end + length - steady.reading.floor_mod(length))
+  }
+}
