@@ -1,6 +1,7 @@
 // Short ways to write times and clocks in tests.
 import time
 import tzdata
+import ./sending_hours { SendingHours, Window }
 import ./wall_clock { WallClock }
 
 // Returns the second that an RFC 3339 time names.
@@ -10,4 +11,12 @@ pub fn at(text: Str) -> Int { (time.parse(text) else panic("that's a time")).sec
 pub fn clock_in(name: Str) -> WallClock {
   first = Moment.from_seconds(at("2027-01-01T00:00:00Z"))
   WallClock.of(name, tzdata.load(name) else panic("that's a zone"), first, first + 24h * 365)
+}
+
+// Returns sending hours from windows that are separated by spaces.
+pub fn hours_in(name: Str, windows: Str) -> SendingHours {
+  SendingHours {
+    clock: Frozen.of(clock_in(name)),
+    windows: windows.words().map(text => Window.parse(text) else panic("that's a window")),
+  }
 }

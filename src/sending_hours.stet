@@ -1,0 +1,100 @@
+// The hours in which recipients may be sent messages. All other hours are quiet.
+import time
+import ./wall_clock { WallClock, day, minute }
+
+type SecondOfDay = Int where 0 <= it <= day
+
+// Part of every day, from `opens` to just before `closes`. It runs through midnight if it closes
+// at an earlier time than it opens.
+pub data Window { opens: SecondOfDay, closes: SecondOfDay } where opens != closes and opens < day
+
+// Reads a window such as 07:00-19:00.
+pub fn Window.parse(text: Str) -> Window? {
+  (first, second) = text.cut('-')
+  opens = try parse_time(first)
+  closes = try parse_time(try second)
+  if opens == closes or opens == day { none } else { Window { opens, closes } }
+}
+
+fn parse_time(text: Str) -> SecondOfDay? {
+  if text == "24:00" { return day }
+  if text.size != "hh:mm".size { return none }
+  parsed = try time.TimeOfDay.parse(text)
+  (parsed.hour * 60 + parsed.minute) * minute
+}
+
+fn Window.covers(self, time_of_day: Int) -> Bool {
+  if @opens < @closes {
+    @opens <= time_of_day < @closes
+  } else {
+    time_of_day >= @opens or time_of_day < @closes
+  }
+}
+
+pub data SendingHours { clock: Frozen<WallClock>, windows: List<Window> }
+
+// Whether the recipient's clock shows a time inside one of the windows at this second.
+pub spec fn SendingHours.allow(self, second: Int) -> Bool {
+  opaque
+  time_of_day = @clock.shows(second).floor_mod(day)
+  any window in @windows {
+    if window.opens < window.closes {
+      window.opens <= time_of_day < window.closes
+    } else {
+      not (window.closes <= time_of_day < window.opens)
+    }
+  }
+}
+
+// Sending is allowed, or isn't, at every second before `end`.
+pub data Stretch { is_open: Bool, end: Int }
+
+// Returns how long the hours stay open, or stay quiet. It looks no more than a day ahead.
+pub fn SendingHours.stretch_at(self, from: Int) -> Stretch {
+  claim from < result.end <= from + day
+  claim every second in from..result.end { @allow(second) == result.is_open }
+  claim result.end == from + day or @allow(result.end) != result.is_open
+
+  limit = from + day
+  var stretch = @piece_at(from, limit)
+  while stretch.end < limit {
+    invariant from < stretch.end <= limit
+    invariant every second in from..stretch.end { @allow(second) == stretch.is_open }
+
+    next = @piece_at(stretch.end, limit)
+    if next.is_open != stretch.is_open { break }
+    stretch = next
+  }
+
+  stretch
+}
+
+// Returns a stretch that stops at the next midnight, clock change or edge of any window.
+fn SendingHours.piece_at(self, from: Int, limit: Int) -> Stretch {
+  require from < limit
+  claim from < result.end <= limit
+  claim every second in from..result.end { @allow(second) == result.is_open }
+
+  steady = @clock.steady_from(from, limit)
+  time_of_day = steady.reading.floor_mod(day)
+  Stretch {
+    is_open: @windows.any(window => window.covers(time_of_day)),
+    end: min(steady.end, from + next_edge(@windows, time_of_day) - time_of_day),
+  }
+}
+
+fn next_edge(windows: [Window], after: Int) -> Int {
+  require after < day
+  claim after < result <= day
+  claim every window in windows {
+    not (after < window.opens < result) and not (after < window.closes < result)
+  }
+
+  var edge = day
+  for window in windows {
+    if window.opens > after { edge = min(edge, window.opens) }
+    if window.closes > after { edge = min(edge, window.closes) }
+  }
+
+  edge
+}
