@@ -3,8 +3,9 @@
 import ./carrier { Carrier, Count, Limit, Parts, Quota, Tick }
 import ./sending_hours { SendingHours }
 
-// Messages that are alike in size and sending hours, and go through the same carrier.
-pub data Batch { messages: Count, parts: Parts, hours: SendingHours }
+// Messages that are alike in size and sending hours, and go through the same carrier. They join
+// its queue at the second `ready`.
+pub data Batch { messages: Count, parts: Parts, hours: SendingHours, ready: Int }
 
 // A period of constant rate, in which messages of one batch leave back to back.
 pub data Run { batch: Size, messages: Count, parts: Parts, from: Tick, end: Tick }

@@ -15,7 +15,10 @@ fn starting_at(time: Str, quotas: List<Quota> = []) -> Schedule {
   hours = hours_in("Africa/Nairobi", "07:00-19:00")
   Schedule(
     Carrier { name: "Safaricom", clock, pace: ten_parts, quotas },
-    [Batch { messages: 1000, parts: 3, hours }, Batch { messages: 1000, parts: 1, hours }],
+    [
+      Batch { messages: 1000, parts: 3, hours, ready: 0 },
+      Batch { messages: 1000, parts: 1, hours, ready: 0 },
+    ],
     on_day(time),
     on_day("23:00:00"),
   )

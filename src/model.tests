@@ -1,0 +1,139 @@
+// A slow, plain model of one carrier. It sends a message at a time, and shares no code with the
+// program.
+import tzdata
+import zone
+
+pub data Cap { max: Int, counts_parts: Bool, period_seconds: Int, used: Int = 0 }
+
+// `open_minutes` says, for each minute of the local day, whether sending is allowed.
+pub data Group { messages: Int, parts: Int, ready: Int, zone_name: Text, open_minutes: List<Bool> }
+
+pub data World {
+  zone_name: Text,
+  parts_per_second: Int?,
+  messages_per_second: Int?,
+  caps: List<Cap>,
+  groups: List<Group>,  // In queue order.
+  start: Int,
+  horizon: Int,
+}
+
+// The model's own unit of time. Every rate in a test has to divide it.
+pub const beats_per_second = 60
+
+pub data Message { group: Int, beat: Int }
+
+type Model {
+  world: World,
+  carrier_zone: zone.Zone,
+  group_zones: List<zone.Zone>,
+  sent: List<Message> = [],
+  left: List<Int>,
+  used: Map<(Int, Int), Int> = Map(),  // By cap and period.
+  now: Int,
+}
+
+fn load(name: Str) -> zone.Zone { tzdata.load(name) else panic("that's a zone") }
+
+fn local(place: zone.Zone, second: Int) -> Int {
+  second + place.offset_at(Moment.from_seconds(second)).seconds
+}
+
+fn Model.period(self, cap: Cap, second: Int) -> Int {
+  local(@carrier_zone, second) / cap.period_seconds
+}
+
+fn cost(cap: Cap, group: Group) -> Int {
+  if cap.counts_parts { group.parts } else { 1 }
+}
+
+fn Model.beats_for_parts(self, group: Group) -> Int {
+  @world.parts_per_second.map(rate => group.parts * beats_per_second / rate) else 0
+}
+
+fn Model.beats_for(self, group: Group) -> Int {
+  max(
+    @beats_for_parts(group),
+    @world.messages_per_second.map(rate => beats_per_second / rate) else 0,
+  )
+}
+
+fn Model.is_quiet(self, index: Int, second: Int) -> Bool {
+  not @world.groups[index].open_minutes[local(@group_zones[index], second) % 86_400 / 60]
+}
+
+fn Model.is_full(self, cap_index: Int, group: Group) -> Bool {
+  cap = @world.caps[cap_index]
+  used = @used.get((cap_index, @period(cap, @now / beats_per_second))) else 0
+  used + cost(cap, group) > cap.max
+}
+
+fn Model.is_waiting(self, index: Int) -> Bool {
+  @left[index] > 0 and @world.groups[index].ready * beats_per_second <= @now
+}
+
+fn Model.may_send(self, index: Int) -> Bool {
+  group = @world.groups[index]
+  first = @now / beats_per_second
+  for cap_index in 0..@world.caps.size {
+    if @is_full(cap_index, group) { return false }
+  }
+
+  for second in first..=(@now + @beats_for(group) - 1) / beats_per_second {
+    if second >= @world.horizon or @is_quiet(index, second) { return false }
+    if @world.caps.any(cap => @period(cap, second) != @period(cap, first)) { return false }
+  }
+
+  true
+}
+
+fn Model.send(edit self, index: Int) {
+  group = @world.groups[index]
+  for cap_index, cap in @world.caps {
+    period = @period(cap, @now / beats_per_second)
+    @used.get_or_insert((cap_index, period), 0) += cost(cap, group)
+  }
+
+  @sent.push(Message { group: index, beat: @now })
+  @left[index] -= 1
+  @now += @beats_for(group)
+}
+
+// Hours, days and sending hours all turn on a whole minute.
+fn Model.idle(edit self) {
+  second = @now / beats_per_second
+  var next = min((second / 60 + 1) * 60, @world.horizon)
+  for group in @world.groups {
+    if group.ready > second { next = min(next, group.ready) }
+  }
+
+  @now = next * beats_per_second
+}
+
+fn Model.step(edit self) {
+  for index in 0..@world.groups.size {
+    if @is_waiting(index) and @may_send(index) { return @send(index) }
+  }
+
+  @idle()
+}
+
+pub fn run(world: World) -> List<Message> {
+  var model = Model {
+    world,
+    carrier_zone: load(world.zone_name),
+    group_zones: world.groups.map(group => load(group.zone_name)),
+    left: world.groups.map(group => group.messages),
+    now: world.start * beats_per_second,
+  }
+
+  for index, cap in world.caps {
+    model.used[(index, model.period(cap, world.start))] = cap.used
+  }
+
+  while model.left.any(count => count > 0) and model.now < world.horizon * beats_per_second {
+    model.step()
+  }
+
+  model.sent
+}

@@ -1,0 +1,151 @@
+import ./carrier { Limit, Pace, Per, Quota, Unit }
+import ./helpers { at, clock_in, hours_in }
+import ./model
+
+table Place | zone_name: Str {
+  nairobi   | "Africa/Nairobi"
+  london    | "Europe/London"
+  kathmandu | "Asia/Kathmandu"
+  lord_howe | "Australia/Lord_Howe"
+}
+
+// Each is just before a turn of the hour or the day, or a change of the clocks.
+table Start     | text: Str {
+  dawn          | "2027-01-08T06:59:50+03:00"
+  midday        | "2027-01-08T11:59:47+03:00"
+  dusk          | "2027-01-08T18:59:41+03:00"
+  midnight      | "2027-01-08T23:59:53+03:00"
+  hour_skipped  | "2027-03-28T00:59:45Z"
+  hour_repeated | "2027-10-31T00:59:45Z"
+  half_repeated | "2027-04-03T14:59:45Z"
+}
+
+table Hours | text: Str {
+  always    | "00:00-24:00"
+  daytime   | "07:00-19:00"
+  night     | "19:00-01:30"
+  split     | "12:01-19:00 07:00-12:00"
+  brief     | "07:00-07:01 12:00-12:01 23:59-00:01"
+}
+
+fn Hours.is_open(self, minute: Int) -> Bool {
+  match self {
+    :always => true
+    :daytime => minute is 420..=1139
+    :night => minute is 0..=89 | 1140..=1439
+    :split => minute is 420..=719 | 721..=1139
+    :brief => minute is 0 | 420 | 720 | 1439
+  }
+}
+
+type Rate = Int where 1 <= it <= 6
+type Few = Int where 1 <= it <= 120
+type Delay = Int where -5 <= it <= 40
+
+data DrawnGroup { messages: u8, parts: Rate, delay: Delay, place: Place, hours: Hours }
+data DrawnQuota { max: Few, used: u8, unit: Unit, is_daily: Bool }
+
+data Drawn {
+  start: Start,
+  place: Place,
+  parts_rate: Rate?,
+  messages_rate: Rate?,
+  quotas: List<DrawnQuota>,
+  groups: List<DrawnGroup>,
+}
+  where (parts_rate is not none or messages_rate is not none)
+    and quotas.size <= 4
+    and groups.size <= 6
+
+// `scale` multiplies the numbers of messages and the quotas.
+fn Drawn.world(self, scale: Int) -> model.World {
+  start = at(@start.text)
+  model.World {
+    zone_name: @place.zone_name,
+    parts_per_second: @parts_rate,
+    messages_per_second: @messages_rate,
+    caps: @quotas.sorted_by(quota => not quota.is_daily).map(quota => model.Cap {
+      max: quota.max * scale,
+      used: Int(quota.used) % (quota.max + 1) * scale,
+      counts_parts: quota.unit == :parts,
+      period_seconds: if quota.is_daily { 86_400 } else { 3600 },
+    }),
+    groups: @groups.map(group => model.Group {
+      messages: Int(group.messages) * scale,
+      parts: group.parts,
+      ready: start + group.delay,
+      zone_name: group.place.zone_name,
+      open_minutes: List.filled_by(1440, minute => group.hours.is_open(minute)),
+    }),
+    start,
+    horizon: start + 26 * 3600,
+  }
+}
+
+fn Drawn.serve(self, world: model.World) -> Schedule {
+  clock = clock_in(world.zone_name)
+  quotas = world.caps.map(cap => Quota {
+    limit: Limit {
+      max: cap.max,
+      unit: if cap.counts_parts { :parts } else { :messages },
+      per: if cap.period_seconds == 3600 { Per.hour } else { Per.day },
+    },
+    used: cap.used,
+    first_period: clock.period_at(world.start, cap.period_seconds).number,
+  })
+
+  var batches = List<Batch>()
+  for index, group in world.groups {
+    hours = hours_in(group.zone_name, @groups[index].hours.text)
+    batches.push(Batch { messages: group.messages, parts: group.parts, hours, ready: group.ready })
+  }
+
+  pace = Pace { parts: @parts_rate, messages: @messages_rate }
+  serve(
+    Carrier { name: "Test", clock: Frozen.of(clock), pace, quotas },
+    batches,
+    world.start,
+    world.horizon,
+  )
+}
+
+fn Schedule.beats(self, ticks: Tick) -> Int { Int(ticks * model.beats_per_second / @tick_at(1)) }
+
+fn Schedule.each_message(self) -> List<model.Message> {
+  @runs.flat_map(run => List.filled_by(run.messages, index => model.Message {
+    group: run.batch,
+    beat: @beats(run.from + (run.end - run.from) / run.messages * index),
+  }))
+}
+
+fn expect_agreement(drawn: Drawn, scale: Int) {
+  world = drawn.world(scale)
+  expect drawn.serve(world).each_message() == model.run(world)
+}
+
+test "every message leaves when the model sends it" (drawn: Drawn) {
+  set_time_limit(120s)
+  expect_agreement(drawn, 1)
+}
+
+test "so does every message of campaigns that take many hours" {
+  set_time_limit(120s)
+  expect_agreement(
+    Drawn {
+      start: each(Start.all),
+      place: each(Place.nairobi, Place.lord_howe),
+      parts_rate: 2,
+      messages_rate: 1,
+      quotas: [
+        DrawnQuota { max: 65, used: 9, unit: :parts, is_daily: false },
+        DrawnQuota { max: 120, used: 9, unit: :messages, is_daily: true },
+      ],
+      groups: [
+        DrawnGroup { messages: 40, parts: 5, delay: 30, place: :london, hours: :night },
+        DrawnGroup { messages: 70, parts: 3, delay: 0, place: :nairobi, hours: :split },
+        DrawnGroup { messages: 90, parts: 1, delay: 0, place: :kathmandu, hours: :always },
+      ],
+    },
+    100,
+  )
+}
