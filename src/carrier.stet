@@ -1,4 +1,5 @@
 // A carrier's limits, and the pace that its per-second limits set.
+import json { Json }
 import ./wall_clock { WallClock, day, hour }
 
 // Up to this size, times can be worked out exactly in a Tick.
@@ -26,6 +27,9 @@ pub table Per | seconds: Int | phrase: Str {
 }
 
 pub data Limit { max: PositiveCount, unit: Unit, per: Per }
+
+pub Unit is Json
+pub Per is Json
 
 // How much of a limit one message uses.
 pub fn Unit.cost(self, parts: Parts) -> Parts {

@@ -1,4 +1,5 @@
 // Counts the billable parts of a text, by the rules of 3GPP TS 23.038 and TS 23.040.
+import json { Json }
 
 // A part has to have room for a character that takes two units.
 pub type PartSize = Int where it >= 2
@@ -10,6 +11,8 @@ pub data PartSizes {
   gsm: Capacity = Capacity { single: 160, multi: 153 },
   unicode: Capacity = Capacity { single: 70, multi: 67 },
 }
+
+pub PartSizes is Json
 
 const gsm_basic: Set<Char> = Set.of(
   (

@@ -1,0 +1,262 @@
+// Reads a plan from JSON, and refuses one that doesn't make sense. README.md describes the format.
+import json { Json }
+import time
+import tzdata
+import zone
+import ./carrier {
+  Carrier, Count, Limit, Pace, Parts, Per, PositiveCount, Quota, Unit, max_count, max_parts,
+}
+import ./part_count { PartSizes, count_parts }
+import ./schedule { Batch }
+import ./sending_hours { SendingHours, Window }
+import ./wall_clock { WallClock, day }
+
+// Times are seconds since 1970. The forecast runs from `start` to `horizon`, which is never before
+// a deadline.
+pub data Plan {
+  zone: zone.Zone,
+  start: Int,
+  horizon: Int,
+  carriers: List<Carrier>,
+  campaigns: List<Campaign>,
+}
+
+pub data Campaign {
+  name: Text,
+  start: Int,
+  deadline: Int?,
+  priority: Int,
+  parts: Parts,
+  groups: List<Group>,
+}
+
+// Some of a campaign's recipients, and the position of their carrier in the plan.
+pub data Group { carrier: Size, batch: Batch }
+
+// `path` says where in the JSON the mistake is.
+pub data Invalid { path: Text, reason: Text }
+
+type Name = Text where not it.is_blank(), "can't be blank"
+type Windows = List<Text> where not it.is_empty(), "needs at least one range of hours"
+
+data PlanInput is Json {
+  time_zone: Text,
+  start: Text,
+  sending_hours: Windows,
+  part_sizes: PartSizes = PartSizes {},
+  look_ahead_days: PositiveCount = 366,
+  carriers: List<CarrierInput>,
+  campaigns: List<CampaignInput>,
+}
+
+data CarrierInput { name: Name, time_zone: Text?, limits: List<LimitInput> }
+data LimitInput { max: PositiveCount, unit: Unit, per: Per, used: Count = 0 }
+
+data CampaignInput {
+  name: Name,
+  text: Text?,
+  parts: Parts?,
+  start: Text?,
+  deadline: Text?,
+  priority: Int = 0,
+  sending_hours: Windows?,
+  recipients: List<GroupInput>,
+}
+
+data GroupInput { carrier: Text, count: Count, time_zone: Text?, sending_hours: Windows? }
+
+fn refuse(path: Str, reason: Str) -> never { fail Invalid { path, reason } }
+
+pub fn read(source: [u8]) -> Plan {
+  input = json.decode_strict<PlanInput>(source) catch e {
+    refuse(if e.path.is_empty() { "the plan" } else { e.path }, "{e.reason}")
+  }
+
+  home = read_zone(input.time_zone, "time_zone")
+  start = read_time(input.start, home, "start")
+  _ = read_windows(input.sending_hours, "sending_hours")
+  refuse_repeats(input.carriers.map(carrier => carrier.name), "carriers")
+  refuse_repeats(input.campaigns.map(campaign => campaign.name), "campaigns")
+
+  // The times come first, because the clocks have to reach as far as the horizon.
+  var campaigns = List<Campaign>(), latest = start
+  for index, given in input.campaigns {
+    campaign = read_campaign(given, input.part_sizes, home, start, "campaigns[{index}]")
+    latest = max(latest, campaign.deadline else campaign.start)
+    campaigns.push(campaign)
+  }
+
+  horizon = min(latest + input.look_ahead_days * day, last_second(home))
+  var reader = Reader { input, start, horizon }
+  var carriers = List<Carrier>()
+  for index, given in input.carriers {
+    carriers.push(reader.read_carrier(given, "carriers[{index}]"))
+  }
+
+  for index, given in input.campaigns {
+    campaigns[index].groups = reader.read_groups(given, campaigns[index], "campaigns[{index}]")
+  }
+
+  Plan { zone: home, start, horizon, carriers, campaigns }
+}
+
+fn refuse_repeats(names: [Name], path: Str) {
+  var seen = Set<Text>()
+  for index, name in names {
+    if seen.has(name) {
+      refuse("{path}[{index}].name", "{json.quote(name)} is used twice")
+    }
+
+    seen.add(name)
+  }
+}
+
+fn read_zone(name: Str, path: Str) -> zone.Zone {
+  tzdata.load(name) else refuse(path, "must be a time zone such as Africa/Nairobi")
+}
+
+// The last second that can be printed with a four-digit year.
+fn last_second(home: zone.Zone) -> Int {
+  last = Moment.from_ms(time.max_millis)
+  last.seconds() - home.offset_at(last).seconds
+}
+
+fn read_time(text: Str, home: zone.Zone, path: Str) -> Int {
+  parsed = zone.parse_iso8601(text) else refuse(path, "must be a time such as 2027-01-08 17:00")
+  :unique(moment) = parsed.moment_in(home)
+    else refuse(path, "needs an offset from UTC, since the clocks skip or repeat that time")
+  if parsed.local_time().time.ms != 0 or parsed.extra_nanos != 0 {
+    refuse(path, "must be a whole second")
+  }
+
+  if not (0 <= moment.seconds() <= last_second(home)) {
+    refuse(path, "must be in the years 1970 to 9999")
+  }
+
+  moment.seconds()
+}
+
+fn read_windows(texts: [Text], path: Str) -> List<Window> {
+  var windows = List<Window>()
+  for index, text in texts {
+    window = Window.parse(text) else refuse(
+      "{path}[{index}]",
+      "must be a range such as 07:00-19:00, or 00:00-24:00 for all day",
+    )
+    windows.push(window)
+  }
+
+  windows
+}
+
+// Reads all but the recipients.
+fn read_campaign(
+  given: CampaignInput,
+  sizes: PartSizes,
+  home: zone.Zone,
+  plan_start: Int,
+  path: Str,
+) -> Campaign {
+  start = if given.start is some(text) { read_time(text, home, "{path}.start") } else { plan_start }
+  deadline = given.deadline.map(text => read_time(text, home, "{path}.deadline"))
+  if given.start is not none and deadline is some(due) and due < start {
+    refuse("{path}.deadline", "is before the campaign's start")
+  }
+
+  parts: Parts = match (given.text, given.parts) {
+    (some(text), none) => Parts.of(count_parts(text, sizes))
+      else refuse("{path}.text", "needs more than the {max_parts} parts that a message can have")
+    (none, some(count)) => count
+    else => refuse(path, "needs either text or parts, but not both")
+  }
+
+  Campaign { name: given.name, start, deadline, priority: given.priority, parts, groups: [] }
+}
+
+// Reads the parts of a plan that need clocks. Each zone's clock is made once, and shared.
+type Reader {
+  input: read PlanInput,
+  start: Int,
+  horizon: Int,
+  clocks: Map<Text, Frozen<WallClock>> = Map(),
+}
+
+fn Reader.clock(edit self, given: Text?, path: Str) -> Frozen<WallClock> {
+  name = given else @input.time_zone
+  if not @clocks.has(name) {
+    source = read_zone(name, "{path}.time_zone")
+    @clocks[name] = Frozen.of(
+      WallClock.of(name, source, Moment.from_seconds(@start), Moment.from_seconds(@horizon))
+    )
+  }
+
+  @clocks[name]
+}
+
+fn Reader.read_carrier(edit self, given: CarrierInput, path: Str) -> Carrier {
+  clock = @clock(given.time_zone, path)
+  var quotas = List<Quota>()
+  for index, entry in given.limits {
+    here = "{path}.limits[{index}]"
+    if given.limits[..index].any(other => other.unit == entry.unit and other.per == entry.per) {
+      refuse(here, "is a second limit on {entry.unit.name} {entry.per.phrase}")
+    }
+
+    if entry.per == :second {
+      if entry.used > 0 { refuse("{here}.used", "is only for an hour or a day") }
+      continue
+    }
+
+    if entry.used > entry.max { refuse("{here}.used", "is more than the limit") }
+    quotas.push(Quota {
+      limit: Limit { max: entry.max, unit: entry.unit, per: entry.per },
+      used: entry.used,
+      first_period: clock.period_at(@start, entry.per.seconds).number,
+    })
+  }
+
+  parts = per_second(given.limits, :parts)
+  messages = per_second(given.limits, :messages)
+  if parts is none and messages is none { refuse("{path}.limits", "needs a limit per second") }
+
+  // A wait is put down to the first quota that's used up, which should be the one that lasts
+  // longest.
+  quotas.sort_by(quota => (-quota.limit.per.seconds, Int(quota.limit.unit)))
+  Carrier { name: given.name, clock, pace: Pace { parts, messages }, quotas }
+}
+
+fn per_second(limits: [LimitInput], unit: Unit) -> PositiveCount? {
+  limits.first_where(limit => limit.per == :second and limit.unit == unit)?.max
+}
+
+fn Reader.read_groups(
+  edit self,
+  given: CampaignInput,
+  campaign: Campaign,
+  path: Str,
+) -> List<Group> {
+  if given.recipients.sum(group => i128(group.count)) > max_count {
+    refuse("{path}.recipients", "add up to more than {max_count.with_commas()}")
+  }
+
+  usual = read_windows(given.sending_hours else @input.sending_hours, "{path}.sending_hours")
+  var groups = List<Group>()
+  for index, group in given.recipients {
+    here = "{path}.recipients[{index}]"
+    carrier = @input.carriers.find_where(carrier => carrier.name == group.carrier)
+      else refuse("{here}.carrier", "{json.quote(group.carrier)} isn't one of the carriers")
+    windows =
+      group.sending_hours.map(texts => read_windows(texts, "{here}.sending_hours")) else usual
+    hours = SendingHours { clock: @clock(group.time_zone, here), windows }
+    batch = Batch {
+      messages: group.count,
+      parts: campaign.parts,
+      hours,
+      ready: max(campaign.start, @start),
+    }
+
+    groups.push(Group { carrier, batch })
+  }
+
+  groups
+}

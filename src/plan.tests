@@ -1,0 +1,105 @@
+import ./helpers { at, plan_json }
+
+const sample: Text = plan_json(
+  `{"max": 10, "unit": "parts", "per": "second"}, {"max": 500, "unit": "parts", "per": "hour"}, `
+    + `{"max": 900, "unit": "messages", "per": "day", "used": 40}`,
+  `{"name": "Clinic", "parts": 2, "deadline": "2027-01-09 08:00", `
+    + `"recipients": [{"carrier": "Airtel", "count": 30}]}`,
+)
+
+fn changed(from: Str, to: Str) -> Plan {
+  expect sample.contains(from)
+  read(sample.replace(from, to))
+}
+
+fn mistake(from: Str, to: Str) -> Text {
+  _ = changed(from, to) catch Invalid(e) { return "{e.path}: {e.reason}" }
+  "accepted"
+}
+
+test "reads a plan" {
+  plan = read(sample)
+  expect plan.start == at("2027-01-08T14:00:00Z")
+  expect plan.horizon == at("2028-01-10T05:00:00Z")
+  expect plan.carriers[0].pace == Pace { parts: 10, messages: none }
+  expect plan.carriers[0].quotas.map(quota => (quota.limit.max, quota.used))
+    == [(900, 40), (500, 0)]
+  expect plan.campaigns[0].deadline == at("2027-01-09T05:00:00Z")
+  expect plan.campaigns[0].groups.map(group => (group.carrier, group.batch.messages)) == [(1, 30)]
+}
+
+test "a text is measured with the plan's part sizes" {
+  text = sample.replace(`"parts": 2`, `"text": "Habari yako"`)
+  expect read(text).campaigns[0].parts == 1
+  small = text.replace(`"carriers"`, `"part_sizes": {"gsm": {"single": 5, "multi": 4}}, "carriers"`)
+  expect read(small).campaigns[0].parts == 3
+}
+
+test "recipients' own hours come before their campaign's, and those before the plan's" {
+  expect read(sample).campaigns[0].groups[0].batch.hours.windows[0].opens == 7 * 3600
+  plan = changed(
+    `"recipients": [`,
+    `"sending_hours": ["08:00-18:00"], "recipients": [`
+      + `{"carrier": "Airtel", "count": 1, "sending_hours": ["09:00-17:00"], "time_zone": "Asia/Dubai"}, `,
+  )
+  expect plan.campaigns[0].groups.map(group => group.batch.hours.windows[0].opens / 3600) == [9, 8]
+  expect plan.campaigns[0].groups.map(group => group.batch.hours.clock.name)
+    == ["Asia/Dubai", "Africa/Nairobi"]
+}
+
+test "the horizon stops at the end of the calendar" {
+  plan = changed("2027-01-09 08:00", "9999-12-31 23:59:59")
+  expect plan.horizon == at("9999-12-31T23:59:59+03:00")
+  expect plan.campaigns[0].deadline == plan.horizon
+}
+
+test "refuses a mistake in a time" {
+  expect mistake("Africa/Nairobi", "Nairobi")
+    == "time_zone: must be a time zone such as Africa/Nairobi"
+  expect mistake("01-08 17:00", "02-30 17:00") == "start: must be a time such as 2027-01-08 17:00"
+  expect mistake("17:00", "17:00:00.5") == "start: must be a whole second"
+  expect mistake("2027-01-08", "1969-01-08") == "start: must be in the years 1970 to 9999"
+  expect mistake("2027-01-09 08:00", "9999-12-31 23:00Z")
+    == "campaigns[0].deadline: must be in the years 1970 to 9999"
+  expect mistake(
+    `Africa/Nairobi", "start": "2027-01-08 17:00`,
+    `Europe/London", "start": "2027-10-31 01:30`,
+  ) == "start: needs an offset from UTC, since the clocks skip or repeat that time"
+  expect mistake(`"parts": 2`, `"parts": 2, "start": "2027-01-10 08:00"`)
+    == "campaigns[0].deadline: is before the campaign's start"
+  expect mistake("07:00-19:00", "7-19")
+    == "sending_hours[0]: must be a range such as 07:00-19:00, or 00:00-24:00 for all day"
+  expect mistake(`["07:00-19:00"]`, "[]") == "sending_hours: needs at least one range of hours"
+}
+
+test "refuses a mistake in a carrier" {
+  expect mistake(`"name": "Airtel"`, `"name": "Safaricom"`)
+    == `carriers[1].name: "Safaricom" is used twice`
+  expect mistake(`"max": 10,`, `"max": 0,`)
+    == "carriers[0].limits[0].max: must be 1 to 1000000000000"
+  expect mistake(`"hour"`, `"second"`)
+    == "carriers[0].limits[1]: is a second limit on parts a second"
+  expect mistake(`"messages", "per": "second"`, `"messages", "per": "day"`)
+    == "carriers[1].limits: needs a limit per second"
+  expect mistake(`"used": 40`, `"used": 901`)
+    == "carriers[0].limits[2].used: is more than the limit"
+  expect mistake(`"day"`, `"second"`) == "carriers[0].limits[2].used: is only for an hour or a day"
+}
+
+test "refuses a mistake in a campaign" {
+  expect mistake(`"parts": 2,`, each("", `"parts": 2, "text": "Hi",`))
+    == "campaigns[0]: needs either text or parts, but not both"
+  expect mistake(`"parts": 2`, "\"text\": \"{"a".repeat(153 * 255 + 1)}\"")
+    == "campaigns[0].text: needs more than the 255 parts that a message can have"
+  expect mistake(`"carrier": "Airtel"`, `"carrier": "Telkom"`)
+    == `campaigns[0].recipients[0].carrier: "Telkom" isn't one of the carriers`
+  expect mistake(`30}`, `1000000000000}, {"carrier": "Airtel", "count": 1}`)
+    == "campaigns[0].recipients: add up to more than 1,000,000,000,000"
+}
+
+test "refuses a misspelled field, and broken JSON" {
+  expect mistake("deadline", "dedline")
+    == "campaigns[0].dedline: line 1: dedline isn't allowed here. Did you mean deadline?"
+  expect mistake(`"carriers":`, "\n\"carriers\"")
+    == "the plan: must be JSON, but has a syntax error at line 2, column 12"
+}
