@@ -15,6 +15,9 @@ pub type Parts = Int where 1 <= it <= max_parts
 // A time since 1970, or a length of time, in the fractions of a second that a Pace chooses.
 pub type Tick = i128
 
+// The ticks that one message takes.
+pub type Slot = Int where 1 <= it <= max_parts * max_count
+
 pub table Unit | noun: Str {
   parts        | "part"
   messages     | "message"
@@ -72,8 +75,7 @@ pub fn Pace.gap(self, unit: Unit) -> Count {
 }
 
 // How long one message takes up the carrier.
-pub fn Pace.slot(self, parts: Parts) -> Int {
-  claim 1 <= result <= max_parts * max_count
+pub fn Pace.slot(self, parts: Parts) -> Slot {
   claim every unit: Unit { result >= unit.cost(parts) * @gap(unit) }
 
   max(parts * @gap(:parts), @gap(:messages))

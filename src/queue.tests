@@ -114,7 +114,7 @@ fn Schedule.beats(self, ticks: Tick) -> Int { Int(ticks * model.beats_per_second
 fn Schedule.each_message(self) -> List<model.Message> {
   @runs.flat_map(run => List.filled_by(run.messages, index => model.Message {
     group: run.batch,
-    beat: @beats(run.from + (run.end - run.from) / run.messages * index),
+    beat: @beats(run.from + run.slot * index),
   }))
 }
 

@@ -1,14 +1,17 @@
 // One carrier's schedule. It can only grow by `send`, which keeps to the limits and the sending
 // hours, so no choice of who goes next can break them.
-import ./carrier { Carrier, Count, Limit, Parts, Quota, Tick }
+import ./carrier { Carrier, Count, Limit, Parts, Quota, Slot, Tick }
 import ./sending_hours { SendingHours }
 
 // Messages that are alike in size and sending hours, and go through the same carrier. They join
 // its queue at the second `ready`.
 pub data Batch { messages: Count, parts: Parts, hours: SendingHours, ready: Int }
 
-// A period of constant rate, in which messages of one batch leave back to back.
-pub data Run { batch: Size, messages: Count, parts: Parts, from: Tick, end: Tick }
+// A period of constant rate, in which messages of one batch leave back to back. Each takes `slot`
+// ticks.
+pub data Run { batch: Size, messages: Count, parts: Parts, from: Tick, slot: Slot }
+
+pub fn Run.end(self) -> Tick { @from + i128(@messages) * @slot }
 
 // What keeps a message waiting.
 pub type Cause = quiet_hours | limit(Limit)
@@ -48,6 +51,11 @@ pub fn Schedule.new(
 pub fn Schedule.tick_at(self, second: Int) -> Tick { @carrier.pace.ticks_per_second() * second }
 
 fn Schedule.current_second(self) -> Int { Int(@now / @carrier.pace.ticks_per_second()) }
+
+// Converts ticks to whole seconds.
+pub fn Schedule.rounded_up(self, ticks: Tick) -> Int {
+  Int((ticks + @tick_at(1) - 1).floor_div(@tick_at(1)))
+}
 
 pub fn Schedule.is_over(self) -> Bool { @now >= @tick_at(@horizon) }
 
@@ -104,10 +112,10 @@ pub fn Schedule.send(edit self, batch: Size, until: Tick) {
     @spent[index].get_or_insert(period.number, 0) += messages * quota.limit.unit.cost(parts)
   }
 
-  run = Run { batch, messages, parts, from: @now, end: @now + i128(messages) * slot }
+  run = Run { batch, messages, parts, from: @now, slot }
   @runs.push(run)
   @waiting[batch] -= messages
-  @now = run.end
+  @now = run.end()
 }
 
 // Leaves the carrier idle.

@@ -1,0 +1,73 @@
+import ./helpers { at, plan_json }
+import ./plan
+
+const ten_parts = `{"max": 10, "unit": "parts", "per": "second"}`
+
+fn campaign(name: Str, parts: Int, count: Int, more: Str = "") -> Text {
+  "\{\"name\": \"{name}\", \"parts\": {parts}, {more} "
+    + "\"recipients\": [\{\"carrier\": \"Safaricom\", \"count\": {count}}]}"
+}
+
+fn outcomes(campaigns: [Text], quotas: Str = "") -> List<Outcome> {
+  predict(plan.read(plan_json("{quotas} {ten_parts}", campaigns.join(",")))).outcomes
+}
+
+fn finishes(campaigns: [Text], quotas: Str = "") -> List<Int?> {
+  outcomes(campaigns, quotas).map(outcome => outcome.finish())
+}
+
+fn january(time: Str) -> Int? { at("2027-01-{time}+03:00") }
+
+test "a finishing time is rounded up to a second" {
+  expect finishes([campaign("A", 3, 10)]) == [january("08T17:00:03")]
+  expect finishes([campaign("A", 3, 11)]) == [january("08T17:00:04")]
+}
+
+test "one message too many waits for the morning" {
+  expect finishes([campaign("A", 2, 36_000)]) == [january("08T19:00:00")]
+  expect finishes([campaign("A", 2, 36_001)]) == [january("09T07:00:01")]
+}
+
+test "campaigns go by priority, then start, then their order in the plan" {
+  expect finishes([
+    campaign("A", 1, 600),
+    campaign("B", 1, 600),
+    campaign("Under way", 1, 600, `"start": "2027-01-08 12:00",`),
+    campaign("Urgent", 1, 600, `"start": "2027-01-08 17:00:30", "priority": 1,`),
+  ]) == ["08T17:03:00", "08T17:04:00", "08T17:02:00", "08T17:01:30"].map(january)
+}
+
+test "campaigns share a daily limit with what was sent earlier" {
+  daily = `{"max": 1000, "unit": "messages", "per": "day", "used": 100},`
+  expect finishes([campaign("A", 1, 600), campaign("B", 1, 1400)], daily)
+    == [january("08T17:01:00"), january("10T07:00:10")]
+}
+
+test "a campaign finishes when its slowest carrier does" {
+  both = `{"name": "A", "parts": 1, "deadline": "2027-01-08 17:00:20", "recipients": [`
+    + `{"carrier": "Airtel", "count": 60}, {"carrier": "Safaricom", "count": 300}]}`
+  outcome = outcomes([both])[0]
+  expect outcome.finish() == january("08T17:01:00")
+  expect (outcome.tally.submitted, outcome.tally.in_time, outcome.tally.late) == (360, 220, 140)
+}
+
+fn left_at(deadline: Str) -> Int {
+  outcomes([campaign("A", 3, 10, "\"deadline\": \"2027-01-08 {deadline}\",")])[0].tally
+    .left_at_deadline()
+}
+
+test "a message that's partly sent at the deadline is left" {
+  expect ["16:00", "17:00", "17:00:01", "17:00:02", "17:00:03"].map(left_at) == [10, 10, 7, 4, 0]
+}
+
+test "a message that's larger than a quota waits forever, and holds nobody up" {
+  hourly = `{"max": 2, "unit": "parts", "per": "hour"},`
+  [stuck, other] =
+    outcomes([campaign("A", 3, 5), campaign("B", 1, 2)], hourly) else panic("two campaigns")
+  expect stuck.finish() is none and stuck.tally.waiting == 5
+  expect other.finish() == january("08T17:00:01")
+}
+
+test "a campaign with no recipients finishes as it starts" {
+  expect finishes([campaign("A", 1, 0, `"start": "2027-01-08 22:00",`)]) == [january("08T22:00:00")]
+}
