@@ -12,6 +12,17 @@ pub fn Outcome.finish(self) -> Int? {
   if @tally.waiting == 0 { @last_sent } else { none }
 }
 
+pub table Status | phrase: Str {
+  on_time        | "on time"
+  late           | "late"
+  no_deadline    | "no deadline"
+}
+
+pub fn Outcome.status(self, campaign: Campaign) -> Status {
+  if campaign.deadline is none { return :no_deadline }
+  if @tally.left_at_deadline() == 0 { :on_time } else { :late }
+}
+
 // The outcomes are in the same order as the plan's campaigns.
 pub data Forecast { outcomes: List<Outcome> }
 
