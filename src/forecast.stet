@@ -36,7 +36,7 @@ pub fn predict(plan: Plan) -> Forecast {
   })
 
   for index, lineup in line_up(plan) {
-    schedule = queue.serve(plan.carriers[index], lineup.batches, plan.start, plan.horizon)
+    schedule = queue.serve(plan.carriers[index], lineup.batches, plan.start, plan.horizon).schedule
     deadlines =
       lineup.owners.map(owner => schedule.tick_at(plan.campaigns[owner].deadline else plan.horizon))
     for batch, counted in tally.count(schedule, deadlines) {

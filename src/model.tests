@@ -23,12 +23,21 @@ pub const beats_per_second = 60
 
 pub data Message { group: Int, beat: Int }
 
+pub type Reason =
+  | quiet
+  | limit(max: Int, counts_parts: Bool, period_seconds: Int)
+  | behind(max: Int, counts_parts: Bool)
+
+// `delays` has the beats that each group spent for each reason.
+pub data Result { sent: List<Message>, delays: List<Map<Reason, Int>> }
+
 type Model {
   world: World,
   carrier_zone: zone.Zone,
   group_zones: List<zone.Zone>,
   sent: List<Message> = [],
   left: List<Int>,
+  delays: List<Map<Reason, Int>>,
   used: Map<(Int, Int), Int> = Map(),  // By cap and period.
   now: Int,
 }
@@ -72,19 +81,42 @@ fn Model.is_waiting(self, index: Int) -> Bool {
   @left[index] > 0 and @world.groups[index].ready * beats_per_second <= @now
 }
 
-fn Model.may_send(self, index: Int) -> Bool {
+fn Model.speed_limit(self, index: Int) -> (Int, Bool) {
+  group = @world.groups[index]
+  by_parts = @beats_for_parts(group) == @beats_for(group)
+  rate = if by_parts { @world.parts_per_second } else { @world.messages_per_second }
+  (rate else panic("some limit sets the speed"), by_parts)
+}
+
+fn Model.sending(self, index: Int) -> Reason {
+  (rate, by_parts) = @speed_limit(index)
+  :limit(rate, by_parts, 1)
+}
+
+fn Model.behind(self, index: Int) -> Reason {
+  (rate, by_parts) = @speed_limit(index)
+  :behind(rate, by_parts)
+}
+
+fn reached(cap: Cap) -> Reason { :limit(cap.max, cap.counts_parts, cap.period_seconds) }
+
+// Why a group's next message can't start now.
+fn Model.obstacle(self, index: Int) -> Reason? {
   group = @world.groups[index]
   first = @now / beats_per_second
-  for cap_index in 0..@world.caps.size {
-    if @is_full(cap_index, group) { return false }
+  for cap_index, cap in @world.caps {
+    if @is_full(cap_index, group) { return reached(cap) }
   }
 
   for second in first..=(@now + @beats_for(group) - 1) / beats_per_second {
-    if second >= @world.horizon or @is_quiet(index, second) { return false }
-    if @world.caps.any(cap => @period(cap, second) != @period(cap, first)) { return false }
+    if @is_quiet(index, second) { return :quiet }
+    if second >= @world.horizon { return @sending(index) }
+    for cap in @world.caps {
+      if @period(cap, second) != @period(cap, first) { return reached(cap) }
+    }
   }
 
-  true
+  none
 }
 
 fn Model.send(edit self, index: Int) {
@@ -111,19 +143,41 @@ fn Model.idle(edit self) {
 }
 
 fn Model.step(edit self) {
-  for index in 0..@world.groups.size {
-    if @is_waiting(index) and @may_send(index) { return @send(index) }
+  from = @now
+  indexes = List.filled_by(@world.groups.size, index => index)
+  waiting = indexes.filter(index => @is_waiting(index)).map(index => (index, @obstacle(index)))
+  sender = waiting.first_where(((_, obstacle)) => obstacle is none)?.0
+  if sender is some(index) { @send(index) } else { @idle() }
+
+  for (index, obstacle) in waiting {
+    reason = obstacle
+      else if sender == index {
+        @sending(index)
+      } else {
+        @behind(sender else panic("someone could send"))
+      }
+
+    @delays[index].get_or_insert(reason, 0) += @now - from
   }
 
-  @idle()
+  for index in indexes {
+    ready = @world.groups[index].ready * beats_per_second
+    if @left[index] > 0 and from < ready < @now {
+      @delays[index].get_or_insert(
+        @behind(sender else panic("idling stops for an arrival")),
+        0,
+      ) += @now - ready
+    }
+  }
 }
 
-pub fn run(world: World) -> List<Message> {
+pub fn run(world: World) -> Result {
   var model = Model {
     world,
     carrier_zone: load(world.zone_name),
     group_zones: world.groups.map(group => load(group.zone_name)),
     left: world.groups.map(group => group.messages),
+    delays: List.filled(world.groups.size, Map<Reason, Int>()),
     now: world.start * beats_per_second,
   }
 
@@ -135,5 +189,5 @@ pub fn run(world: World) -> List<Message> {
     model.step()
   }
 
-  model.sent
+  Result { sent: model.sent, delays: model.delays }
 }

@@ -1,10 +1,12 @@
 // Decides who goes next on one carrier: the first batch in the queue that's able to send.
-import ./carrier { Carrier, Tick }
+import ./carrier { Carrier, Limit, Tick }
+import ./delays { Cause, Delays }
 import ./schedule { Batch, Schedule }
 
 // Waiting batches whose messages have the same size and sending hours. Whatever stops one stops
-// them all, so each step only has to look at the first of each lane. A lane is never empty.
-type Lane { batches: Heap<Size> }
+// them all, so each step only has to look at the first of each lane, and add to the lane's delays.
+// A lane is never empty.
+type Lane { batches: Heap<Size>, delays: Delays = Delays.zero(), obstacle: Cause? = none }
 
 fn Lane.first(self) -> Size { @batches.peek() else panic("an empty lane is removed") }
 
@@ -16,30 +18,42 @@ fn share_a_lane(a: Batch, b: Batch) -> Bool {
     and a.hours.windows == b.hours.windows
 }
 
+// A batch's delays are what its lane's grow by while it's in it. So the lane's are subtracted from
+// the batch's when it joins, and added when it leaves.
 type Queue {
   schedule: Schedule,
+  delays: List<Delays>,
   arrivals: List<Size>,  // The batches that aren't ready yet. The last one is ready first.
   lanes: List<Lane> = [],
 }
 
+pub data Served { schedule: Schedule, delays: List<Delays> }
+
 // Schedules the batches, which are in queue order, from the second `start` to the second `horizon`.
-pub fn serve(
-  take carrier: Carrier,
-  take batches: List<Batch>,
-  start: Int,
-  horizon: Int,
-) -> Schedule {
+pub fn serve(take carrier: Carrier, take batches: List<Batch>, start: Int, horizon: Int) -> Served {
+  require batches.all(batch => start <= batch.ready <= horizon)
+
   var arrivals = List.filled_by(batches.size, index => Size(index))
   arrivals.retain(index => batches[index].messages > 0)
   arrivals.sort_by(index => -batches[index].ready)
 
-  var queue = Queue { schedule: Schedule(carrier, batches, start, horizon), arrivals }
-  while not queue.is_empty() and not queue.schedule.is_over() {
-    queue.admit_arrivals()
-    queue.advance()
+  var queue = Queue {
+    delays: List.filled(batches.size, Delays.zero()),
+    schedule: Schedule(carrier, batches, start, horizon),
+    arrivals,
   }
 
-  queue.schedule
+  queue.admit_arrivals()
+  while not queue.is_empty() and queue.schedule.now < queue.schedule.tick_at(horizon) {
+    queue.advance()
+    queue.admit_arrivals()
+  }
+
+  for lane in queue.lanes {
+    for batch in lane.batches.unordered() { queue.delays[batch].add_all(lane.delays) }
+  }
+
+  Served { schedule: queue.schedule, delays: queue.delays }
 }
 
 fn Queue.is_empty(self) -> Bool { @lanes.is_empty() and @arrivals.is_empty() }
@@ -48,35 +62,64 @@ fn Queue.next_arrival(self) -> Tick? {
   @arrivals.last().map(batch => @schedule.tick_at(@schedule.batches[batch].ready))
 }
 
+fn Queue.speed_limit(self, batch: Size) -> Limit {
+  @schedule.carrier.pace.tighter_limit(@schedule.batches[batch].parts)
+}
+
 fn Queue.admit_arrivals(edit self) {
   while @next_arrival() is some(tick) and tick <= @schedule.now {
     batch = @arrivals.pop() else panic("there's a next arrival")
-    found = @lanes.find_where(
-      lane => share_a_lane(@schedule.batches[lane.first()], @schedule.batches[batch])
-    )
-    match found {
-      some(index) => @lanes[index].batches.push(batch, is_ahead)
-      none => @lanes.push(Lane { batches: Heap.of([batch], is_ahead) })
+    if tick < @schedule.now {
+      run = @schedule.runs.last() else panic("only a message that's under way delays an arrival")
+      @delays[batch].add(:queue(@speed_limit(run.batch)), @schedule.now - tick)
     }
+
+    @join_lane(batch)
   }
+}
+
+fn Queue.join_lane(edit self, batch: Size) {
+  batches = @schedule.batches[..]
+  index = @lanes.find_where(lane => share_a_lane(batches[lane.first()], batches[batch]))
+    else return @lanes.push(Lane { batches: Heap.of([batch], is_ahead) })
+  @lanes[index].batches.push(batch, is_ahead)
+  @delays[batch].subtract_all(@lanes[index].delays)
 }
 
 // Moves through one period of constant rate, in which one batch sends or the carrier is idle.
 fn Queue.advance(edit self) {
-  var until = @next_arrival() else Tick.max_value()
-  var chosen: Size? = none
-  for index, lane in @lanes {
+  from = @schedule.now
+  var until = @next_arrival() else @schedule.tick_at(@schedule.horizon)
+  for edit lane in @lanes {
     outlook = @schedule.outlook(lane.first())
     until = min(until, outlook.until)
-    if outlook.obstacle is not none { continue }
-    if chosen is some(other) and is_ahead(@lanes[other].first(), lane.first()) { continue }
-    chosen = index
+    lane.obstacle = outlook.obstacle
   }
 
-  index = chosen else return @schedule.wait(until)
+  chosen = @lanes.find_min_by(lane => (lane.obstacle is not none, lane.first()))
+  if chosen is some(index) and @lanes[index].obstacle is none { return @send(index, until) }
+
+  @schedule.wait(until)
+  for edit lane in @lanes {
+    lane.delays.add(lane.obstacle else panic("no lane is able to send"), until - from)
+  }
+}
+
+fn Queue.send(edit self, index: Size, until: Tick) {
   batch = @lanes[index].first()
+  from = @schedule.now
   @schedule.send(batch, until)
+
+  elapsed = @schedule.now - from
+  limit = @speed_limit(batch)
+  for edit lane in @lanes { lane.delays.add(lane.obstacle else :queue(limit), elapsed) }
+
+  // The rest of its lane was queuing, but this batch was sending.
+  @delays[batch].add(:queue(limit), -elapsed)
+  @delays[batch].add(:limit(limit), elapsed)
+
   if @schedule.waiting[batch] == 0 {
+    @delays[batch].add_all(@lanes[index].delays)
     @lanes[index].batches.pop(is_ahead)
     if @lanes[index].batches.is_empty() { _ = @lanes.swap_remove(index) }
   }

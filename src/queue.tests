@@ -1,4 +1,4 @@
-import ./carrier { Limit, Pace, Per, Quota, Unit }
+import ./carrier { Pace, Per, Quota, Unit }
 import ./helpers { at, clock_in, hours_in }
 import ./model
 
@@ -73,7 +73,7 @@ fn Drawn.world(self, scale: Int) -> model.World {
     groups: @groups.map(group => model.Group {
       messages: Int(group.messages) * scale,
       parts: group.parts,
-      ready: start + group.delay,
+      ready: start + max(group.delay, 0),
       zone_name: group.place.zone_name,
       open_minutes: List.filled_by(1440, minute => group.hours.is_open(minute)),
     }),
@@ -82,7 +82,7 @@ fn Drawn.world(self, scale: Int) -> model.World {
   }
 }
 
-fn Drawn.serve(self, world: model.World) -> Schedule {
+fn Drawn.serve(self, world: model.World) -> Served {
   clock = clock_in(world.zone_name)
   quotas = world.caps.map(cap => Quota {
     limit: Limit {
@@ -118,17 +118,40 @@ fn Schedule.each_message(self) -> List<model.Message> {
   }))
 }
 
-fn expect_agreement(drawn: Drawn, scale: Int) {
-  world = drawn.world(scale)
-  expect drawn.serve(world).each_message() == model.run(world)
+fn reason_for(cause: Cause) -> model.Reason {
+  match cause {
+    :quiet_hours => :quiet
+    :limit(limit) => :limit(limit.max, limit.unit == :parts, limit.per.seconds)
+    :queue(limit) => :behind(limit.max, limit.unit == :parts)
+  }
 }
 
-test "every message leaves when the model sends it" (drawn: Drawn) {
+fn expect_agreement(drawn: Drawn, scale: Int) {
+  world = drawn.world(scale)
+  served = drawn.serve(world)
+  expected = model.run(world)
+  expect served.schedule.each_message() == expected.sent
+
+  // The program looks for causes once in each period of constant rate. So it doesn't see the moment
+  // when shorter messages leave too little of a quota of parts for a longer one.
+  sees_every_cause = not world.caps.any(cap => cap.counts_parts)
+    or world.groups.all(group => group.parts == world.groups[0].parts)
+  for index, delays in served.delays {
+    beats = Map.of(
+      delays.longest_first(),
+      ((cause, ticks)) => (reason_for(cause), served.schedule.beats(ticks)),
+    )
+    expect beats.values().sum() == expected.delays[index].values().sum()
+    if sees_every_cause { expect beats == expected.delays[index] }
+  }
+}
+
+test "every message leaves when the model sends it, and waits for the same reasons" (drawn: Drawn) {
   set_time_limit(120s)
   expect_agreement(drawn, 1)
 }
 
-test "so does every message of campaigns that take many hours" {
+test "the model also agrees about campaigns that take many hours" {
   set_time_limit(120s)
   expect_agreement(
     Drawn {

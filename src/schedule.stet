@@ -1,6 +1,7 @@
 // One carrier's schedule. It can only grow by `send`, which keeps to the limits and the sending
 // hours, so no choice of who goes next can break them.
-import ./carrier { Carrier, Count, Limit, Parts, Quota, Slot, Tick }
+import ./carrier { Carrier, Count, Parts, Quota, Slot, Tick }
+import ./delays { Cause }
 import ./sending_hours { SendingHours }
 
 // Messages that are alike in size and sending hours, and go through the same carrier. They join
@@ -13,9 +14,6 @@ pub data Run { batch: Size, messages: Count, parts: Parts, from: Tick, slot: Slo
 
 pub fn Run.end(self) -> Tick { @from + i128(@messages) * @slot }
 
-// What keeps a message waiting.
-pub type Cause = quiet_hours | limit(Limit)
-
 // What a batch may do from now on. The answer can change at `until`, or when anything is sent.
 pub data Outlook { room: Count, obstacle: Cause?, until: Tick }
 
@@ -25,7 +23,7 @@ pub type Schedule {
   pub readonly runs: List<Run>,
   pub readonly waiting: List<Count>,  // For each batch, the messages that aren't in a run.
   pub readonly now: Tick,
-  horizon: Int,                // Nothing is scheduled from this second on.
+  pub readonly horizon: Int,   // Nothing is scheduled from this second on.
   spent: List<Map<Int, Int>>,  // For each quota, what the runs use of it in each period.
 }
 
@@ -56,8 +54,6 @@ fn Schedule.current_second(self) -> Int { Int(@now / @carrier.pace.ticks_per_sec
 pub fn Schedule.rounded_up(self, ticks: Tick) -> Int {
   Int((ticks + @tick_at(1) - 1).floor_div(@tick_at(1)))
 }
-
-pub fn Schedule.is_over(self) -> Bool { @now >= @tick_at(@horizon) }
 
 // Returns how many of a batch's messages could leave back to back, starting now. A message only
 // starts if all of it fits before the sending hours close, and inside one period of each quota.
