@@ -1,11 +1,17 @@
 // Runs every carrier's queue, and gathers the results for each campaign.
+import ./delays { Cause }
 import ./plan { Campaign, Plan }
-import ./queue
-import ./schedule { Batch, Schedule }
+import ./queue { Served }
+import ./schedule { Batch }
 import ./tally { Tally }
 
-// `last_sent` is the second by which its last scheduled message has left.
-pub data Outcome { tally: Tally, last_sent: Int }
+// Where the time went for one batch, longest first, in seconds that are each rounded up. `carrier`
+// is a position in the plan.
+pub data Holdup { carrier: Size, delays: List<(Cause, Int)> }
+
+// `last_sent` is the second by which its last scheduled message has left. `holdup` is about the
+// batch that's furthest behind, and is none if the campaign has no messages.
+pub data Outcome { tally: Tally, last_sent: Int, holdup: Holdup? }
 
 // Returns none if the campaign isn't finished when the forecast ends.
 pub fn Outcome.finish(self) -> Int? {
@@ -30,27 +36,54 @@ pub data Forecast { outcomes: List<Outcome> }
 data Lineup { batches: List<Batch> = [], owners: List<Size> = [] }
 
 pub fn predict(plan: Plan) -> Forecast {
-  var outcomes = plan.campaigns.map(campaign => Outcome {
-    tally: Tally.zero(),
-    last_sent: max(campaign.start, plan.start),
-  })
-
+  var by_campaign = List.filled(plan.campaigns.size, List<Outcome>())
   for index, lineup in line_up(plan) {
-    schedule = queue.serve(plan.carriers[index], lineup.batches, plan.start, plan.horizon).schedule
-    deadlines =
-      lineup.owners.map(owner => schedule.tick_at(plan.campaigns[owner].deadline else plan.horizon))
-    for batch, counted in tally.count(schedule, deadlines) {
-      edit outcome = outcomes[lineup.owners[batch]]
-      outcome.tally = outcome.tally.plus(counted)
-    }
-
-    for run in schedule.runs {
-      edit outcome = outcomes[lineup.owners[run.batch]]
-      outcome.last_sent = max(outcome.last_sent, schedule.rounded_up(run.end()))
+    served = queue.serve(plan.carriers[index], lineup.batches, plan.start, plan.horizon)
+    deadlines = lineup.owners.map(owner => plan.campaigns[owner].deadline else plan.horizon)
+    for batch, outcome in batch_outcomes(served, index, deadlines) {
+      by_campaign[lineup.owners[batch]].push(outcome)
     }
   }
 
-  Forecast { outcomes }
+  Forecast {
+    outcomes: List.filled_by(
+      plan.campaigns.size,
+      index => combine(by_campaign[index], max(plan.campaigns[index].start, plan.start)),
+    ),
+  }
+}
+
+// Returns the outcome that each batch would have as a campaign of its own.
+fn batch_outcomes(served: Served, carrier: Size, deadlines: [Int]) -> List<Outcome> {
+  schedule = served.schedule
+  var outcomes = List<Outcome>()
+  for batch, counted in tally.count(schedule, deadlines.map(second => schedule.tick_at(second))) {
+    delays = served.delays[batch].longest_first()
+      .map(((cause, ticks)) => (cause, schedule.rounded_up(ticks)))
+    outcomes.push(Outcome {
+      tally: counted,
+      last_sent: schedule.batches[batch].ready,
+      holdup: if delays.is_empty() { none } else { Holdup { carrier, delays } },
+    })
+  }
+
+  for run in schedule.runs {
+    outcomes[run.batch].last_sent = schedule.rounded_up(run.end())
+  }
+
+  outcomes
+}
+
+fn combine(batches: [Outcome], start: Int) -> Outcome {
+  var total = Tally.zero()
+  for batch in batches { total = total.plus(batch.tally) }
+
+  slowest = batches.max_by(batch => (batch.tally.waiting, batch.last_sent))
+  Outcome {
+    tally: total,
+    last_sent: batches.map(batch => batch.last_sent).max() else start,
+    holdup: slowest?.holdup,
+  }
 }
 
 fn line_up(plan: Plan) -> List<Lineup> {

@@ -1,3 +1,4 @@
+import ./carrier { Limit }
 import ./helpers { at, plan_json }
 import ./plan
 
@@ -70,4 +71,34 @@ test "a message that's larger than a quota waits forever, and holds nobody up" {
 
 test "a campaign with no recipients finishes as it starts" {
   expect finishes([campaign("A", 1, 0, `"start": "2027-01-08 22:00",`)]) == [january("08T22:00:00")]
+}
+
+fn main_cause(outcome: Outcome) -> Cause? { outcome.holdup.map(holdup => holdup.delays[0].0) }
+
+const speed = Limit { max: 10, unit: :parts, per: :second }
+
+test "a small campaign behind a large one is held back by the queue" {
+  expect outcomes([campaign("A", 1, 600), campaign("B", 1, 10)]).map(main_cause)
+    == [Cause.limit(speed), Cause.queue(speed)].map(cause => some(cause))
+}
+
+test "a used-up limit is to blame even during quiet hours, and the daily one before the hourly" {
+  quotas =
+    `{"max": 100, "unit": "parts", "per": "hour"}, {"max": 100, "unit": "parts", "per": "day"},`
+  expect outcomes([campaign("A", 1, 110)], quotas)[0].holdup?.delays == [
+    (Cause.quiet_hours, 7 * 3600),
+    (:limit(Limit { max: 100, unit: :parts, per: :day }), 7 * 3600 - 10),
+    (:limit(speed), 11),
+  ]
+}
+
+test "the holdup is about the recipients who are reached last, or never" {
+  both = `{"name": "A", "parts": 3, "recipients": [`
+    + `{"carrier": "Safaricom", "count": 1}, {"carrier": "Airtel", "count": 60}]}`
+  expect outcomes([both])[0].holdup?.carrier == 1
+  expect outcomes([both], `{"max": 2, "unit": "parts", "per": "hour"},`)[0].holdup?.carrier == 0
+}
+
+test "a group with no recipients isn't the holdup" {
+  expect main_cause(outcomes([campaign("A", 1, 0)])[0]) is none
 }

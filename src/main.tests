@@ -18,11 +18,18 @@ test "the example" with scenarios {
       Messages      145,000 of 1 part each
       Finishes      Fri 2027-01-08 17:10:00 EAT
       Deadline      Fri 2027-01-08 19:00:00 EAT, with 145,000 sent and 0 left
+      Held back by  Safaricom's limit of 200 parts a second
+      Time spent    0:10:00 sending at 200 parts a second
 
     School fees: late
       Messages      350,000 of 3 parts each
       Finishes      Sat 2027-01-09 08:10:00 EAT
       Deadline      Sat 2027-01-09 08:00:00 EAT, with 310,000 sent and 40,000 left
+      Held back by  quiet hours, for recipients on Safaricom
+      Time spent    12:00:00 waiting for quiet hours to end
+                     1:45:00 waiting on the limit of 300,000 parts an hour
+                     1:15:00 sending at 200 parts a second
+                     0:10:00 queuing behind others at 200 parts a second
 
     """
   with_tool(() => {
@@ -40,6 +47,10 @@ test "a campaign that doesn't finish, with a control character in its name" with
     Slow\u{fffd}: no deadline
       Messages      5,000 of 1 part each
       Finishes      not by Sun 2028-01-09 17:00:00 EAT, with 3,670 sent and 1,330 left
+      Held back by  Safaricom's limit of 10 messages a day
+      Time spent    6221:53:53 waiting on the limit of 10 messages a day
+                    2562:00:00 waiting for quiet hours to end
+                       0:06:07 sending at 10 parts a second
 
     """
   with_tool(() => {

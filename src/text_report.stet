@@ -1,7 +1,10 @@
 // Writes a forecast for a person to read. Times are in the plan's zone.
 import printf
-import ./forecast { Forecast, Outcome }
+import ./carrier { Limit }
+import ./delays { Cause }
+import ./forecast { Forecast, Holdup, Outcome }
 import ./plan { Campaign, Plan }
+import ./wall_clock { hour, minute }
 
 pub fn write(plan: Plan, forecast: Forecast) -> Text {
   var blocks = List<Text>()
@@ -31,7 +34,34 @@ fn describe(plan: Plan, campaign: Campaign, outcome: Outcome) -> Text {
     )
   }
 
+  if outcome.holdup is some(holdup) { block += describe_holdup(plan, holdup) }
   block
+}
+
+fn describe_holdup(plan: Plan, holdup: Holdup) -> Text {
+  name = printf.replace_control_chars(plan.carriers[holdup.carrier].name)
+  (main_cause, longest) = holdup.delays[0]
+  var rows = row("Held back by", match main_cause {
+    :quiet_hours => "quiet hours, for recipients on {name}"
+    :limit(limit) => "{name}'s limit of {show_limit(limit)}"
+    :queue(limit) => "the queue for {name}'s limit of {show_limit(limit)}"
+  })
+
+  for index, (cause, seconds) in holdup.delays {
+    duration = show_duration(seconds).pad_start(show_duration(longest).size)
+    rows += row(if index == 0 { "Time spent" } else { "" }, "{duration} {activity(cause)}")
+  }
+
+  rows
+}
+
+fn activity(cause: Cause) -> Text {
+  match cause {
+    :quiet_hours => "waiting for quiet hours to end"
+    :limit(limit) if limit.per == :second => "sending at {show_limit(limit)}"
+    :limit(limit) => "waiting on the limit of {show_limit(limit)}"
+    :queue(limit) => "queuing behind others at {show_limit(limit)}"
+  }
 }
 
 fn row(label: Str, value: Str) -> Text { "  {label.pad_end(14)}{value}\n" }
@@ -42,4 +72,13 @@ fn progress(sent: Int, left: Int) -> Text {
 
 fn show_time(plan: Plan, second: Int) -> Text {
   plan.zone.format("%a %F %T %Z", Moment.from_seconds(second))
+}
+
+fn show_duration(seconds: Int) -> Text {
+  "{seconds / hour}:{(seconds % hour / minute).zero_pad(2)}:{(seconds % minute).zero_pad(2)}"
+}
+
+fn show_limit(limit: Limit) -> Text {
+  noun = if limit.max == 1 { limit.unit.noun } else { limit.unit.name }
+  "{limit.max.with_commas()} {noun} {limit.per.phrase}"
 }
