@@ -33,6 +33,7 @@ pub data Limit { max: PositiveCount, unit: Unit, per: Per }
 
 pub Unit is Json
 pub Per is Json
+pub Limit is Json
 
 // How much of a limit one message uses.
 pub fn Unit.cost(self, parts: Parts) -> Parts {

@@ -1,13 +1,17 @@
-// finish-times [PLAN]
+// finish-times [--json] [PLAN]
 import cli
 import io
 import system
 import ./forecast
+import ./json_report
 import ./plan
 import ./text_report
 
 // Predicts when bulk text campaigns will finish. PLAN is a JSON file, or standard input by default.
-data Options { file: cli.FileOrDash? }
+data Options {
+  file: cli.FileOrDash?,
+  json: Bool,  // print JSON
+}
 
 Options is cli.Cli { file as "PLAN" }
 
@@ -22,7 +26,13 @@ fn main() -> u8 {
   }
 
   given = plan.read(source) catch e { return report_error(1, "{e.path}: {e.reason}") }
-  report = text_report.write(given, forecast.predict(given))
+  predicted = forecast.predict(given)
+  report = if options.json {
+    json_report.write(given, predicted)
+  } else {
+    text_report.write(given, predicted)
+  }
+
   io.with_stdout(add => add(report)) catch e {
     return report_error(3, "the output is incomplete: {e.text()}")
   }

@@ -1,4 +1,5 @@
 // These tests run the real main on a simulated machine.
+import json
 import tasks
 import server/scenarios { CommandResult, run_command, start_command }
 import ./helpers { plan_json }
@@ -55,6 +56,13 @@ test "a campaign that doesn't finish, with a control character in its name" with
     """
   with_tool(() => {
     expect run_command("", input: input) == CommandResult { stdout: expected }
+  })
+}
+
+test "the example as JSON" with scenarios {
+  with_tool(() => {
+    report = json.parse(run_command("--json plan.json").stdout)
+    expect report.at("campaigns").item(1).at("deadline").at("left").int() == 40_000
   })
 }
 

@@ -1,0 +1,80 @@
+// Writes a forecast for a program to read. Times have the plan's zone's offset.
+import json { Json }
+import ./carrier { Limit }
+import ./delays { Cause }
+import ./forecast { Forecast, Outcome, Status }
+import ./plan { Campaign, Plan }
+
+data Report { forecast_until: Text, campaigns: List<CampaignReport> }
+
+data CampaignReport {
+  name: Text,
+  status: Text,
+  parts_each: Int,
+  submitted: Int,
+  sent: Int,
+  waiting: Int,
+  finishes: Text?,
+  deadline: DeadlineReport?,
+  held_back_by: DelayReport?,
+  time_spent: List<DelayReport>,
+}
+
+data DeadlineReport { at: Text, sent: Int, left: Int }
+data DelayReport { cause: Text, carrier: Text, limit: Limit?, seconds: Int }
+
+Report is Json
+CampaignReport is Json { writes_null = true }
+DelayReport is Json { writes_null = true }
+
+pub fn write(plan: Plan, forecast: Forecast) -> Text {
+  report = Report {
+    forecast_until: show_time(plan, plan.horizon),
+    campaigns: List.filled_by(
+      plan.campaigns.size,
+      index => describe(plan, plan.campaigns[index], forecast.outcomes[index]),
+    ),
+  }
+
+  json.pretty(json.encode(report)) + "\n"
+}
+
+fn describe(plan: Plan, campaign: Campaign, outcome: Outcome) -> CampaignReport {
+  tally = outcome.tally
+  var time_spent = List<DelayReport>()
+  if outcome.holdup is some(holdup) {
+    carrier = plan.carriers[holdup.carrier].name
+    for (cause, seconds) in holdup.delays {
+      time_spent.push(describe_delay(cause, carrier, seconds))
+    }
+  }
+
+  CampaignReport {
+    name: campaign.name,
+    status: outcome.status(campaign).name,
+    parts_each: campaign.parts,
+    submitted: tally.submitted,
+    sent: tally.sent(),
+    waiting: tally.waiting,
+    finishes: outcome.finish().map(second => show_time(plan, second)),
+    deadline: campaign.deadline.map(second => DeadlineReport {
+      at: show_time(plan, second),
+      sent: tally.in_time,
+      left: tally.left_at_deadline(),
+    }),
+    held_back_by: time_spent.first(),
+    time_spent,
+  }
+}
+
+fn describe_delay(cause: Cause, carrier: Str, seconds: Int) -> DelayReport {
+  match cause {
+    :quiet_hours => DelayReport { cause: "quiet_hours", carrier, limit: none, seconds }
+    :limit(limit) => DelayReport { cause: "limit", carrier, limit, seconds }
+    :queue(limit) => DelayReport { cause: "queue", carrier, limit, seconds }
+  }
+}
+
+fn show_time(plan: Plan, second: Int) -> Text {
+  plan.zone.format("%FT%T%:z", Moment.from_seconds(second))
+}

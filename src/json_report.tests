@@ -1,0 +1,35 @@
+import ./forecast { predict }
+import ./helpers { plan_json }
+import ./plan
+
+// Returns the report without its spaces and line breaks.
+fn compact_report(campaign: Str) -> Text {
+  limits = `{"max": 1, "unit": "parts", "per": "second"}, {"max": 4, "unit": "parts", "per": "day"}`
+  given = plan.read(plan_json(limits, campaign))
+  write(given, predict(given)).words().list().join("")
+}
+
+test "a late campaign" {
+  quiet = `{"cause":"quiet_hours","carrier":"Safaricom","limit":null,"seconds":25200}`
+  expect compact_report(
+    `{"name": "A", "parts": 2, "deadline": "2027-01-09 07:00", "recipients": [{"carrier": "Safaricom", "count": 3}]}`
+  )
+    == `{"forecast_until":"2028-01-10T07:00:00+03:00","campaigns":[{"name":"A","status":"late",`
+      + `"parts_each":2,"submitted":3,"sent":3,"waiting":0,"finishes":"2027-01-09T07:00:02+03:00",`
+      + `"deadline":{"at":"2027-01-09T07:00:00+03:00","sent":2,"left":1},`
+      + `"held_back_by":`
+      + quiet
+      + `,"time_spent":[`
+      + quiet
+      + `,{"cause":"limit","carrier":"Safaricom","limit":{"max":4,"unit":"parts","per":"day"},"seconds":25196}`
+      + `,{"cause":"limit","carrier":"Safaricom","limit":{"max":1,"unit":"parts","per":"second"},"seconds":6}]}]}`
+}
+
+test "a campaign that has no deadline, and doesn't finish" {
+  expect compact_report(
+    `{"name": "A", "parts": 5, "recipients": [{"carrier": "Safaricom", "count": 3}]}`
+  )
+    .contains(
+      `"status":"no_deadline","parts_each":5,"submitted":3,"sent":0,"waiting":3,"finishes":null,"deadline":null`
+    )
+}
