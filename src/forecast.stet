@@ -1,8 +1,9 @@
 // Runs every carrier's queue, and gathers the results for each campaign.
+import ./carrier { Limit }
 import ./delays { Cause }
 import ./plan { Campaign, Plan }
 import ./queue { Served }
-import ./schedule { Batch }
+import ./schedule { Batch, Schedule }
 import ./tally { Tally }
 
 // Where the time went for one batch, longest first, in seconds that are each rounded up. `carrier`
@@ -29,23 +30,31 @@ pub fn Outcome.status(self, campaign: Campaign) -> Status {
   if @tally.left_at_deadline() == 0 { :on_time } else { :late }
 }
 
-// The outcomes are in the same order as the plan's campaigns.
-pub data Forecast { outcomes: List<Outcome> }
+// One batch sends without a pause, at the speed of `limit`. The times are rounded outward to whole
+// seconds, and `carrier` and `campaign` are positions in the plan.
+pub data Sending { from: Int, to: Int, carrier: Size, campaign: Size, messages: Int, limit: Limit }
+
+// The outcomes are in the same order as the plan's campaigns, and the schedule is in order of time.
+pub data Forecast { outcomes: List<Outcome>, schedule: List<Sending> }
 
 // A carrier's batches in queue order, and the position of the campaign that each belongs to.
 data Lineup { batches: List<Batch> = [], owners: List<Size> = [] }
 
 pub fn predict(plan: Plan) -> Forecast {
   var by_campaign = List.filled(plan.campaigns.size, List<Outcome>())
+  var schedule = List<Sending>()
   for index, lineup in line_up(plan) {
     served = queue.serve(plan.carriers[index], lineup.batches, plan.start, plan.horizon)
+    schedule.append(list_sending(served.schedule, index, lineup.owners))
     deadlines = lineup.owners.map(owner => plan.campaigns[owner].deadline else plan.horizon)
     for batch, outcome in batch_outcomes(served, index, deadlines) {
       by_campaign[lineup.owners[batch]].push(outcome)
     }
   }
 
+  schedule.sort_by_int(sending => sending.from)
   Forecast {
+    schedule,
     outcomes: List.filled_by(
       plan.campaigns.size,
       index => combine(by_campaign[index], max(plan.campaigns[index].start, plan.start)),
@@ -84,6 +93,33 @@ fn combine(batches: [Outcome], start: Int) -> Outcome {
     last_sent: batches.map(batch => batch.last_sent).max() else start,
     holdup: slowest?.holdup,
   }
+}
+
+// Joins the runs that were only split because something changed for another batch.
+fn list_sending(schedule: Schedule, carrier: Size, owners: [Size]) -> List<Sending> {
+  var listed = List<Sending>()
+  for index, run in schedule.runs {
+    to = schedule.rounded_up(run.end())
+    if schedule.runs.get(index - 1) is some(before)
+        and before.batch == run.batch
+        and before.end() == run.from {
+      edit last = listed[listed.size - 1]
+      last.to = to
+      last.messages += run.messages
+      continue
+    }
+
+    listed.push(Sending {
+      from: schedule.rounded_down(run.from),
+      to,
+      carrier,
+      campaign: owners[run.batch],
+      messages: run.messages,
+      limit: schedule.carrier.pace.tighter_limit(run.parts),
+    })
+  }
+
+  listed
 }
 
 fn line_up(plan: Plan) -> List<Lineup> {

@@ -102,3 +102,11 @@ test "the holdup is about the recipients who are reached last, or never" {
 test "a group with no recipients isn't the holdup" {
   expect main_cause(outcomes([campaign("A", 1, 0)])[0]) is none
 }
+
+test "the schedule only has a new period when the sending changes" {
+  campaigns = [campaign("A", 3, 101), campaign("B", 1, 10, `"start": "2027-01-08 17:00:10",`)]
+  given = plan.read(plan_json(ten_parts, campaigns.join(",")))
+  expect predict(given).schedule
+      .map(sending => (sending.from - given.start, sending.to - given.start, sending.messages))
+    == [(0, 31, 101), (30, 32, 10)]
+}

@@ -2,10 +2,14 @@
 import json { Json }
 import ./carrier { Limit }
 import ./delays { Cause }
-import ./forecast { Forecast, Outcome, Status }
+import ./forecast { Forecast, Outcome, Sending, Status }
 import ./plan { Campaign, Plan }
 
-data Report { forecast_until: Text, campaigns: List<CampaignReport> }
+data Report {
+  forecast_until: Text,
+  campaigns: List<CampaignReport>,
+  schedule: List<SendingReport>?,
+}
 
 data CampaignReport {
   name: Text,
@@ -23,17 +27,31 @@ data CampaignReport {
 data DeadlineReport { at: Text, sent: Int, left: Int }
 data DelayReport { cause: Text, carrier: Text, limit: Limit?, seconds: Int }
 
+data SendingReport {
+  from: Text,
+  to: Text,
+  carrier: Text,
+  campaign: Text,
+  messages: Int,
+  rate: Limit,
+}
+
 Report is Json
 CampaignReport is Json { writes_null = true }
 DelayReport is Json { writes_null = true }
 
-pub fn write(plan: Plan, forecast: Forecast) -> Text {
+pub fn write(plan: Plan, forecast: Forecast, with_schedule: Bool) -> Text {
   report = Report {
     forecast_until: show_time(plan, plan.horizon),
     campaigns: List.filled_by(
       plan.campaigns.size,
       index => describe(plan, plan.campaigns[index], forecast.outcomes[index]),
     ),
+    schedule: if with_schedule {
+      forecast.schedule.map(sending => describe_sending(plan, sending))
+    } else {
+      none
+    },
   }
 
   json.pretty(json.encode(report)) + "\n"
@@ -72,6 +90,17 @@ fn describe_delay(cause: Cause, carrier: Str, seconds: Int) -> DelayReport {
     :quiet_hours => DelayReport { cause: "quiet_hours", carrier, limit: none, seconds }
     :limit(limit) => DelayReport { cause: "limit", carrier, limit, seconds }
     :queue(limit) => DelayReport { cause: "queue", carrier, limit, seconds }
+  }
+}
+
+fn describe_sending(plan: Plan, sending: Sending) -> SendingReport {
+  SendingReport {
+    from: show_time(plan, sending.from),
+    to: show_time(plan, sending.to),
+    carrier: plan.carriers[sending.carrier].name,
+    campaign: plan.campaigns[sending.campaign].name,
+    messages: sending.messages,
+    rate: sending.limit,
   }
 }
 

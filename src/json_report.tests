@@ -6,7 +6,7 @@ import ./plan
 fn compact_report(campaign: Str) -> Text {
   limits = `{"max": 1, "unit": "parts", "per": "second"}, {"max": 4, "unit": "parts", "per": "day"}`
   given = plan.read(plan_json(limits, campaign))
-  write(given, predict(given)).words().list().join("")
+  write(given, predict(given), false).words().list().join("")
 }
 
 test "a late campaign" {

@@ -1,4 +1,4 @@
-// finish-times [--json] [PLAN]
+// finish-times [--json] [--schedule] [PLAN]
 import cli
 import io
 import system
@@ -10,7 +10,8 @@ import ./text_report
 // Predicts when bulk text campaigns will finish. PLAN is a JSON file, or standard input by default.
 data Options {
   file: cli.FileOrDash?,
-  json: Bool,  // print JSON
+  json: Bool,      // print JSON
+  schedule: Bool,  // also list each period of sending
 }
 
 Options is cli.Cli { file as "PLAN" }
@@ -28,9 +29,9 @@ fn main() -> u8 {
   given = plan.read(source) catch e { return report_error(1, "{e.path}: {e.reason}") }
   predicted = forecast.predict(given)
   report = if options.json {
-    json_report.write(given, predicted)
+    json_report.write(given, predicted, options.schedule)
   } else {
-    text_report.write(given, predicted)
+    text_report.write(given, predicted, options.schedule)
   }
 
   io.with_stdout(add => add(report)) catch e {

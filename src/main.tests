@@ -66,6 +66,27 @@ test "the example as JSON" with scenarios {
   })
 }
 
+test "the example's schedule" with scenarios {
+  expected = """
+    From                         To                           Carrier    Campaign       Messages  Rate
+    Fri 2027-01-08 17:00:00 EAT  Fri 2027-01-08 17:10:00 EAT  Safaricom  Clinic visits   120,000  200 parts a second
+    Fri 2027-01-08 17:00:00 EAT  Fri 2027-01-08 17:08:20 EAT  Airtel     Clinic visits    25,000  50 messages a second
+    Fri 2027-01-08 17:08:20 EAT  Fri 2027-01-08 17:20:00 EAT  Airtel     School fees      35,000  50 messages a second
+    Fri 2027-01-08 17:10:00 EAT  Fri 2027-01-08 17:25:00 EAT  Safaricom  School fees      60,000  200 parts a second
+    Fri 2027-01-08 18:00:00 EAT  Fri 2027-01-08 18:25:00 EAT  Safaricom  School fees     100,000  200 parts a second
+    Sat 2027-01-09 07:00:00 EAT  Sat 2027-01-09 07:25:00 EAT  Safaricom  School fees     100,000  200 parts a second
+    Sat 2027-01-09 07:00:00 EAT  Sat 2027-01-09 07:05:00 EAT  Airtel     School fees      15,000  50 messages a second
+    Sat 2027-01-09 08:00:00 EAT  Sat 2027-01-09 08:10:00 EAT  Safaricom  School fees      40,000  200 parts a second
+
+    """
+  with_tool(() => {
+    expect run_command("--schedule plan.json").stdout
+      == run_command("plan.json").stdout + "\n" + expected
+    report = json.parse(run_command("--schedule --json plan.json").stdout)
+    expect report.at("schedule").item(7).at("to").text() == "2027-01-09T08:10:00+03:00"
+  })
+}
+
 test "a plan with no campaigns" with scenarios {
   with_tool(() => {
     expect run_command("", input: plan_json(ten_parts, ""))
@@ -95,7 +116,7 @@ test "damaged input is refused or forecast, without a crash or a hang" (
   if new_byte is some(byte) { input[index] = byte } else { input.truncate(index) }
   _ = tasks.isolated(limits: tasks.Limits { cpu: :total(1s), memory: 1 << 28 }, () => {
     given = plan.read(input) catch _ { return 0 }
-    text_report.write(given, forecast.predict(given)).size
+    text_report.write(given, forecast.predict(given), true).size
   })
 }
 

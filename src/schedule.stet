@@ -48,18 +48,15 @@ pub fn Schedule.new(
 
 pub fn Schedule.tick_at(self, second: Int) -> Tick { @carrier.pace.ticks_per_second() * second }
 
-fn Schedule.current_second(self) -> Int { Int(@now / @carrier.pace.ticks_per_second()) }
-
-// Converts ticks to whole seconds.
-pub fn Schedule.rounded_up(self, ticks: Tick) -> Int {
-  Int((ticks + @tick_at(1) - 1).floor_div(@tick_at(1)))
-}
+// These convert ticks to whole seconds.
+pub fn Schedule.rounded_down(self, ticks: Tick) -> Int { Int(ticks.floor_div(@tick_at(1))) }
+pub fn Schedule.rounded_up(self, ticks: Tick) -> Int { @rounded_down(ticks + @tick_at(1) - 1) }
 
 // Returns how many of a batch's messages could leave back to back, starting now. A message only
 // starts if all of it fits before the sending hours close, and inside one period of each quota.
 pub fn Schedule.outlook(self, batch: Size) -> Outlook {
   parts = @batches[batch].parts
-  second = @current_second()
+  second = @rounded_down(@now)
   var room = @waiting[batch], edge = @horizon
   var cause_at_edge = Cause.limit(@carrier.pace.tighter_limit(parts))
 
@@ -102,7 +99,7 @@ pub fn Schedule.send(edit self, batch: Size, until: Tick) {
   messages = Count(min(i128(@outlook(batch).room), (until - @now - 1) / slot + 1))
   if messages == 0 { return }
 
-  second = @current_second()
+  second = @rounded_down(@now)
   for index, quota in @carrier.quotas {
     period = @carrier.clock.period_at(second, quota.limit.per.seconds)
     @spent[index].get_or_insert(period.number, 0) += messages * quota.limit.unit.cost(parts)

@@ -1,15 +1,20 @@
 // Writes a forecast for a person to read. Times are in the plan's zone.
 import printf
+import unicode
 import ./carrier { Limit }
 import ./delays { Cause }
-import ./forecast { Forecast, Holdup, Outcome }
+import ./forecast { Forecast, Holdup, Outcome, Sending }
 import ./plan { Campaign, Plan }
 import ./wall_clock { hour, minute }
 
-pub fn write(plan: Plan, forecast: Forecast) -> Text {
+pub fn write(plan: Plan, forecast: Forecast, with_schedule: Bool) -> Text {
   var blocks = List<Text>()
   for index, campaign in plan.campaigns {
     blocks.push(describe(plan, campaign, forecast.outcomes[index]))
+  }
+
+  if with_schedule and not forecast.schedule.is_empty() {
+    blocks.push(schedule_table(plan, forecast.schedule))
   }
 
   if blocks.is_empty() { "There are no campaigns.\n" } else { blocks.join("\n") }
@@ -62,6 +67,22 @@ fn activity(cause: Cause) -> Text {
     :limit(limit) => "waiting on the limit of {show_limit(limit)}"
     :queue(limit) => "queuing behind others at {show_limit(limit)}"
   }
+}
+
+fn schedule_table(plan: Plan, schedule: [Sending]) -> Text {
+  var rows: List<List<Text>> = [["From", "To", "Carrier", "Campaign", "Messages", "Rate"]]
+  for sending in schedule {
+    rows.push([
+      show_time(plan, sending.from),
+      show_time(plan, sending.to),
+      plan.carriers[sending.carrier].name,
+      plan.campaigns[sending.campaign].name,
+      sending.messages.with_commas(),
+      show_limit(sending.limit),
+    ])
+  }
+
+  unicode.format_table(rows, [:left, :left, :left, :left, :right])
 }
 
 fn row(label: Str, value: Str) -> Text { "  {label.pad_end(14)}{value}\n" }
