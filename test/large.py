@@ -1,0 +1,108 @@
+#!/usr/bin/env python3
+"""Runs large and extreme plans through the built program, and checks the three rules in SPEC.md
+against what it prints."""
+import json
+import os
+import random
+import subprocess
+from collections import Counter
+from datetime import datetime, timedelta
+
+TRILLION = 10**12
+
+
+def forecast(carriers, campaigns, hours="07:00-19:00"):
+    plan = {
+        "time_zone": "Africa/Nairobi",
+        "start": "2027-01-08 17:00",
+        "sending_hours": [hours],
+        "carriers": carriers,
+        "campaigns": campaigns,
+    }
+    command = [os.environ["PROGRAM"], "--json", "--schedule"]
+    printed = subprocess.run(
+        command, input=json.dumps(plan).encode(), stdout=subprocess.PIPE, check=True, timeout=60
+    )
+    return json.loads(printed.stdout)
+
+
+def limit(most, unit, per):
+    return {"max": most, "unit": unit, "per": per}
+
+
+def twenty_thousand_campaigns():
+    draw = random.Random(1)
+    names = ["Safaricom", "Airtel", "Telkom"]
+    limits = [
+        limit(997, "parts", "second"),
+        limit(401, "messages", "second"),
+        limit(2_000_000, "parts", "hour"),
+        limit(7_000_000, "messages", "day"),
+    ]
+    campaigns = [
+        {
+            "name": f"Campaign {number}",
+            "parts": draw.randint(1, 6),
+            "priority": draw.randint(0, 3),
+            "start": str(datetime(2027, 1, 8, 17) + timedelta(seconds=draw.randrange(7 * 86400))),
+            "deadline": "2027-02-01 08:00",
+            "sending_hours": [draw.choice(["07:00-19:00", "08:00-18:00", "06:30-21:00"])],
+            "recipients": [{"carrier": name, "count": draw.randrange(50_000)} for name in names],
+        }
+        for number in range(20_000)
+    ]
+    report = forecast([{"name": name, "limits": limits} for name in names], campaigns)
+
+    by_name = {campaign["name"]: campaign for campaign in campaigns}
+    sent, hourly_parts, daily_messages = Counter(), Counter(), Counter()
+    for period in report["schedule"]:
+        campaign = by_name[period["campaign"]]
+        opens, closes = campaign["sending_hours"][0].split("-")
+        day = period["from"][:10]
+        assert f"{day}T{opens}:00" <= period["from"][:19], period
+        assert period["to"][:19] <= f"{day}T{closes}:00", period
+        sent[period["campaign"]] += period["messages"]
+        daily_messages[period["carrier"], day] += period["messages"]
+
+        # A period that runs into the next hour doesn't say how its parts are divided.
+        last_second = datetime.fromisoformat(period["to"]) - timedelta(seconds=1)
+        if last_second.hour == int(period["from"][11:13]):
+            parts = period["messages"] * campaign["parts"]
+            hourly_parts[period["carrier"], period["from"][:13]] += parts
+
+    assert max(hourly_parts.values()) == 2_000_000
+    assert max(daily_messages.values()) == 7_000_000
+    for given, outcome in zip(campaigns, report["campaigns"], strict=True):
+        submitted = sum(group["count"] for group in given["recipients"])
+        assert outcome["sent"] == sent[given["name"]] == submitted, outcome
+        assert outcome["deadline"]["sent"] + outcome["deadline"]["left"] == submitted, outcome
+
+
+def largest_numbers_at_the_end_of_the_calendar():
+    limits = [limit(TRILLION, "parts", "second"), limit(TRILLION - 1, "messages", "second")]
+    campaign = {
+        "name": "Huge",
+        "parts": 255,
+        "start": "9999-12-31 23:55:44",
+        "recipients": [{"carrier": "Fast", "count": TRILLION, "time_zone": "Europe/London"}],
+    }
+    report = forecast([{"name": "Fast", "limits": limits}], [campaign], "00:00-24:00")
+    assert report["campaigns"][0]["finishes"] == "9999-12-31T23:59:59+03:00", report
+
+
+def a_century_of_hours():
+    limits = [limit(1, "parts", "second"), limit(1, "messages", "hour")]
+    campaign = {
+        "name": "Slow",
+        "parts": 1,
+        "deadline": "2127-01-08 17:00",
+        "recipients": [{"carrier": "Slow", "count": TRILLION}],
+    }
+    report = forecast([{"name": "Slow", "limits": limits}], [campaign], "07:00-09:00")
+    assert report["campaigns"][0]["deadline"]["sent"] == 2 * 36_524
+    assert report["campaigns"][0]["sent"] + report["campaigns"][0]["waiting"] == TRILLION
+
+
+twenty_thousand_campaigns()
+largest_numbers_at_the_end_of_the_calendar()
+a_century_of_hours()
