@@ -26,6 +26,115 @@ pub type Schedule {
   pub readonly horizon: Int,   // Nothing is scheduled from this second on.
   spent: List<Map<Int, Int>>,  // For each quota, what the runs use of it in each period.
 }
+  claim @waiting.size == @batches.size and @spent.size == @carrier.quotas.size
+  claim every run in @runs {
+    run.batch < @batches.size
+      and run.parts == @batches[run.batch].parts
+      and run.slot == @carrier.pace.slot(run.parts)
+  }
+
+  // Sent and waiting messages add up to the number submitted.
+  claim every index, batch in @batches { sent(@runs, index) + @waiting[index] == batch.messages }
+
+  // Runs never overlap.
+  claim every i in 1..@runs.size { end_of(@runs[i - 1]) <= @runs[i].from }
+  claim every run in @runs { end_of(run) <= @now }
+
+  // No run touches a second of its recipients' quiet hours.
+  claim every run in @runs { is_in_hours(@carrier, run, @batches[run.batch].hours) }
+
+  // No hourly or daily limit is exceeded, and no run crosses from one of its periods to the next.
+  claim every quota in @carrier.quotas {
+    every run in @runs { is_in_one_period(@carrier, run, quota) }
+  }
+  claim every quota in @carrier.quotas {
+    every period: Int {
+      earlier_usage(quota, period) + usage(@carrier, @runs, quota, period) <= quota.limit.max
+    }
+  }
+
+  claim every index, quota in @carrier.quotas {
+    every period: Int {
+      (@spent[index].get(period) else 0) == usage(@carrier, @runs, quota, period)
+    }
+  }
+
+pub spec fn sent(runs: [Run], batch: Int) -> Int {
+  runs.sum(run => if run.batch == batch { run.messages } else { 0 })
+}
+
+pub spec fn end_of(run: Run) -> Int { run.from + run.messages * run.slot }
+
+spec fn second_of(carrier: Carrier, tick: Int) -> Int {
+  tick.floor_div(carrier.pace.ticks_per_second())
+}
+
+spec fn is_in_hours(carrier: Carrier, run: Run, hours: SendingHours) -> Bool {
+  every second in second_of(carrier, run.from)..=second_of(carrier, end_of(run) - 1) {
+    hours.allow(second)
+  }
+}
+
+spec fn period_of(carrier: Carrier, quota: Quota, second: Int) -> Int {
+  carrier.clock.period_number(second, quota.limit.per.seconds)
+}
+
+spec fn is_in_one_period(carrier: Carrier, run: Run, quota: Quota) -> Bool {
+  first = second_of(carrier, run.from)
+  every second in first..=second_of(carrier, end_of(run) - 1) {
+    period_of(carrier, quota, second) == period_of(carrier, quota, first)
+  }
+}
+
+// The parts or messages that the runs send in one of a quota's periods.
+spec fn usage(carrier: Carrier, runs: [Run], quota: Quota, period: Int) -> Int {
+  runs.sum(run => if period_of(carrier, quota, second_of(carrier, run.from)) != period {
+    0
+  } else if quota.limit.unit == :parts {
+    run.messages * run.parts
+  } else {
+    run.messages
+  })
+}
+
+spec fn earlier_usage(quota: Quota, period: Int) -> Int {
+  if period == quota.first_period { quota.used } else { 0 }
+}
+
+// Whether a quota has room for this many messages in one period, from the second `first` to just
+// before `end`.
+spec fn Schedule.quota_has_room(
+  self,
+  index: Int,
+  parts: Parts,
+  messages: Int,
+  first: Int,
+  end: Int,
+) -> Bool {
+  require 0 <= index < @carrier.quotas.size
+
+  quota = @carrier.quotas[index]
+  period = period_of(@carrier, quota, first)
+  (every second in first..end { period_of(@carrier, quota, second) == period })
+    and earlier_usage(quota, period)
+        + (@spent[index].get(period) else 0)
+        + messages * quota.limit.unit.cost(parts)
+      <= quota.limit.max
+}
+
+// Whether this many of a batch's messages, sent now, would keep to its hours and to every quota.
+spec fn Schedule.has_room(self, batch: Int, messages: Int) -> Bool {
+  require 0 <= batch < @batches.size
+
+  parts = @batches[batch].parts
+  first = second_of(@carrier, @now)
+  end = second_of(@carrier, @now + messages * @carrier.pace.slot(parts) - 1) + 1
+  messages <= @waiting[batch]
+    and (every second in first..end { @batches[batch].hours.allow(second) })
+    and every index in 0..@carrier.quotas.size {
+      @quota_has_room(index, parts, messages, first, end)
+    }
+}
 
 pub fn Schedule.new(
   take carrier: Carrier,
@@ -34,6 +143,7 @@ pub fn Schedule.new(
   horizon: Int,
 ) -> Schedule {
   require start >= 0
+  claim identical(result.carrier, carrier) and identical(result.batches, batches)
 
   Schedule {
     runs: [],
@@ -55,12 +165,18 @@ pub fn Schedule.rounded_up(self, ticks: Tick) -> Int { @rounded_down(ticks + @ti
 // Returns how many of a batch's messages could leave back to back, starting now. A message only
 // starts if all of it fits before the sending hours close, and inside one period of each quota.
 pub fn Schedule.outlook(self, batch: Size) -> Outlook {
+  require batch < @batches.size
+  claim result.room == 0 or @has_room(batch, result.room)
+
   parts = @batches[batch].parts
   second = @rounded_down(@now)
   var room = @waiting[batch], edge = @horizon
   var cause_at_edge = Cause.limit(@carrier.pace.tighter_limit(parts))
 
   for index, quota in @carrier.quotas {
+    invariant room <= @waiting[batch]
+    invariant every done in 0..index { @quota_has_room(done, parts, room, second, edge) }
+
     period = @carrier.clock.period_at(second, quota.limit.per.seconds)
     left = quota.allowance(period.number) - (@spent[index].get(period.number) else 0)
     affordable = left / quota.limit.unit.cost(parts)
@@ -83,7 +199,15 @@ pub fn Schedule.outlook(self, batch: Size) -> Outlook {
   last_start = @tick_at(edge) - slot
   if @now > last_start { return @held(cause_at_edge, edge) }
   fitting = (last_start - @now) / slot + 1
-  Outlook { room: Count(min(i128(room), fitting)), obstacle: none, until: last_start + 1 }
+  messages = Count(min(i128(room), fitting))
+  prove messages * slot <= fitting * slot
+  prove @now + messages * slot <= edge * @carrier.pace.ticks_per_second()
+  prove second_of(@carrier, @now + messages * slot - 1) < edge
+  prove every index in 0..@carrier.quotas.size {
+    @quota_has_room(index, parts, messages, second, edge)
+  }
+
+  Outlook { room: messages, obstacle: none, until: last_start + 1 }
 }
 
 fn Schedule.held(self, cause: Cause, until_second: Int) -> Outlook {
@@ -96,16 +220,32 @@ pub fn Schedule.send(edit self, batch: Size, until: Tick) {
 
   parts = @batches[batch].parts
   slot = @carrier.pace.slot(parts)
-  messages = Count(min(i128(@outlook(batch).room), (until - @now - 1) / slot + 1))
+  room = @outlook(batch).room
+  messages = Count(min(i128(room), (until - @now - 1) / slot + 1))
   if messages == 0 { return }
 
+  prove messages * slot <= room * slot
+  prove second_of(@carrier, @now + messages * slot - 1)
+    <= second_of(@carrier, @now + room * slot - 1)
+  prove @has_room(batch, messages)
+  run = Run { batch, messages, parts, from: @now, slot }
+  prove is_in_hours(@carrier, run, @batches[batch].hours)
+  prove every quota in @carrier.quotas { is_in_one_period(@carrier, run, quota) }
   second = @rounded_down(@now)
   for index, quota in @carrier.quotas {
+    invariant @spent.size == @carrier.quotas.size
+    invariant every later in index..@spent.size { identical(@spent[later], (old @spent)[later]) }
+    invariant every done in 0..index {
+      every period: Int {
+        (@spent[done].get(period) else 0)
+          == usage(@carrier, @runs + [run], @carrier.quotas[done], period)
+      }
+    }
+
     period = @carrier.clock.period_at(second, quota.limit.per.seconds)
     @spent[index].get_or_insert(period.number, 0) += messages * quota.limit.unit.cost(parts)
   }
 
-  run = Run { batch, messages, parts, from: @now, slot }
   @runs.push(run)
   @waiting[batch] -= messages
   @now = run.end()
