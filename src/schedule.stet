@@ -1,6 +1,8 @@
 // One carrier's schedule. It can only grow by `send`, which keeps to the limits and the sending
 // hours, so no choice of who goes next can break them.
-import ./carrier { Carrier, Count, Parts, Quota, Slot, Tick }
+part per_second
+
+import ./carrier { Carrier, Count, Parts, Quota, Slot, Tick, Unit }
 import ./delays { Cause }
 import ./sending_hours { SendingHours }
 

@@ -1,4 +1,4 @@
-import ./carrier { Limit, Pace, Per, Unit }
+import ./carrier { Limit, Pace, Per }
 import ./helpers { at, clock_in, hours_in }
 
 const ten_parts = Pace { parts: 10, messages: none }
