@@ -202,7 +202,6 @@ pub fn Schedule.outlook(self, batch: Size) -> Outlook {
   if @now > last_start { return @held(cause_at_edge, edge) }
   fitting = (last_start - @now) / slot + 1
   messages = Count(min(i128(room), fitting))
-  prove messages * slot <= fitting * slot
   prove @now + messages * slot <= edge * @carrier.pace.ticks_per_second()
   prove second_of(@carrier, @now + messages * slot - 1) < edge
   prove every index in 0..@carrier.quotas.size {

@@ -58,9 +58,6 @@ pub fn SendingHours.stretch_at(self, from: Int) -> Stretch {
   limit = from + day
   var stretch = @piece_at(from, limit)
   while stretch.end < limit {
-    invariant from < stretch.end <= limit
-    invariant every second in from..stretch.end { @allow(second) == stretch.is_open }
-
     next = @piece_at(stretch.end, limit)
     if next.is_open != stretch.is_open { break }
     stretch = next

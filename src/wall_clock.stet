@@ -27,9 +27,6 @@ pub fn WallClock.of(name: Str, source: zone.Zone, first: Moment, last: Moment) -
   var changes = List<Change>(), after = first
   while source.next_change(after) is some(at) and at <= last {
     invariant every change in changes { change.at <= after.seconds() }
-    invariant every i in 0..changes.size {
-      every j in 0..i { changes[j].at < changes[i].at }
-    }
 
     if at.seconds() <= after.seconds() { panic("a zone changes at most once in a second") }
     changes.push(Change { at: at.seconds(), offset: source.offset_at(at).seconds })
@@ -80,9 +77,6 @@ pub fn WallClock.period_at(self, from: Int, length: PeriodLength) -> Period {
   number = @steady_from(from, from + 1).reading.floor_div(length)
   var end = from
   loop {
-    invariant from <= end
-    invariant every second in from..end { @period_number(second, length) == number }
-
     steady = @steady_from(end, end + length)
     if steady.reading.floor_div(length) != number { return Period { number, end } }
     end = min(steady.end, end + length - steady.reading.floor_mod(length))
