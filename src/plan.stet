@@ -115,10 +115,10 @@ fn read_zone(name: Str, path: Str) -> zone.Zone {
   tzdata.load(name) else refuse(path, "must be a time zone such as Africa/Nairobi")
 }
 
-// The last second that can be printed with a four-digit year.
+// The last second that can be printed with a four-digit year, both locally and in UTC.
 fn last_second(home: zone.Zone) -> Int {
   last = Moment.from_ms(time.max_millis)
-  last.seconds() - home.offset_at(last).seconds
+  last.seconds() - max(home.offset_at(last).seconds, 0)
 }
 
 fn read_time(text: Str, home: zone.Zone, path: Str) -> Int {
@@ -130,7 +130,7 @@ fn read_time(text: Str, home: zone.Zone, path: Str) -> Int {
   }
 
   if not (0 <= moment.seconds() <= last_second(home)) {
-    refuse(path, "must be in the years 1970 to 9999")
+    refuse(path, "must be in the years 1970 to 9999, both locally and in UTC")
   }
 
   moment.seconds()

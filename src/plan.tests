@@ -53,14 +53,22 @@ test "the horizon stops at the end of the calendar" {
   expect plan.campaigns[0].deadline == plan.horizon
 }
 
+test "west of Greenwich, the calendar ends when it does in UTC" {
+  western = sample.replace("Africa/Nairobi", "Pacific/Pago_Pago")
+  expect read(western.replace("2027-01-09 08:00", "9999-12-31 08:00")).horizon
+    == at("9999-12-31T23:59:59Z")
+  expect read(western.replace("2027-01-09 08:00", "9999-12-31 13:00")) fails Invalid { .. }
+}
+
 test "refuses a mistake in a time" {
   expect mistake("Africa/Nairobi", "Nairobi")
     == "time_zone: must be a time zone such as Africa/Nairobi"
   expect mistake("01-08 17:00", "02-30 17:00") == "start: must be a time such as 2027-01-08 17:00"
   expect mistake("17:00", "17:00:00.5") == "start: must be a whole second"
-  expect mistake("2027-01-08", "1969-01-08") == "start: must be in the years 1970 to 9999"
+  expect mistake("2027-01-08", "1969-01-08")
+    == "start: must be in the years 1970 to 9999, both locally and in UTC"
   expect mistake("2027-01-09 08:00", "9999-12-31 23:00Z")
-    == "campaigns[0].deadline: must be in the years 1970 to 9999"
+    == "campaigns[0].deadline: must be in the years 1970 to 9999, both locally and in UTC"
   expect mistake(
     `Africa/Nairobi", "start": "2027-01-08 17:00`,
     `Europe/London", "start": "2027-10-31 01:30`,
