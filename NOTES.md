@@ -20,3 +20,28 @@ SPEC.md is silent on these. Each has the answer that the program uses today.
 4. Sent and waiting messages always add up to the number submitted.
 5. A carrier is never left idle while a waiting message could go, and nobody jumps the queue.
 6. A campaign is called on time only if every message is sent by its deadline.
+
+## Other rules
+- A carrier sends one message at a time, evenly paced. A message may run on into the next second, so
+  10 parts a second carries 3⅓ three-part messages a second.
+- A message doesn't start unless it can end before quiet hours, before the forecast ends, and within
+  the current hour or day of each such limit. A shorter one from further back may go instead.
+- A campaign that can't send doesn't hold up the others. One with a higher priority takes over as
+  soon as the message under way has ended.
+- A campaign's groups on one carrier queue in the order that they're listed.
+- A campaign may start before the forecast does, which only gives it its place in the queue.
+- A message counts as sent when its turn ends. One that ends exactly at the deadline is in time.
+- Sending hours include their opening time, and not their closing time. `21:00-06:00` runs through
+  midnight. They're the same on every day of the week.
+- When clocks go back, the hour that's shown twice has one hourly allowance. A time in the plan that
+  the clocks skip or repeat needs an offset. A date alone means the midnight at its start.
+- Time zones come from a copy of the tz database that's built into the program.
+- A text with any character outside the GSM alphabet, such as ’ or ũ, is counted as Unicode.
+  `^{}\[~]|€`, form feed and characters such as emoji count twice, and aren't split between parts.
+- A campaign that isn't finished when the forecast ends, such as one whose messages are larger than
+  an hourly limit, has no finishing time. The report says how many of its messages are left.
+- A wait with several causes is put down to a used-up daily limit first, then an hourly one, then
+  quiet hours, then the queue. Causes are looked at once in each period of constant rate.
+- Finishing times and time spent are rounded up to a second. The schedule's periods are rounded
+  outward, so two may seem to share a second.
+- Times run from 1970 to 9999, both in the plan's zone and in UTC.
