@@ -69,8 +69,75 @@ test "a message that's larger than a quota waits forever, and holds nobody up" {
   expect other.finish() == january("08T17:00:01")
 }
 
+// Returns when the only campaign finishes, once each of the edits has been made to the plan's JSON.
+fn finish_after(edits: [(Str, Str)], quotas: Str, count: Int) -> Int? {
+  var source = plan_json("{quotas} {ten_parts}", campaign("A", 1, count))
+  for (from, to) in edits {
+    expect source.contains(from)
+    source = source.replace(from, to)
+  }
+
+  predict(plan.read(source)).outcomes[0].finish()
+}
+
+fn quota(max: Int, per: Str, used: Int = 0) -> Text {
+  "\{\"max\": {max}, \"unit\": \"messages\", \"per\": \"{per}\", \"used\": {used}},"
+}
+
+test "a carrier's hours and days turn by its own clock" {
+  in_kathmandu = (`"name": "Safaricom"`, `"name": "Safaricom", "time_zone": "Asia/Kathmandu"`)
+  expect finish_after([in_kathmandu], quota(100, "hour"), 110) == at("2027-01-08T20:00:01+05:45")
+  in_tokyo = (`"name": "Safaricom"`, `"name": "Safaricom", "time_zone": "Asia/Tokyo"`)
+  expect finish_after([in_tokyo], quota(100, "day"), 110) == at("2027-01-09T00:00:01+09:00")
+}
+
+test "what was sent earlier counts in the carrier's hour or day, and not in UTC's" {
+  expect finish_after([], quota(100, "hour", used: 95), 15) == january("08T18:00:01")
+  after_midnight = [("17:00", "01:00"), ("07:00-19:00", "00:00-24:00")]
+  expect finish_after(after_midnight, quota(100, "day", used: 95), 15) == january("09T00:00:01")
+}
+
+// At one message a day from 8 January, the 100th goes on 17 April and the 300th on 3 November.
+test "clocks follow their zones long after the last start or deadline" {
+  to_london = (`"count"`, `"time_zone": "Europe/London", "count"`)
+  expect finish_after([to_london], quota(1, "day"), 100) == at("2027-04-17T07:00:01+01:00")
+  expect finish_after([to_london], quota(1, "day"), 300) == at("2027-11-03T07:00:01Z")
+
+  by_london = [
+    (`"name": "Safaricom"`, `"name": "Safaricom", "time_zone": "Europe/London"`),
+    ("07:00-19:00", "00:00-24:00"),
+  ]
+  expect finish_after(by_london, quota(1, "day"), 100) == at("2027-04-17T00:00:01+01:00")
+}
+
+test "a campaign has no finishing time if any one of its groups is stuck" {
+  stuck = `{"carrier": "Safaricom", "count": 5}`
+  free = `{"carrier": "Airtel", "count": 60}`
+  source = plan_json(
+    `{"max": 2, "unit": "parts", "per": "hour"},` + ten_parts,
+    `{"name": "A", "parts": 3, "deadline": "2027-01-09 08:00", "recipients": [`
+      + [free, stuck, free].join(",")
+      + "]}",
+  )
+
+  // Groups are added up in the order of their carriers, so try the stuck one first and last.
+  var given = plan.read(source)
+  if each(false, true) {
+    given.carriers.reverse()
+    for edit group in given.campaigns[0].groups { group.carrier = 1 - group.carrier }
+  }
+
+  outcome = predict(given).outcomes[0]
+  expect outcome.finish() is none and outcome.status(given.campaigns[0]) == :late
+  expect (outcome.tally.in_time, outcome.tally.late, outcome.tally.waiting) == (120, 0, 5)
+}
+
 test "a campaign with no recipients finishes as it starts" {
   expect finishes([campaign("A", 1, 0, `"start": "2027-01-08 22:00",`)]) == [january("08T22:00:00")]
+  expect finishes([`{"name": "A", "parts": 1, "start": "2027-01-08 22:00", "recipients": []}`])
+    == [january("08T22:00:00")]
+  expect finishes([`{"name": "A", "parts": 1, "start": "2027-01-08 12:00", "recipients": []}`])
+    == [january("08T17:00:00")]
 }
 
 fn main_cause(outcome: Outcome) -> Cause? { outcome.holdup.map(holdup => holdup.delays[0].0) }
