@@ -21,7 +21,8 @@ pub data World {
 // The model's own unit of time. Every rate in a test has to divide it.
 pub const beats_per_second = 60
 
-pub data Message { group: Int, beat: Int }
+// A message has the carrier from `beat` to `end`.
+pub data Message { group: Int, beat: Int, end: Int }
 
 pub type Reason =
   | quiet
@@ -56,15 +57,26 @@ fn cost(cap: Cap, group: Group) -> Int {
   if cap.counts_parts { group.parts } else { 1 }
 }
 
-fn Model.beats_for_parts(self, group: Group) -> Int {
-  @world.parts_per_second.map(rate => group.parts * beats_per_second / rate) else 0
+fn World.beats_for_parts(self, group: Group) -> Int {
+  @parts_per_second.map(rate => group.parts * beats_per_second / rate) else 0
 }
 
-fn Model.beats_for(self, group: Group) -> Int {
-  max(
-    @beats_for_parts(group),
-    @world.messages_per_second.map(rate => beats_per_second / rate) else 0,
-  )
+fn World.beats_for(self, group: Group) -> Int {
+  max(@beats_for_parts(group), @messages_per_second.map(rate => beats_per_second / rate) else 0)
+}
+
+// The per-second limit that a group sends at, and whether it counts parts.
+pub fn World.speed_limit(self, index: Int) -> (Int, Bool) {
+  group = @groups[index]
+  by_parts = @beats_for_parts(group) == @beats_for(group)
+  rate = if by_parts { @parts_per_second } else { @messages_per_second }
+  (rate else panic("some limit sets the speed"), by_parts)
+}
+
+// The program looks for causes once in each period of constant rate. So it doesn't see the moment
+// when shorter messages leave too little of a quota of parts for a longer one.
+pub fn World.shows_every_cause(self) -> Bool {
+  not @caps.any(cap => cap.counts_parts) or @groups.all(group => group.parts == @groups[0].parts)
 }
 
 fn Model.is_quiet(self, index: Int, second: Int) -> Bool {
@@ -81,20 +93,13 @@ fn Model.is_waiting(self, index: Int) -> Bool {
   @left[index] > 0 and @world.groups[index].ready * beats_per_second <= @now
 }
 
-fn Model.speed_limit(self, index: Int) -> (Int, Bool) {
-  group = @world.groups[index]
-  by_parts = @beats_for_parts(group) == @beats_for(group)
-  rate = if by_parts { @world.parts_per_second } else { @world.messages_per_second }
-  (rate else panic("some limit sets the speed"), by_parts)
-}
-
 fn Model.sending(self, index: Int) -> Reason {
-  (rate, by_parts) = @speed_limit(index)
+  (rate, by_parts) = @world.speed_limit(index)
   :limit(rate, by_parts, 1)
 }
 
 fn Model.behind(self, index: Int) -> Reason {
-  (rate, by_parts) = @speed_limit(index)
+  (rate, by_parts) = @world.speed_limit(index)
   :behind(rate, by_parts)
 }
 
@@ -108,7 +113,7 @@ fn Model.obstacle(self, index: Int) -> Reason? {
     if @is_full(cap_index, group) { return reached(cap) }
   }
 
-  for second in first..=(@now + @beats_for(group) - 1) / beats_per_second {
+  for second in first..=(@now + @world.beats_for(group) - 1) / beats_per_second {
     if @is_quiet(index, second) { return :quiet }
     if second >= @world.horizon { return @sending(index) }
     for cap in @world.caps {
@@ -126,9 +131,9 @@ fn Model.send(edit self, index: Int) {
     @used.get_or_insert((cap_index, period), 0) += cost(cap, group)
   }
 
-  @sent.push(Message { group: index, beat: @now })
+  @sent.push(Message { group: index, beat: @now, end: @now + @world.beats_for(group) })
   @left[index] -= 1
-  @now += @beats_for(group)
+  @now += @world.beats_for(group)
 }
 
 // Hours, days and sending hours all turn on a whole minute.

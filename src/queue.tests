@@ -1,45 +1,8 @@
 import ./carrier { Pace, Per, Quota, Unit }
 import ./helpers { at, clock_in, hours_in }
 import ./model
+import ./samples { Few, Hours, Place, Rate, Start }
 
-table Place | zone_name: Str {
-  nairobi   | "Africa/Nairobi"
-  london    | "Europe/London"
-  kathmandu | "Asia/Kathmandu"
-  lord_howe | "Australia/Lord_Howe"
-}
-
-// Each is just before a turn of the hour or the day, or a change of the clocks.
-table Start     | text: Str {
-  dawn          | "2027-01-08T06:59:50+03:00"
-  midday        | "2027-01-08T11:59:47+03:00"
-  dusk          | "2027-01-08T18:59:41+03:00"
-  midnight      | "2027-01-08T23:59:53+03:00"
-  hour_skipped  | "2027-03-28T00:59:45Z"
-  hour_repeated | "2027-10-31T00:59:45Z"
-  half_repeated | "2027-04-03T14:59:45Z"
-}
-
-table Hours | text: Str {
-  always    | "00:00-24:00"
-  daytime   | "07:00-19:00"
-  night     | "19:00-01:30"
-  split     | "12:01-19:00 07:00-12:00"
-  brief     | "07:00-07:01 12:00-12:01 23:59-00:01"
-}
-
-fn Hours.is_open(self, minute: Int) -> Bool {
-  match self {
-    :always => true
-    :daytime => minute is 420..=1139
-    :night => minute is 0..=89 | 1140..=1439
-    :split => minute is 420..=719 | 721..=1139
-    :brief => minute is 0 | 420 | 720 | 1439
-  }
-}
-
-type Rate = Int where 1 <= it <= 6
-type Few = Int where 1 <= it <= 120
 type Delay = Int where -5 <= it <= 40
 
 data DrawnGroup { messages: u8, parts: Rate, delay: Delay, place: Place, hours: Hours }
@@ -75,7 +38,7 @@ fn Drawn.world(self, scale: Int) -> model.World {
       parts: group.parts,
       ready: start + max(group.delay, 0),
       zone_name: group.place.zone_name,
-      open_minutes: List.filled_by(1440, minute => group.hours.is_open(minute)),
+      open_minutes: group.hours.open_minutes(),
     }),
     start,
     horizon: start + 26 * 3600,
@@ -115,6 +78,7 @@ fn Schedule.each_message(self) -> List<model.Message> {
   @runs.flat_map(run => List.filled_by(run.messages, index => model.Message {
     group: run.batch,
     beat: @beats(run.from + run.slot * index),
+    end: @beats(run.from + run.slot * (index + 1)),
   }))
 }
 
@@ -132,17 +96,13 @@ fn expect_agreement(drawn: Drawn, scale: Int) {
   expected = model.run(world)
   expect served.schedule.each_message() == expected.sent
 
-  // The program looks for causes once in each period of constant rate. So it doesn't see the moment
-  // when shorter messages leave too little of a quota of parts for a longer one.
-  sees_every_cause = not world.caps.any(cap => cap.counts_parts)
-    or world.groups.all(group => group.parts == world.groups[0].parts)
   for index, delays in served.delays {
     beats = Map.of(
       delays.longest_first(),
       ((cause, ticks)) => (reason_for(cause), served.schedule.beats(ticks)),
     )
     expect beats.values().sum() == expected.delays[index].values().sum()
-    if sees_every_cause { expect beats == expected.delays[index] }
+    if world.shows_every_cause() { expect beats == expected.delays[index] }
   }
 }
 

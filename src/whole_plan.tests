@@ -1,0 +1,237 @@
+// Compares the program with the model on whole plans, from their JSON to both of their reports.
+import json { Json }
+import tzdata
+import ./drawn_plan { DrawnPlan, Share, campaign_name, carrier_name, period_name, unit_name }
+import ./forecast
+import ./helpers { at }
+import ./json_report
+import ./model { beats_per_second }
+import ./plan
+import ./text_report
+
+data Report is Json { forecast_until: Text, campaigns: List<Campaign>, schedule: List<Period> }
+
+data Campaign {
+  name: Text,
+  status: Text,
+  parts_each: Int,
+  submitted: Int,
+  sent: Int,
+  waiting: Int,
+  finishes: Text?,
+  deadline: Deadline?,
+  held_back_by: Delay?,
+  time_spent: List<Delay>,
+}
+
+data Deadline { at: Text, sent: Int, left: Int }
+data Limit { max: Int, unit: Text, per: Text }
+data Delay { cause: Text, carrier: Text, limit: Limit?, seconds: Int }
+data Period { from: Text, to: Text, carrier: Text, campaign: Text, messages: Int, rate: Limit }
+
+// What the model did with one group. `ends` has the beat at which each of its messages ended.
+data Fate { campaign: Int, carrier: Int, ends: List<Int>, waiting: Int, delays: List<Delay> }
+
+fn whole_seconds(beats: Int) -> Int { beats.ceil_div(beats_per_second) }
+
+fn Fate.last_second(self) -> Int { whole_seconds(@ends.max() else 0) }
+
+fn limit(max: Int, counts_parts: Bool, period_seconds: Int) -> Limit {
+  Limit { max, unit: unit_name(counts_parts), per: period_name(period_seconds) }
+}
+
+fn delay(reason: model.Reason, carrier: Int, beats: Int) -> Delay {
+  (cause, reached): (Str, Limit?) = match reason {
+    :quiet => ("quiet_hours", none)
+    :limit(max, counts_parts, seconds) => ("limit", limit(max, counts_parts, seconds))
+    :behind(max, counts_parts) => ("queue", limit(max, counts_parts, 1))
+  }
+
+  Delay { cause, carrier: carrier_name(carrier), limit: reached, seconds: whole_seconds(beats) }
+}
+
+fn fates(share: Share, carrier: Int, result: model.Result) -> List<Fate> {
+  List.filled_by(share.campaigns.size, group => {
+    ends = result.sent.filter(message => message.group == group).map(message => message.end)
+    Fate {
+      campaign: share.campaigns[group],
+      carrier,
+      waiting: share.world.groups[group].messages - ends.size,
+      ends,
+      delays: result.delays[group].map((reason, beats) => delay(reason, carrier, beats)),
+    }
+  })
+}
+
+fn show(drawn: DrawnPlan, pattern: Str, second: Int) -> Text {
+  home = tzdata.load(drawn.place.zone_name) else panic("that's a zone")
+  home.format(pattern, Moment.from_seconds(second))
+}
+
+fn iso(drawn: DrawnPlan, second: Int) -> Text { show(drawn, "%Y-%m-%dT%H:%M:%S%:z", second) }
+
+// Returns each unbroken series of one group's messages, with the second in which it begins.
+fn periods(drawn: DrawnPlan, carrier: Int, sent: [model.Message]) -> List<(Int, Period)> {
+  share = drawn.share_of(carrier)
+  var found = List<(Int, Period)>(), first = 0
+  for index, message in sent {
+    if sent.get(index + 1) is some(next)
+        and next.group == message.group
+        and next.beat == message.end {
+      continue
+    }
+
+    from = sent[first].beat / beats_per_second
+    (rate, by_parts) = share.world.speed_limit(message.group)
+    found.push(
+      (
+        from,
+        Period {
+          from: iso(drawn, from),
+          to: iso(drawn, whole_seconds(message.end)),
+          carrier: carrier_name(carrier),
+          campaign: campaign_name(share.campaigns[message.group]),
+          messages: index + 1 - first,
+          rate: limit(rate, by_parts, 1),
+        },
+      )
+    )
+    first = index + 1
+  }
+
+  found
+}
+
+// Checks the counts and the times, and leaves the causes to `expect_causes`.
+fn expect_outcome(drawn: DrawnPlan, number: Int, groups: [Fate], reported: Campaign) {
+  campaign = drawn.campaigns[number]
+  submitted = campaign.groups.sum(group => Int(group.count))
+  ends = groups.flat_map(group => group.ends)
+  finish = max(max(drawn.start_of(campaign), drawn.begins()), whole_seconds(ends.max() else 0))
+  deadline = drawn.deadline_of(campaign).map(second => {
+    sent = ends.count(end => end <= second * beats_per_second)
+    Deadline { at: iso(drawn, second), sent, left: submitted - sent }
+  })
+
+  expect reported == Campaign {
+    name: campaign_name(number),
+    status: match deadline {
+      some(due) => if due.left == 0 { "on_time" } else { "late" }
+      none => "no_deadline"
+    },
+    parts_each: campaign.parts,
+    submitted,
+    sent: ends.size,
+    waiting: submitted - ends.size,
+    finishes: if ends.size == submitted { iso(drawn, finish) } else { none },
+    deadline,
+    held_back_by: reported.time_spent.first(),
+    time_spent: reported.time_spent,
+  }
+}
+
+fn expect_causes(drawn: DrawnPlan, groups: [Fate], time_spent: [Delay]) {
+  with_messages = groups.filter(group => group.waiting + group.ends.size > 0)
+  slowest = with_messages.max_by(group => (group.waiting, group.last_second())) else {
+    expect time_spent.is_empty()
+    return
+  }
+
+  expect time_spent.all(entry => entry.carrier == carrier_name(slowest.carrier))
+  expect time_spent.map(entry => -entry.seconds).is_sorted()
+  if drawn.share_of(slowest.carrier).world.shows_every_cause() {
+    expect Set.of(time_spent) == Set.of(slowest.delays) and time_spent.size == slowest.delays.size
+  }
+}
+
+fn readable(drawn: DrawnPlan, time: Str) -> Text {
+  show(drawn, "%a %Y-%m-%d %H:%M:%S %Z", at(time))
+}
+
+fn Limit.wording(self) -> Text {
+  unit = if @max == 1 { @unit.trim_suffix("s") } else { @unit[..] }
+  "{@max} {unit} {if @per == "hour" { "an" } else { "a" }} {@per}"
+}
+
+// Returns how it's worded as what held a campaign back, and as a way of spending time.
+fn Delay.wording(self) -> (Text, Text) {
+  reached = @limit
+    else return ("quiet hours, for recipients on {@carrier}", "waiting for quiet hours to end")
+  words = reached.wording()
+  whose = "{@carrier}'s limit of {words}"
+  if @cause == "queue" {
+    return ("the queue for {whose}", "queuing behind others at {words}")
+  }
+
+  (
+    whose,
+    if reached.per == "second" { "sending at {words}" } else { "waiting on the limit of {words}" },
+  )
+}
+
+fn Campaign.wording(self, drawn: DrawnPlan) -> Text {
+  var text = "{@name}: {@status.replace("_", " ")} "
+  text += "Messages {@submitted} of {@parts_each} part{if @parts_each == 1 { "" } else { "s" }} each "
+  text += match @finishes {
+    some(time) => "Finishes {readable(drawn, time)} "
+    none => "Finishes not by {readable(drawn, iso(drawn, drawn.horizon()))}, "
+      + "with {@sent} sent and {@waiting} left "
+  }
+
+  if @deadline is some(due) {
+    text += "Deadline {readable(drawn, due.at)}, with {due.sent} sent and {due.left} left "
+  }
+
+  if @held_back_by is some(longest) { text += "Held back by {longest.wording().0} Time spent " }
+  for entry in @time_spent {
+    minutes = entry.seconds / 60
+    text += "{minutes / 60}:{(minutes % 60).zero_pad(2)}:{(entry.seconds % 60).zero_pad(2)} "
+    text += "{entry.wording().1} "
+  }
+
+  text
+}
+
+// What the text report has to say. Its layout, and the commas in large numbers, are left to the
+// examples in main.tests.
+fn Report.wording(self, drawn: DrawnPlan) -> Text {
+  if @campaigns.is_empty() { return "There are no campaigns." }
+  var text = @campaigns.map(campaign => campaign.wording(drawn)).join("")
+  if not @schedule.is_empty() { text += "From To Carrier Campaign Messages Rate " }
+  for period in @schedule {
+    text += "{readable(drawn, period.from)} {readable(drawn, period.to)} {period.carrier} "
+    text += "{period.campaign} {period.messages} {period.rate.wording()} "
+  }
+
+  text
+}
+
+fn expect_agreement(drawn: DrawnPlan) {
+  var all_groups = List<Fate>(), all_periods = List<(Int, Period)>()
+  for carrier in 0..drawn.carriers.size {
+    share = drawn.share_of(carrier)
+    result = model.run(share.world)
+    all_groups.append(fates(share, carrier, result))
+    all_periods.append(periods(drawn, carrier, result.sent))
+  }
+
+  given = plan.read(drawn.json())
+  predicted = forecast.predict(given)
+  report = json.decode_strict<Report>(json_report.write(given, predicted, true))
+  expect report.forecast_until == iso(drawn, drawn.horizon())
+  expect report.schedule == all_periods.sorted_by(entry => entry.0).map(entry => entry.1)
+  expect report.campaigns.size == drawn.campaigns.size
+  for number, reported in report.campaigns {
+    groups = all_groups.filter(group => group.campaign == number)
+    expect_outcome(drawn, number, groups, reported)
+    expect_causes(drawn, groups, reported.time_spent)
+  }
+
+  expect text_report.write(given, predicted, true).words().list().join(" ")
+    == report.wording(drawn).trim()
+}
+
+test "a plan's report says what the model did" (drawn: DrawnPlan) {
+  set_time_limit(120s)
+  expect_agreement(drawn)
+}
