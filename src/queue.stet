@@ -26,12 +26,22 @@ type Queue {
   arrivals: List<Size>,  // The batches that aren't ready yet. The last one is ready first.
   lanes: List<Lane> = [],
 }
+  claim every lane in @lanes {
+    every batch in lane.batches.items() { @schedule.is_ready(batch) }
+  }
+  claim every method {
+    identical(@schedule.carrier, old @schedule.carrier)
+      and identical(@schedule.batches, old @schedule.batches)
+      and @schedule.horizon == old @schedule.horizon
+  }
 
 pub data Served { schedule: Schedule, delays: List<Delays> }
 
 // Schedules the batches, which are in queue order, from the second `start` to the second `horizon`.
 pub fn serve(take carrier: Carrier, take batches: List<Batch>, start: Int, horizon: Int) -> Served {
   require batches.all(batch => start <= batch.ready <= horizon)
+  claim identical(result.schedule.carrier, carrier) and identical(result.schedule.batches, batches)
+  claim result.schedule.horizon == horizon
 
   var arrivals = List.filled_by(batches.size, index => Size(index))
   arrivals.retain(index => batches[index].messages > 0)
@@ -79,6 +89,8 @@ fn Queue.admit_arrivals(edit self) {
 }
 
 fn Queue.join_lane(edit self, batch: Size) {
+  proved require @schedule.is_ready(batch)
+
   batches = @schedule.batches[..]
   index = @lanes.find_where(lane => share_a_lane(batches[lane.first()], batches[batch]))
     else return @lanes.push(Lane { batches: Heap.of([batch], is_ahead) })

@@ -31,6 +31,7 @@ pub type Schedule {
   claim @waiting.size == @batches.size and @spent.size == @carrier.quotas.size
   claim every run in @runs {
     run.batch < @batches.size
+      and run.messages > 0
       and run.parts == @batches[run.batch].parts
       and run.slot == @carrier.pace.slot(run.parts)
   }
@@ -41,6 +42,10 @@ pub type Schedule {
   // Runs never overlap.
   claim every i in 1..@runs.size { end_of(@runs[i - 1]) <= @runs[i].from }
   claim every run in @runs { end_of(run) <= @now }
+
+  // Nothing is sent before its batch is ready, or after the forecast ends.
+  claim every run in @runs { tick_of(@carrier, @batches[run.batch].ready) <= run.from }
+  claim every run in @runs { end_of(run) <= tick_of(@carrier, @horizon) }
 
   // No run touches a second of its recipients' quiet hours.
   claim every run in @runs { is_in_hours(@carrier, run, @batches[run.batch].hours) }
@@ -61,11 +66,23 @@ pub type Schedule {
     }
   }
 
+  // The limits and the batches are never swapped for others, and time only goes forward.
+  claim every method {
+    identical(@carrier, old @carrier)
+      and identical(@batches, old @batches)
+      and @horizon == old @horizon
+      and @now >= old @now
+  }
+
 pub spec fn sent(runs: [Run], batch: Int) -> Int {
   runs.sum(run => if run.batch == batch { run.messages } else { 0 })
 }
 
 pub spec fn end_of(run: Run) -> Int { run.from + run.messages * run.slot }
+
+pub spec fn tick_of(carrier: Carrier, second: Int) -> Int {
+  carrier.pace.ticks_per_second() * second
+}
 
 spec fn second_of(carrier: Carrier, tick: Int) -> Int {
   tick.floor_div(carrier.pace.ticks_per_second())
@@ -124,7 +141,8 @@ spec fn Schedule.quota_has_room(
       <= quota.limit.max
 }
 
-// Whether this many of a batch's messages, sent now, would keep to its hours and to every quota.
+// Whether this many of a batch's messages, sent now, would keep to its hours, to every quota and to
+// the horizon.
 spec fn Schedule.has_room(self, batch: Int, messages: Int) -> Bool {
   require 0 <= batch < @batches.size
 
@@ -132,10 +150,15 @@ spec fn Schedule.has_room(self, batch: Int, messages: Int) -> Bool {
   first = second_of(@carrier, @now)
   end = second_of(@carrier, @now + messages * @carrier.pace.slot(parts) - 1) + 1
   messages <= @waiting[batch]
+    and end <= @horizon
     and (every second in first..end { @batches[batch].hours.allow(second) })
     and every index in 0..@carrier.quotas.size {
       @quota_has_room(index, parts, messages, first, end)
     }
+}
+
+pub spec fn Schedule.is_ready(self, batch: Int) -> Bool {
+  0 <= batch < @batches.size and tick_of(@carrier, @batches[batch].ready) <= @now
 }
 
 pub fn Schedule.new(
@@ -146,6 +169,7 @@ pub fn Schedule.new(
 ) -> Schedule {
   require start >= 0
   claim identical(result.carrier, carrier) and identical(result.batches, batches)
+  claim result.horizon == horizon
 
   Schedule {
     runs: [],
@@ -176,7 +200,7 @@ pub fn Schedule.outlook(self, batch: Size) -> Outlook {
   var cause_at_edge = Cause.limit(@carrier.pace.tighter_limit(parts))
 
   for index, quota in @carrier.quotas {
-    invariant room <= @waiting[batch]
+    invariant room <= @waiting[batch] and edge <= @horizon
     invariant every done in 0..index { @quota_has_room(done, parts, room, second, edge) }
 
     period = @carrier.clock.period_at(second, quota.limit.per.seconds)
@@ -218,6 +242,7 @@ fn Schedule.held(self, cause: Cause, until_second: Int) -> Outlook {
 // Sends as many of a batch's messages as there's room for, but starts none at or after `until`.
 pub fn Schedule.send(edit self, batch: Size, until: Tick) {
   require until > @now
+  proved require @is_ready(batch)
 
   parts = @batches[batch].parts
   slot = @carrier.pace.slot(parts)
