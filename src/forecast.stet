@@ -1,10 +1,11 @@
 // Runs every carrier's queue, and gathers the results for each campaign.
 import ./carrier { Limit }
 import ./delays { Cause }
-import ./plan { Campaign, Plan }
+import ./plan { Campaign, Group, Plan }
 import ./queue { Served }
 import ./schedule { Batch, Schedule }
 import ./tally { Tally }
+import ./timetable { Timetable, batches_on, has_every_group, is_in_order, owned_by }
 
 // Where the time went for one batch, longest first, in seconds that are each rounded up. `carrier`
 // is a position in the plan.
@@ -35,16 +36,31 @@ pub fn Outcome.status(self, campaign: Campaign) -> Status {
 pub data Sending { from: Int, to: Int, carrier: Size, campaign: Size, messages: Int, limit: Limit }
 
 // The outcomes are in the same order as the plan's campaigns, and the schedule is in order of time.
-pub data Forecast { outcomes: List<Outcome>, schedule: List<Sending> }
+// `timetables` has the exact schedules that both were worked out from, one for each carrier.
+pub data Forecast {
+  outcomes: List<Outcome>,
+  schedule: List<Sending>,
+  timetables: ProofOnly<List<Timetable>>,
+}
 
 // A carrier's batches in queue order, and the position of the campaign that each belongs to.
 data Lineup { batches: List<Batch> = [], owners: List<Size> = [] }
 
 pub fn predict(plan: Plan) -> Forecast {
+  // Each carrier has one schedule, with the plan's limits and every one of its groups. So all that
+  // Schedule claims is true of all the campaigns together.
+  claim result.timetables.size == plan.carriers.size
+  claim every carrier, timetable in result.timetables { timetable.follows(plan, carrier) }
+
+  spec var timetables = List<Timetable>()
   var by_campaign = List.filled(plan.campaigns.size, List<Outcome>())
   var schedule = List<Sending>()
   for index, lineup in line_up(plan) {
+    invariant timetables.size == index
+    invariant every carrier, timetable in timetables { timetable.follows(plan, carrier) }
+
     served = queue.serve(plan.carriers[index], lineup.batches, plan.start, plan.horizon)
+    spec timetables = timetables + [Timetable { schedule: served.schedule, owners: lineup.owners }]
     schedule.append(list_sending(served.schedule, index, lineup.owners))
     deadlines = lineup.owners.map(owner => plan.campaigns[owner].deadline else plan.horizon)
     for batch, outcome in batch_outcomes(served, index, deadlines) {
@@ -55,6 +71,7 @@ pub fn predict(plan: Plan) -> Forecast {
   schedule.sort_by_int(sending => sending.from)
   Forecast {
     schedule,
+    timetables: proof_only(timetables),
     outcomes: List.filled_by(
       plan.campaigns.size,
       index => combine(by_campaign[index], max(plan.campaigns[index].start, plan.start)),
@@ -123,18 +140,59 @@ fn list_sending(schedule: Schedule, carrier: Size, owners: [Size]) -> List<Sendi
 }
 
 fn line_up(plan: Plan) -> List<Lineup> {
+  claim result.size == plan.carriers.size
+  claim every carrier, lineup in result {
+    has_every_group(plan, carrier, lineup.batches, lineup.owners)
+  }
+
+  claim every lineup in result { is_in_order(plan, lineup.owners) }
+
   var order = List.filled_by(plan.campaigns.size, index => Size(index))
   order.sort_with((a, b) => goes_before(plan.campaigns[a], plan.campaigns[b]))
 
   var lineups = List.filled(plan.carriers.size, Lineup {})
-  for owner in order {
-    for group in plan.campaigns[owner].groups {
+  for done, owner in order {
+    invariant every carrier, lineup in lineups {
+      lineup.holds(plan, carrier, order[..done], none, [])
+    }
+
+    groups = plan.campaigns[owner].groups[..]
+    for listed, group in groups {
+      invariant every carrier, lineup in lineups {
+        lineup.holds(plan, carrier, order[..done], owner, groups[..listed])
+      }
+
       lineups[group.carrier].batches.push(group.batch)
       lineups[group.carrier].owners.push(owner)
     }
   }
 
   lineups
+}
+
+// Whether it has the groups of the campaigns that are `done`, and then these ones of the `current`.
+spec fn Lineup.holds(
+  self,
+  plan: Plan,
+  carrier: Int,
+  done: [Size],
+  current: Size?,
+  groups: [Group],
+) -> Bool {
+  @batches.size == @owners.size
+    and is_in_order(plan, @owners)
+    and (every owner in @owners { done.has(owner) or current == owner })
+    and every owner, campaign in plan.campaigns {
+      joined = if current == owner {
+        groups
+      } else if done.has(owner) {
+        campaign.groups
+      } else {
+        []
+      }
+
+      identical(owned_by(owner, @batches, @owners), batches_on(joined, carrier))
+    }
 }
 
 // Campaigns that tie keep their order in the plan.
