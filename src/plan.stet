@@ -185,9 +185,7 @@ fn Reader.clock(edit self, given: Text?, path: Str) -> Frozen<WallClock> {
   name = given else @input.time_zone
   if not @clocks.has(name) {
     source = read_zone(name, "{path}.time_zone")
-    @clocks[name] = Frozen.of(
-      WallClock.of(name, source, Moment.from_seconds(@start), Moment.from_seconds(@horizon))
-    )
+    @clocks[name] = Frozen.of(WallClock.of(name, source, @start, @horizon))
   }
 
   @clocks[name]

@@ -22,27 +22,51 @@ pub type WallClock {
     every j in 0..i { @changes[j].at < @changes[i].at }
   }
 
-// Returns a clock that agrees with the zone from `first` to `last`.
-pub fn WallClock.of(name: Str, source: zone.Zone, first: Moment, last: Moment) -> WallClock {
-  var changes = List<Change>(), after = first
-  while source.next_change(after) is some(at) and at <= last {
-    invariant every change in changes { change.at <= after.seconds() }
+// Returns a clock that agrees with the zone from the second `first` to the second `last`.
+pub fn WallClock.of(name: Str, source: zone.Zone, first: Int, last: Int) -> WallClock {
+  claim result.name == name and result.follows(source, first, last)
 
-    if at.seconds() <= after.seconds() { panic("a zone changes at most once in a second") }
+  var changes = List<Change>(), after = Moment.from_seconds(first)
+  first_offset = source.offset_at(after).seconds
+  while source.next_change(after) is some(at) and at <= Moment.from_seconds(last) {
+    invariant first <= after.seconds() and after == Moment.from_seconds(after.seconds())
+    invariant every change in changes { change.at <= after.seconds() }
+    invariant offset_in(first_offset, changes, after.seconds()) == source.offset_at(after).seconds
+    invariant every moment: Moment {
+      if first <= moment.seconds() and moment <= after {
+        offset_in(first_offset, changes, moment.seconds()) == source.offset_at(moment).seconds
+      }
+    }
+
+    if at != Moment.from_seconds(at.seconds()) { panic("a zone changes on a whole second") }
     changes.push(Change { at: at.seconds(), offset: source.offset_at(at).seconds })
     after = at
   }
 
-  WallClock { name, first_offset: source.offset_at(first).seconds, changes }
+  WallClock { name, first_offset, changes }
+}
+
+// Whether the clock shows the zone's local time at every second from `first` to `last`.
+pub spec fn WallClock.follows(self, source: zone.Zone, first: Int, last: Int) -> Bool {
+  opaque
+  every second in first..=last {
+    if Moment.checked_from_seconds(second) is some(moment) {
+      @shows(second) == second + source.offset_at(moment).seconds
+    }
+  }
+}
+
+spec fn offset_in(first_offset: Int, changes: [Change], second: Int) -> Int {
+  match changes.find_last_where(change => change.at <= second) {
+    some(index) => changes[index].offset
+    none => first_offset
+  }
 }
 
 // What the clock shows at this second.
 pub spec fn WallClock.shows(self, second: Int) -> Int {
   opaque
-  match @changes.find_last_where(change => change.at <= second) {
-    some(index) => second + @changes[index].offset
-    none => second + @first_offset
-  }
+  second + offset_in(@first_offset, @changes, second)
 }
 
 // The clock shows `reading`, and runs on without a jump until the second `end`.
