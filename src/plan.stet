@@ -1,4 +1,6 @@
 // Reads a plan from JSON, and refuses one that doesn't make sense. README.md describes the format.
+part as_written
+
 import json { Json }
 import time
 import tzdata
@@ -32,6 +34,24 @@ pub data Campaign {
 
 // Some of a campaign's recipients, and the position of their carrier in the plan.
 pub data Group { carrier: Size, batch: Batch }
+
+// Whether each campaign's groups agree with it, and the forecast reaches its start and deadline.
+pub spec fn Plan.is_consistent(self) -> Bool {
+  0 <= @start <= @horizon and every campaign in @campaigns {
+    campaign.is_within(@horizon)
+      and every group in campaign.groups { group.agrees_with(campaign, @start, @carriers.size) }
+  }
+}
+
+pub spec fn Campaign.is_within(self, last: Int) -> Bool {
+  @start <= last and (@deadline else last) <= last
+}
+
+pub spec fn Group.agrees_with(self, campaign: Campaign, plan_start: Int, carriers: Int) -> Bool {
+  @carrier < carriers
+    and @batch.parts == campaign.parts
+    and @batch.ready == max(campaign.start, plan_start)
+}
 
 // `path` says where in the JSON the mistake is.
 pub data Invalid { path: Text, reason: Text }
@@ -68,9 +88,21 @@ data GroupInput { carrier: Text, count: Count, time_zone: Text?, sending_hours: 
 fn refuse(path: Str, reason: Str) -> never { fail Invalid { path, reason } }
 
 pub fn read(source: [u8]) -> Plan {
+  claim if succeeds { result.is_consistent() }
+  claim if succeeds and json.decode_strict<PlanInput>(source) returns written {
+    result.is_as_written(written)
+  }
+
   input = json.decode_strict<PlanInput>(source) catch e {
     refuse(if e.path.is_empty() { "the plan" } else { e.path }, "{e.reason}")
   }
+
+  from_input(input)
+}
+
+fn from_input(input: PlanInput) -> Plan {
+  claim if succeeds { result.is_as_written(input) }
+  claim if succeeds { result.is_consistent() }
 
   home = read_zone(input.time_zone, "time_zone")
   start = read_time(input.start, home, "start")
@@ -81,6 +113,11 @@ pub fn read(source: [u8]) -> Plan {
   // The times come first, because the clocks have to reach as far as the horizon.
   var campaigns = List<Campaign>(), latest = start
   for index, given in input.campaigns {
+    invariant campaigns.size == index and start <= latest <= last_second(home)
+    invariant every done, campaign in campaigns {
+      is_campaign(campaign, input.campaigns[done]) and campaign.is_within(latest)
+    }
+
     campaign = read_campaign(given, input.part_sizes, home, start, "campaigns[{index}]")
     latest = max(latest, campaign.deadline else campaign.start)
     campaigns.push(campaign)
@@ -90,10 +127,29 @@ pub fn read(source: [u8]) -> Plan {
   var reader = Reader { input, start, horizon }
   var carriers = List<Carrier>()
   for index, given in input.carriers {
+    invariant identical(reader.input, input) and reader.start == start and reader.horizon == horizon
+    invariant carriers.size == index
+    invariant every done, carrier in carriers {
+      is_carrier(carrier, input.carriers[done], input, start, horizon)
+    }
+
     carriers.push(reader.read_carrier(given, "carriers[{index}]"))
   }
 
   for index, given in input.campaigns {
+    invariant identical(reader.input, input) and reader.start == start and reader.horizon == horizon
+    invariant campaigns.size == input.campaigns.size
+    invariant every position, campaign in campaigns {
+      is_campaign(campaign, input.campaigns[position]) and campaign.is_within(horizon)
+    }
+
+    invariant every done in 0..index {
+      are_groups(campaigns[done].groups, input.campaigns[done], input, start, horizon)
+        and every group in campaigns[done].groups {
+          group.agrees_with(campaigns[done], start, carriers.size)
+        }
+    }
+
     campaigns[index].groups = reader.read_groups(given, campaigns[index], "campaigns[{index}]")
   }
 
@@ -122,6 +178,8 @@ fn last_second(home: zone.Zone) -> Int {
 }
 
 fn read_time(text: Str, home: zone.Zone, path: Str) -> Int {
+  claim if succeeds { 0 <= result <= last_second(home) }
+
   parsed = zone.parse_iso8601(text) else refuse(path, "must be a time such as 2027-01-08 17:00")
   :unique(moment) = parsed.moment_in(home)
     else refuse(path, "needs an offset from UTC, since the clocks skip or repeat that time")
@@ -137,6 +195,8 @@ fn read_time(text: Str, home: zone.Zone, path: Str) -> Int {
 }
 
 fn read_windows(texts: [Text], path: Str) -> List<Window> {
+  claim if succeeds { are_windows(result, texts) }
+
   var windows = List<Window>()
   for index, text in texts {
     window = Window.parse(text) else refuse(
@@ -157,6 +217,10 @@ fn read_campaign(
   plan_start: Int,
   path: Str,
 ) -> Campaign {
+  claim if succeeds { is_campaign(result, given) }
+  claim if succeeds and plan_start <= last_second(home) { result.is_within(last_second(home)) }
+  claim if succeeds and result.deadline is some(due) { result.start <= max(due, plan_start) }
+
   start = if given.start is some(text) { read_time(text, home, "{path}.start") } else { plan_start }
   deadline = given.deadline.map(text => read_time(text, home, "{path}.deadline"))
   if given.start is not none and deadline is some(due) and due < start {
@@ -180,8 +244,16 @@ type Reader {
   horizon: Int,
   clocks: Map<Text, Frozen<WallClock>> = Map(),
 }
+  claim every name, clock in @clocks { keeps_time(clock, name, @start, @horizon) }
+  claim every method {
+    identical(@input, old @input) and @start == old @start and @horizon == old @horizon
+  }
 
 fn Reader.clock(edit self, given: Text?, path: Str) -> Frozen<WallClock> {
+  claim if succeeds {
+    keeps_time(result, given else @input.time_zone, @start, @horizon)
+  }
+
   name = given else @input.time_zone
   if not @clocks.has(name) {
     source = read_zone(name, "{path}.time_zone")
@@ -192,9 +264,26 @@ fn Reader.clock(edit self, given: Text?, path: Str) -> Frozen<WallClock> {
 }
 
 fn Reader.read_carrier(edit self, given: CarrierInput, path: Str) -> Carrier {
+  claim if succeeds { is_carrier(result, given, @input, @start, @horizon) }
+
   clock = @clock(given.time_zone, path)
   var quotas = List<Quota>()
   for index, entry in given.limits {
+    invariant every later in 0..index {
+      every earlier in 0..later {
+        given.limits[earlier].unit != given.limits[later].unit
+          or given.limits[earlier].per != given.limits[later].per
+      }
+    }
+
+    invariant every done in given.limits[..index] {
+      done.per == :second or any quota in quotas { is_quota(quota, done, clock, @start) }
+    }
+
+    invariant every quota in quotas {
+      any done in given.limits { is_quota(quota, done, clock, @start) }
+    }
+
     here = "{path}.limits[{index}]"
     if given.limits[..index].any(other => other.unit == entry.unit and other.per == entry.per) {
       refuse(here, "is a second limit on {entry.unit.name} {entry.per.phrase}")
@@ -233,6 +322,11 @@ fn Reader.read_groups(
   campaign: Campaign,
   path: Str,
 ) -> List<Group> {
+  claim if succeeds { are_groups(result, given, @input, @start, @horizon) }
+  claim if succeeds {
+    every group in result { group.agrees_with(campaign, @start, @input.carriers.size) }
+  }
+
   if given.recipients.sum(group => i128(group.count)) > max_count {
     refuse("{path}.recipients", "add up to more than {max_count.with_commas()}")
   }
@@ -240,6 +334,13 @@ fn Reader.read_groups(
   usual = read_windows(given.sending_hours else @input.sending_hours, "{path}.sending_hours")
   var groups = List<Group>()
   for index, group in given.recipients {
+    invariant identical(@input, old @input) and @start == old @start and @horizon == old @horizon
+    invariant groups.size == index
+    invariant every done, made in groups {
+      is_group(made, given.recipients[done], given, @input, @start, @horizon)
+        and made.agrees_with(campaign, @start, @input.carriers.size)
+    }
+
     here = "{path}.recipients[{index}]"
     carrier = @input.carriers.find_where(carrier => carrier.name == group.carrier)
       else refuse("{here}.carrier", "{json.quote(group.carrier)} isn't one of the carriers")

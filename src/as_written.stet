@@ -1,0 +1,102 @@
+// What it means for a Plan to say what its JSON does. Nothing here is run.
+part of plan
+
+// Times and ranges of hours are taken as they're parsed, and a text's parts as they're counted.
+spec fn Plan.is_as_written(self, input: PlanInput) -> Bool {
+  @carriers.size == input.carriers.size
+    and @campaigns.size == input.campaigns.size
+    and (every index, given in input.carriers {
+      is_carrier(@carriers[index], given, input, @start, @horizon)
+    })
+    and every index, given in input.campaigns {
+      is_campaign(@campaigns[index], given)
+        and are_groups(@campaigns[index].groups, given, input, @start, @horizon)
+    }
+}
+
+// Whether a clock shows the time in the named zone for the whole of the forecast.
+spec fn keeps_time(clock: WallClock, name: Str, start: Int, horizon: Int) -> Bool {
+  clock.name == name
+    and if tzdata.load(name) returns some(source) { clock.follows(source, start, horizon) }
+}
+
+spec fn is_carrier(
+  carrier: Carrier,
+  given: CarrierInput,
+  input: PlanInput,
+  start: Int,
+  horizon: Int,
+) -> Bool {
+  carrier.name == given.name
+    and keeps_time(carrier.clock, given.time_zone else input.time_zone, start, horizon)
+    and has_same_limits(carrier, given.limits, start)
+}
+
+// No limit is left out, and none is made up.
+spec fn has_same_limits(carrier: Carrier, limits: [LimitInput], start: Int) -> Bool {
+  (every entry in limits {
+    if entry.per == :second {
+      carrier.pace.max_per_second(entry.unit) == entry.max
+    } else {
+      any quota in carrier.quotas { is_quota(quota, entry, carrier.clock, start) }
+    }
+  })
+    and (every quota in carrier.quotas {
+      any entry in limits { is_quota(quota, entry, carrier.clock, start) }
+    })
+    and every unit: Unit {
+      carrier.pace.max_per_second(unit) is none
+        or any entry in limits { entry.per == :second and entry.unit == unit }
+    }
+}
+
+// What's `used` is charged to the hour or day that the carrier's clock shows at the start.
+spec fn is_quota(quota: Quota, entry: LimitInput, clock: WallClock, start: Int) -> Bool {
+  entry.per != :second
+    and quota.limit == Limit { max: entry.max, unit: entry.unit, per: entry.per }
+    and quota.used == entry.used
+    and quota.first_period == clock.period_number(start, entry.per.seconds)
+}
+
+spec fn is_campaign(campaign: Campaign, given: CampaignInput) -> Bool {
+  campaign.name == given.name
+    and campaign.priority == given.priority
+    and (campaign.deadline is none) == (given.deadline is none)
+    and if given.parts is some(parts) { campaign.parts == parts }
+}
+
+spec fn are_groups(
+  groups: [Group],
+  given: CampaignInput,
+  input: PlanInput,
+  start: Int,
+  horizon: Int,
+) -> Bool {
+  groups.size == given.recipients.size and every index, written in given.recipients {
+    is_group(groups[index], written, given, input, start, horizon)
+  }
+}
+
+spec fn is_group(
+  group: Group,
+  written: GroupInput,
+  campaign: CampaignInput,
+  input: PlanInput,
+  start: Int,
+  horizon: Int,
+) -> Bool {
+  hours = group.batch.hours
+  input.carriers.get(group.carrier)?.name == written.carrier
+    and group.batch.messages == written.count
+    and keeps_time(hours.clock, written.time_zone else input.time_zone, start, horizon)
+    and are_windows(
+      hours.windows,
+      written.sending_hours else campaign.sending_hours else input.sending_hours,
+    )
+}
+
+spec fn are_windows(windows: [Window], texts: [Text]) -> Bool {
+  windows.size == texts.size and every index, text in texts {
+    text.size <= Size.max_items() and Window.parse(text) == windows[index]
+  }
+}
