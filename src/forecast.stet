@@ -1,11 +1,16 @@
 // Runs every carrier's queue, and gathers the results for each campaign.
+part forecast_proof
+
 import ./carrier { Limit }
 import ./delays { Cause }
 import ./plan { Campaign, Group, Plan }
 import ./queue { Served }
-import ./schedule { Batch, Schedule }
+import ./schedule { Batch, Run, Schedule, end_of, ended, sent, tick_of }
 import ./tally { Tally }
-import ./timetable { Timetable, batches_on, has_every_group, is_in_order, owned_by }
+import ./timetable {
+  Share, Timetable, are_done_by, batches_on, has_every_group, is_in_order, owned_by,
+  shares_are_groups, shares_in, shares_of, stays_inside,
+}
 
 // Where the time went for one batch, longest first, in seconds that are each rounded up. `carrier`
 // is a position in the plan.
@@ -27,6 +32,8 @@ pub table Status | phrase: Str {
 }
 
 pub fn Outcome.status(self, campaign: Campaign) -> Status {
+  claim (result == :no_deadline) == (campaign.deadline is none)
+
   if campaign.deadline is none { return :no_deadline }
   if @tally.left_at_deadline() == 0 { :on_time } else { :late }
 }
@@ -47,10 +54,21 @@ pub data Forecast {
 data Lineup { batches: List<Batch> = [], owners: List<Size> = [] }
 
 pub fn predict(plan: Plan) -> Forecast {
+  proved require plan.is_consistent()
+
   // Each carrier has one schedule, with the plan's limits and every one of its groups. So all that
   // Schedule claims is true of all the campaigns together.
   claim result.timetables.size == plan.carriers.size
   claim every carrier, timetable in result.timetables { timetable.follows(plan, carrier) }
+
+  // Nothing is sent before its campaign starts, or outside the forecast.
+  claim every timetable in result.timetables { timetable.is_inside(plan) }
+
+  // Each campaign's outcome is what those schedules do with its groups.
+  claim result.outcomes.size == plan.campaigns.size
+  claim every owner, outcome in result.outcomes {
+    outcome.is_right(plan, plan.campaigns[owner], shares_of(owner, result.timetables))
+  }
 
   spec var timetables = List<Timetable>()
   var by_campaign = List.filled(plan.campaigns.size, List<Outcome>())
@@ -58,32 +76,99 @@ pub fn predict(plan: Plan) -> Forecast {
   for index, lineup in line_up(plan) {
     invariant timetables.size == index
     invariant every carrier, timetable in timetables { timetable.follows(plan, carrier) }
+    invariant by_campaign.size == plan.campaigns.size
+    invariant every owner, campaign in plan.campaigns {
+      describe_each(
+        by_campaign[owner],
+        shares_of(owner, timetables),
+        campaign.deadline else plan.horizon,
+      )
+    }
 
     served = queue.serve(plan.carriers[index], lineup.batches, plan.start, plan.horizon)
-    spec timetables = timetables + [Timetable { schedule: served.schedule, owners: lineup.owners }]
     schedule.append(list_sending(served.schedule, index, lineup.owners))
     deadlines = lineup.owners.map(owner => plan.campaigns[owner].deadline else plan.horizon)
     for batch, outcome in batch_outcomes(served, index, deadlines) {
+      invariant by_campaign.size == plan.campaigns.size
+      invariant every owner, campaign in plan.campaigns {
+        describe_each(
+          by_campaign[owner],
+          shares_of(owner, timetables) + shares_in(owner, served.schedule, lineup.owners[..batch]),
+          campaign.deadline else plan.horizon,
+        )
+      }
+
       by_campaign[lineup.owners[batch]].push(outcome)
     }
+
+    spec timetables = timetables + [Timetable { schedule: served.schedule, owners: lineup.owners }]
   }
 
   schedule.sort_by_int(sending => sending.from)
-  Forecast {
-    schedule,
-    timetables: proof_only(timetables),
-    outcomes: List.filled_by(
-      plan.campaigns.size,
-      index => combine(by_campaign[index], max(plan.campaigns[index].start, plan.start)),
-    ),
+  outcomes = List.filled_by(
+    plan.campaigns.size,
+    index => combine(by_campaign[index], max(plan.campaigns[index].start, plan.start)),
+  )
+  prove every owner in 0..outcomes.size {
+    outcomes[owner].is_right(plan, plan.campaigns[owner], shares_of(owner, timetables))
+  } by {
+    shares_are_groups(plan, timetables, owner)
+    combining_is_right(
+      plan,
+      plan.campaigns[owner],
+      shares_of(owner, timetables),
+      by_campaign[owner],
+      outcomes[owner],
+    )
   }
+
+  prove every carrier in 0..timetables.size { timetables[carrier].is_inside(plan) } by {
+    stays_inside(plan, timetables[carrier], carrier)
+  }
+
+  Forecast { outcomes, schedule, timetables: proof_only(timetables) }
+}
+
+pub spec fn Outcome.is_right(self, plan: Plan, campaign: Campaign, shares: [Share]) -> Bool {
+  deadline = campaign.deadline else plan.horizon
+
+  // Every message is counted. Tally claims that those which aren't sent are waiting.
+  are_counts_right = @tally.submitted == campaign.groups.sum(group => group.batch.messages)
+    and @tally.in_time + @tally.late == shares.sum(share => share.sent())
+    and @tally.in_time == shares.sum(share => share.sent_by(deadline))
+
+  // It's on time just when every message is sent by its deadline.
+  is_status_right = (@status(campaign) == :on_time)
+    == (campaign.deadline is not none and are_done_by(shares, deadline))
+
+  // It finishes in the first second by which every message is sent, if the forecast has one.
+  start = max(campaign.start, plan.start)
+  is_finish_right = match @finish() {
+    some(second) => second >= start
+      and are_done_by(shares, second)
+      and (second == start or not are_done_by(shares, second - 1))
+    none => not are_done_by(shares, plan.horizon)
+  }
+
+  are_counts_right and is_status_right and is_finish_right
 }
 
 // Returns the outcome that each batch would have as a campaign of its own.
 fn batch_outcomes(served: Served, carrier: Size, deadlines: [Int]) -> List<Outcome> {
+  claim result.size == deadlines.size and deadlines.size == served.schedule.batches.size
+  claim every batch, outcome in result {
+    outcome.describes(served.schedule, batch, deadlines[batch])
+  }
+
   schedule = served.schedule
   var outcomes = List<Outcome>()
   for batch, counted in tally.count(schedule, deadlines.map(second => schedule.tick_at(second))) {
+    invariant outcomes.size == batch
+    invariant every done, outcome in outcomes {
+      counts(outcome.tally, schedule, done, deadlines[done])
+        and outcome.last_sent == schedule.batches[done].ready
+    }
+
     delays = served.delays[batch].longest_first()
       .map(((cause, ticks)) => (cause, schedule.rounded_up(ticks)))
     outcomes.push(Outcome {
@@ -93,7 +178,17 @@ fn batch_outcomes(served: Served, carrier: Size, deadlines: [Int]) -> List<Outco
     })
   }
 
-  for run in schedule.runs {
+  for at, run in schedule.runs {
+    invariant outcomes.size == deadlines.size
+    invariant every batch, outcome in outcomes {
+      counts(outcome.tally, schedule, batch, deadlines[batch])
+        and is_last_second(outcome.last_sent, schedule, schedule.runs[..at], batch)
+    }
+
+    invariant every earlier in schedule.runs[..at] {
+      end_of(earlier) <= end_of(schedule.runs[at - 1])
+    }
+
     outcomes[run.batch].last_sent = schedule.rounded_up(run.end())
   }
 
@@ -101,8 +196,18 @@ fn batch_outcomes(served: Served, carrier: Size, deadlines: [Int]) -> List<Outco
 }
 
 fn combine(batches: [Outcome], start: Int) -> Outcome {
+  claim result.combines(batches, start)
+
   var total = Tally.zero()
-  for batch in batches { total = total.plus(batch.tally) }
+  for at, batch in batches {
+    invariant total.submitted == batches[..at].sum(done => done.tally.submitted)
+    invariant total.in_time == batches[..at].sum(done => done.tally.in_time)
+    invariant total.waiting == batches[..at].sum(done => done.tally.waiting)
+    invariant (total.waiting == 0) == every done in batches[..at] { done.tally.waiting == 0 }
+    invariant (total.late == 0) == every done in batches[..at] { done.tally.late == 0 }
+
+    total = total.plus(batch.tally)
+  }
 
   slowest = batches.max_by(batch => (batch.tally.waiting, batch.last_sent))
   Outcome {
@@ -168,31 +273,6 @@ fn line_up(plan: Plan) -> List<Lineup> {
   }
 
   lineups
-}
-
-// Whether it has the groups of the campaigns that are `done`, and then these ones of the `current`.
-spec fn Lineup.holds(
-  self,
-  plan: Plan,
-  carrier: Int,
-  done: [Size],
-  current: Size?,
-  groups: [Group],
-) -> Bool {
-  @batches.size == @owners.size
-    and is_in_order(plan, @owners)
-    and (every owner in @owners { done.has(owner) or current == owner })
-    and every owner, campaign in plan.campaigns {
-      joined = if current == owner {
-        groups
-      } else if done.has(owner) {
-        campaign.groups
-      } else {
-        []
-      }
-
-      identical(owned_by(owner, @batches, @owners), batches_on(joined, carrier))
-    }
 }
 
 // Campaigns that tie keep their order in the plan.

@@ -80,6 +80,27 @@ pub spec fn sent(runs: [Run], batch: Int) -> Int {
 
 pub spec fn end_of(run: Run) -> Int { run.from + run.messages * run.slot }
 
+// How many of a run's messages have ended by this tick.
+pub spec fn ended_in(run: Run, tick: Int) -> Int {
+  claim 0 <= result <= run.messages
+  claim if run.messages > 0 { (result == run.messages) == (end_of(run) <= tick) }
+
+  if tick <= run.from { 0 } else { min((tick - run.from) / run.slot, run.messages) }
+}
+
+pub spec fn ended(runs: [Run], batch: Int, tick: Int) -> Int {
+  runs.sum(run => if run.batch == batch { ended_in(run, tick) } else { 0 })
+}
+
+// Whether every one of a batch's messages is scheduled, and has ended by this second.
+pub spec fn Schedule.is_done_by(self, batch: Int, second: Int) -> Bool {
+  0 <= batch < @batches.size
+    and sent(@runs, batch) == @batches[batch].messages
+    and every run in @runs {
+      if run.batch == batch { end_of(run) <= tick_of(@carrier, second) }
+    }
+}
+
 pub spec fn tick_of(carrier: Carrier, second: Int) -> Int {
   carrier.pace.ticks_per_second() * second
 }

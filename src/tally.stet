@@ -1,6 +1,6 @@
 // Counts what became of the messages that were submitted.
 import ./carrier { Count, Tick }
-import ./schedule { Run, Schedule, end_of, sent }
+import ./schedule { Run, Schedule, end_of, ended, ended_in, sent }
 
 // Messages are `in_time` or `late` for their deadline, or still `waiting` when the forecast ends.
 pub type Tally {
@@ -27,6 +27,9 @@ pub fn Tally.left_at_deadline(self) -> Int {
 }
 
 pub fn Tally.plus(self, other: Tally) -> Tally {
+  claim result.submitted == @submitted + other.submitted
+  claim result.in_time == @in_time + other.in_time and result.waiting == @waiting + other.waiting
+
   Tally {
     submitted: @submitted + other.submitted,
     in_time: @in_time + other.in_time,
@@ -42,11 +45,18 @@ pub fn count(schedule: Schedule, deadlines: [Tick]) -> List<Tally> {
   claim every batch, tally in result {
     tally.submitted == schedule.batches[batch].messages
       and tally.in_time + tally.late == sent(schedule.runs, batch)
+      and tally.in_time == ended(schedule.runs, batch, deadlines[batch])
   }
 
   // If no message is counted as late, none is sent after its deadline.
   claim every run in schedule.runs {
     if result[run.batch].late == 0 and run.messages > 0 { end_of(run) <= deadlines[run.batch] }
+  }
+
+  // And a message is only counted as late if one is.
+  claim every batch, tally in result {
+    tally.late == 0
+      or any run in schedule.runs { run.batch == batch and end_of(run) > deadlines[batch] }
   }
 
   var in_time = List.filled(deadlines.size, 0), late = List.filled(deadlines.size, 0)
@@ -55,11 +65,18 @@ pub fn count(schedule: Schedule, deadlines: [Tick]) -> List<Tally> {
       in_time[batch] >= 0
         and late[batch] >= 0
         and in_time[batch] + late[batch] == sent(schedule.runs[..at], batch)
+        and in_time[batch] == ended(schedule.runs[..at], batch, deadlines[batch])
     }
 
     invariant every earlier in schedule.runs[..at] {
       if late[earlier.batch] == 0 and earlier.messages > 0 {
         end_of(earlier) <= deadlines[earlier.batch]
+      }
+    }
+
+    invariant every batch in 0..deadlines.size {
+      late[batch] == 0 or any earlier in schedule.runs[..at] {
+        earlier.batch == batch and end_of(earlier) > deadlines[batch]
       }
     }
 
@@ -78,7 +95,7 @@ pub fn count(schedule: Schedule, deadlines: [Tick]) -> List<Tally> {
 
 // A message that's only partly sent at the deadline doesn't count.
 fn done_by(run: Run, deadline: Tick) -> Count {
-  claim result <= run.messages
+  claim result <= run.messages and result == ended_in(run, deadline)
   claim result == 0 or run.from + result * run.slot <= deadline
   claim result == run.messages or run.from + (result + 1) * run.slot > deadline
 

@@ -1,6 +1,6 @@
 // The terms in which claims describe a whole forecast. Nothing here is run.
 import ./plan { Group, Plan }
-import ./schedule { Batch, Schedule }
+import ./schedule { Batch, Schedule, end_of, ended, sent, tick_of }
 
 // One carrier's exact schedule, and the position of the campaign that each batch belongs to.
 pub spec data Timetable { schedule: Schedule, owners: List<Size> }
@@ -51,4 +51,112 @@ pub spec fn Timetable.follows(self, plan: Plan, carrier: Int) -> Bool {
     and @schedule.horizon == plan.horizon
     and has_every_group(plan, carrier, @schedule.batches, @owners)
     and is_in_order(plan, @owners)
+}
+
+// Whether every run lies after the starts of its campaign and of the plan, and before the horizon.
+pub spec fn Timetable.is_inside(self, plan: Plan) -> Bool {
+  every run in @schedule.runs {
+    @owners.get(run.batch) is some(owner)
+      and plan.campaigns.get(owner) is some(campaign)
+      and run.from >= tick_of(@schedule.carrier, max(campaign.start, plan.start))
+      and end_of(run) <= tick_of(@schedule.carrier, plan.horizon)
+  }
+}
+
+pub proof fn stays_inside(plan: Plan, timetable: Timetable, carrier: Int) {
+  require plan.is_consistent(), timetable.follows(plan, carrier)
+  claim timetable.is_inside(plan)
+
+  prove every batch, owner in timetable.owners {
+    timetable.schedule.batches[batch].ready == max(plan.campaigns[owner].start, plan.start)
+  } by {
+    is_owned(timetable.schedule.batches, timetable.owners, batch)
+  }
+}
+
+proof fn is_owned(batches: [Batch], owners: [Size], index: Int) {
+  require batches.size == owners.size, 0 <= index < owners.size
+  claim any batch in owned_by(owners[index], batches, owners) { identical(batch, batches[index]) }
+
+  last = owners.size - 1
+  if index < last { is_owned(batches[..last], owners[..last], index) }
+}
+
+// One of a campaign's groups, as a batch in its carrier's schedule.
+pub spec data Share { schedule: Schedule, batch: Int }
+
+// A campaign's groups among a schedule's first batches, whose owners are given.
+pub spec fn shares_in(owner: Int, schedule: Schedule, owners: [Size]) -> [Share] {
+  if owners.size == 0 { return [] }
+  last = owners.size - 1
+  earlier = shares_in(owner, schedule, owners[..last])
+  if owners[last] == owner { earlier + [Share { schedule, batch: last }] } else { earlier }
+}
+
+// A campaign's groups, on every carrier.
+pub spec fn shares_of(owner: Int, timetables: [Timetable]) -> [Share] {
+  last = timetables.last() else return []
+  shares_of(owner, timetables[..timetables.size - 1]) + shares_in(owner, last.schedule, last.owners)
+}
+
+pub spec fn Share.submitted(self) -> Int { @schedule.batches.get(@batch)?.messages else 0 }
+pub spec fn Share.sent(self) -> Int { sent(@schedule.runs, @batch) }
+
+pub spec fn Share.is_ready_at(self, second: Int) -> Bool {
+  @schedule.batches.get(@batch)?.ready == second
+}
+
+pub spec fn Share.sent_by(self, second: Int) -> Int {
+  ended(@schedule.runs, @batch, tick_of(@schedule.carrier, second))
+}
+
+// Whether every message of every one of these groups has been sent by this second.
+pub spec fn are_done_by(shares: [Share], second: Int) -> Bool {
+  every share in shares { share.schedule.is_done_by(share.batch, second) }
+}
+
+// A campaign's shares are its groups: they have as many messages, and are ready when it starts.
+pub proof fn shares_are_groups(plan: Plan, timetables: [Timetable], owner: Int) {
+  require plan.is_consistent(), 0 <= owner < plan.campaigns.size
+  require every carrier, timetable in timetables { timetable.follows(plan, carrier) }
+
+  spec campaign = plan.campaigns[owner]
+  claim shares_of(owner, timetables).sum(share => share.submitted())
+    == campaign.groups.sum(group => if group.carrier < timetables.size {
+      group.batch.messages
+    } else {
+      0
+    })
+
+  claim every share in shares_of(owner, timetables) {
+    share.is_ready_at(max(campaign.start, plan.start))
+  }
+
+  if timetables.last() is some(last) {
+    carrier = timetables.size - 1
+    shares_are_groups(plan, timetables[..carrier], owner)
+    shares_are_batches(owner, last.schedule, last.owners, max(campaign.start, plan.start))
+    one_more_carrier(campaign.groups, carrier)
+  }
+}
+
+proof fn shares_are_batches(owner: Int, schedule: Schedule, owners: [Size], ready: Int) {
+  require owners.size <= schedule.batches.size
+
+  spec batches = owned_by(owner, schedule.batches[..owners.size], owners)
+  spec shares = shares_in(owner, schedule, owners)
+  claim shares.sum(share => share.submitted()) == batches.sum(batch => batch.messages)
+  claim if (every batch in batches { batch.ready == ready }) {
+    every share in shares { share.is_ready_at(ready) }
+  }
+
+  if owners.size > 0 {
+    shares_are_batches(owner, schedule, owners[..owners.size - 1], ready)
+  }
+}
+
+proof fn one_more_carrier(groups: [Group], carrier: Int) {
+  claim groups.sum(group => if group.carrier < carrier + 1 { group.batch.messages } else { 0 })
+    == groups.sum(group => if group.carrier < carrier { group.batch.messages } else { 0 })
+      + batches_on(groups, carrier).sum(batch => batch.messages)
 }
