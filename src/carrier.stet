@@ -79,6 +79,10 @@ pub fn Pace.gap(self, unit: Unit) -> Count {
 pub fn Pace.slot(self, parts: Parts) -> Slot {
   claim every unit: Unit { result >= unit.cost(parts) * @gap(unit) }
 
+  // It's no longer than one of the limits needs.
+  claim result == parts * @gap(:parts) or result == @gap(:messages)
+  claim result <= max_parts * @ticks_per_second()
+
   max(parts * @gap(:parts), @gap(:messages))
 }
 

@@ -1,6 +1,6 @@
 // One carrier's schedule. It can only grow by `send`, which keeps to the limits and the sending
 // hours, so no choice of who goes next can break them.
-part per_second
+part blocked, per_second
 
 import ./carrier { Carrier, Count, Parts, Quota, Slot, Tick, Unit }
 import ./delays { Cause }
@@ -162,20 +162,33 @@ spec fn Schedule.quota_has_room(
       <= quota.limit.max
 }
 
-// Whether this many of a batch's messages, sent now, would keep to its hours, to every quota and to
-// the horizon.
-spec fn Schedule.has_room(self, batch: Int, messages: Int) -> Bool {
+// Whether this many of a batch's messages, sent from this tick, would keep to its hours, to every
+// quota and to the horizon.
+pub spec fn Schedule.has_room(self, batch: Int, messages: Int, from: Int) -> Bool {
   require 0 <= batch < @batches.size
 
   parts = @batches[batch].parts
-  first = second_of(@carrier, @now)
-  end = second_of(@carrier, @now + messages * @carrier.pace.slot(parts) - 1) + 1
-  messages <= @waiting[batch]
-    and end <= @horizon
+  first = second_of(@carrier, from)
+  end = second_of(@carrier, from + messages * @carrier.pace.slot(parts) - 1) + 1
+  end <= @horizon
     and (every second in first..end { @batches[batch].hours.allow(second) })
     and every index in 0..@carrier.quotas.size {
       @quota_has_room(index, parts, messages, first, end)
     }
+}
+
+// Whether none of a batch's messages could start at any tick from now to just before `until`.
+pub spec fn Schedule.is_blocked(self, batch: Int, until: Int) -> Bool {
+  0 <= batch < @batches.size and every tick in @now..until { not @has_room(batch, 1, tick) }
+}
+
+// Whether no message may run on from the second `first` into the second `edge`.
+spec fn Schedule.turns_at(self, first: Int, edge: Int) -> Bool {
+  edge == @horizon or any quota in @carrier.quotas {
+    every second in first..edge {
+      period_of(@carrier, quota, second) != period_of(@carrier, quota, edge)
+    }
+  }
 }
 
 pub spec fn Schedule.is_ready(self, batch: Int) -> Bool {
@@ -213,7 +226,12 @@ pub fn Schedule.rounded_up(self, ticks: Tick) -> Int { @rounded_down(ticks + @ti
 // starts if all of it fits before the sending hours close, and inside one period of each quota.
 pub fn Schedule.outlook(self, batch: Size) -> Outlook {
   require batch < @batches.size
-  claim result.room == 0 or @has_room(batch, result.room)
+  claim result.room <= @waiting[batch]
+  claim result.room == 0 or @has_room(batch, result.room, @now)
+
+  // A batch is only held while not even one of its messages could start.
+  claim (result.room > 0) == (result.obstacle is none and @waiting[batch] > 0)
+  claim if result.obstacle is not none { @is_blocked(batch, result.until) }
 
   parts = @batches[batch].parts
   second = @rounded_down(@now)
@@ -222,12 +240,17 @@ pub fn Schedule.outlook(self, batch: Size) -> Outlook {
 
   for index, quota in @carrier.quotas {
     invariant room <= @waiting[batch] and edge <= @horizon
+    invariant (room > 0) == (@waiting[batch] > 0) and @turns_at(second, edge)
     invariant every done in 0..index { @quota_has_room(done, parts, room, second, edge) }
 
     period = @carrier.clock.period_at(second, quota.limit.per.seconds)
     left = quota.allowance(period.number) - (@spent[index].get(period.number) else 0)
     affordable = left / quota.limit.unit.cost(parts)
-    if affordable == 0 { return @held(:limit(quota.limit), period.end) }
+    if affordable == 0 {
+      proof quota_blocks(self, batch, index, period.end)
+      return @held(:limit(quota.limit), period.end)
+    }
+
     room = min(room, affordable)
     if period.end < edge {
       edge = period.end
@@ -236,7 +259,11 @@ pub fn Schedule.outlook(self, batch: Size) -> Outlook {
   }
 
   stretch = @batches[batch].hours.stretch_at(second)
-  if not stretch.is_open { return @held(:quiet_hours, stretch.end) }
+  if not stretch.is_open {
+    proof quiet_blocks(self, batch, stretch.end)
+    return @held(:quiet_hours, stretch.end)
+  }
+
   if stretch.end <= edge {
     edge = stretch.end
     cause_at_edge = :quiet_hours
@@ -244,7 +271,11 @@ pub fn Schedule.outlook(self, batch: Size) -> Outlook {
 
   slot = @carrier.pace.slot(parts)
   last_start = @tick_at(edge) - slot
-  if @now > last_start { return @held(cause_at_edge, edge) }
+  if @now > last_start {
+    proof edge_blocks(self, batch, edge)
+    return @held(cause_at_edge, edge)
+  }
+
   fitting = (last_start - @now) / slot + 1
   messages = Count(min(i128(room), fitting))
   prove @now + messages * slot <= edge * @carrier.pace.ticks_per_second()
@@ -274,7 +305,7 @@ pub fn Schedule.send(edit self, batch: Size, until: Tick) {
   prove messages * slot <= room * slot
   prove second_of(@carrier, @now + messages * slot - 1)
     <= second_of(@carrier, @now + room * slot - 1)
-  prove @has_room(batch, messages)
+  prove @has_room(batch, messages, @now)
   run = Run { batch, messages, parts, from: @now, slot }
   prove is_in_hours(@carrier, run, @batches[batch].hours)
   prove every quota in @carrier.quotas { is_in_one_period(@carrier, run, quota) }

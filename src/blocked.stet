@@ -1,0 +1,69 @@
+// The proof that a batch is only held while none of its messages could start. Nothing here is run.
+part of schedule
+
+proof fn quota_blocks(schedule: Schedule, batch: Int, index: Int, end: Int) {
+  require 0 <= batch < schedule.batches.size, 0 <= index < schedule.carrier.quotas.size
+
+  spec quota = schedule.carrier.quotas[index]
+  spec first = second_of(schedule.carrier, schedule.now)
+  spec period = period_of(schedule.carrier, quota, first)
+
+  require every second in first..end { period_of(schedule.carrier, quota, second) == period }
+  require earlier_usage(quota, period)
+      + (schedule.spent[index].get(period) else 0)
+      + quota.limit.unit.cost(schedule.batches[batch].parts)
+    > quota.limit.max
+
+  claim schedule.is_blocked(batch, tick_of(schedule.carrier, end))
+
+  prove every tick in schedule.now..tick_of(schedule.carrier, end) {
+    not schedule.has_room(batch, 1, tick)
+  } by {
+    lies_between(schedule.carrier, schedule.now, tick, end)
+  }
+}
+
+proof fn quiet_blocks(schedule: Schedule, batch: Int, end: Int) {
+  require 0 <= batch < schedule.batches.size
+  require every second in second_of(schedule.carrier, schedule.now)..end {
+    not schedule.batches[batch].hours.allow(second)
+  }
+
+  claim schedule.is_blocked(batch, tick_of(schedule.carrier, end))
+
+  prove every tick in schedule.now..tick_of(schedule.carrier, end) {
+    not schedule.has_room(batch, 1, tick)
+  } by {
+    lies_between(schedule.carrier, schedule.now, tick, end)
+    prove second_of(schedule.carrier, tick) <= second_of(
+      schedule.carrier,
+      tick + schedule.carrier.pace.slot(schedule.batches[batch].parts) - 1,
+    )
+  }
+}
+
+// Any message that started before the edge would run over it.
+proof fn edge_blocks(schedule: Schedule, batch: Int, edge: Int) {
+  require 0 <= batch < schedule.batches.size
+
+  spec carrier = schedule.carrier
+  spec slot = carrier.pace.slot(schedule.batches[batch].parts)
+
+  require schedule.now + slot > tick_of(carrier, edge)
+  require schedule.turns_at(second_of(carrier, schedule.now), edge)
+    or not schedule.batches[batch].hours.allow(edge)
+
+  claim schedule.is_blocked(batch, tick_of(carrier, edge))
+
+  prove every tick in schedule.now..tick_of(carrier, edge) {
+    not schedule.has_room(batch, 1, tick)
+  } by {
+    lies_between(carrier, schedule.now, tick, edge)
+    prove second_of(carrier, tick + slot - 1) >= edge
+  }
+}
+
+proof fn lies_between(carrier: Carrier, now: Int, tick: Int, end: Int) {
+  require now <= tick < tick_of(carrier, end)
+  claim second_of(carrier, now) <= second_of(carrier, tick) < end
+}
