@@ -14,12 +14,6 @@ spec fn Plan.is_as_written(self, input: PlanInput) -> Bool {
     }
 }
 
-// Whether a clock shows the time in the named zone for the whole of the forecast.
-spec fn keeps_time(clock: WallClock, name: Str, start: Int, horizon: Int) -> Bool {
-  clock.name == name
-    and if tzdata.load(name) returns some(source) { clock.follows(source, start, horizon) }
-}
-
 spec fn is_carrier(
   carrier: Carrier,
   given: CarrierInput,
@@ -28,7 +22,7 @@ spec fn is_carrier(
   horizon: Int,
 ) -> Bool {
   carrier.name == given.name
-    and keeps_time(carrier.clock, given.time_zone else input.time_zone, start, horizon)
+    and carrier.clock.keeps_time(given.time_zone else input.time_zone, start, horizon)
     and has_same_limits(carrier, given.limits, start)
 }
 
@@ -88,7 +82,7 @@ spec fn is_group(
   hours = group.batch.hours
   input.carriers.get(group.carrier)?.name == written.carrier
     and group.batch.messages == written.count
-    and keeps_time(hours.clock, written.time_zone else input.time_zone, start, horizon)
+    and hours.clock.keeps_time(written.time_zone else input.time_zone, start, horizon)
     and are_windows(
       hours.windows,
       written.sending_hours else campaign.sending_hours else input.sending_hours,

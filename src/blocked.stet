@@ -67,3 +67,20 @@ proof fn lies_between(carrier: Carrier, now: Int, tick: Int, end: Int) {
   require now <= tick < tick_of(carrier, end)
   claim second_of(carrier, now) <= second_of(carrier, tick) < end
 }
+
+// Whatever blocks one batch blocks another whose messages have the same size and sending hours.
+pub proof fn blocks_alike(schedule: Schedule, a: Int, b: Int, start: Int, until: Int) {
+  require schedule.is_blocked(a, until), 0 <= b < schedule.batches.size
+  require tick_of(schedule.carrier, start) <= schedule.now
+  require schedule.batches[a].parts == schedule.batches[b].parts
+  require every second in start..schedule.horizon {
+    schedule.batches[a].hours.allow(second) == schedule.batches[b].hours.allow(second)
+  }
+
+  claim schedule.is_blocked(b, until)
+
+  prove every tick in schedule.now..until { not schedule.has_room(b, 1, tick) } by {
+    prove second_of(schedule.carrier, tick) >= start
+    prove not schedule.has_room(a, 1, tick)
+  }
+}

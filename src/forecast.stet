@@ -8,8 +8,8 @@ import ./queue { Served }
 import ./schedule { Batch, Run, Schedule, end_of, ended, sent, tick_of }
 import ./tally { Tally }
 import ./timetable {
-  Share, Timetable, are_done_by, batches_on, has_every_group, is_in_order, owned_by,
-  shares_are_groups, shares_in, shares_of, stays_inside,
+  Share, Timetable, are_done_by, batches_on, has_every_group, has_plans_clocks, is_in_order,
+  owned_by, shares_are_groups, shares_in, shares_of, stays_inside,
 }
 
 // Where the time went for one batch, longest first, in seconds that are each rounded up. `carrier`
@@ -85,6 +85,7 @@ pub fn predict(plan: Plan) -> Forecast {
       )
     }
 
+    proof has_plans_clocks(plan, index, lineup.batches, lineup.owners)
     served = queue.serve(plan.carriers[index], lineup.batches, plan.start, plan.horizon)
     schedule.append(list_sending(served.schedule, index, lineup.owners))
     deadlines = lineup.owners.map(owner => plan.campaigns[owner].deadline else plan.horizon)

@@ -38,8 +38,10 @@ pub data Group { carrier: Size, batch: Batch }
 // Whether each campaign's groups agree with it, and the forecast reaches its start and deadline.
 pub spec fn Plan.is_consistent(self) -> Bool {
   0 <= @start <= @horizon and every campaign in @campaigns {
-    campaign.is_within(@horizon)
-      and every group in campaign.groups { group.agrees_with(campaign, @start, @carriers.size) }
+    campaign.is_within(@horizon) and every group in campaign.groups {
+      group.agrees_with(campaign, @start, @carriers.size)
+        and group.batch.hours.keep_time(@start, @horizon)
+    }
   }
 }
 
@@ -244,14 +246,14 @@ type Reader {
   horizon: Int,
   clocks: Map<Text, Frozen<WallClock>> = Map(),
 }
-  claim every name, clock in @clocks { keeps_time(clock, name, @start, @horizon) }
+  claim every name, clock in @clocks { clock.keeps_time(name, @start, @horizon) }
   claim every method {
     identical(@input, old @input) and @start == old @start and @horizon == old @horizon
   }
 
 fn Reader.clock(edit self, given: Text?, path: Str) -> Frozen<WallClock> {
   claim if succeeds {
-    keeps_time(result, given else @input.time_zone, @start, @horizon)
+    result.keeps_time(given else @input.time_zone, @start, @horizon)
   }
 
   name = given else @input.time_zone

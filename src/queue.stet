@@ -1,7 +1,10 @@
 // Decides who goes next on one carrier: the first batch in the queue that's able to send.
+part queue_proof
+
 import ./carrier { Carrier, Limit, Tick }
 import ./delays { Cause, Delays }
-import ./schedule { Batch, Schedule }
+import ./schedule { Batch, Schedule, blocks_alike, tick_of }
+import ./sending_hours { same_hours }
 
 // Waiting batches whose messages have the same size and sending hours. Whatever stops one stops
 // them all, so each step only has to look at the first of each lane, and add to the lane's delays.
@@ -25,9 +28,19 @@ type Queue {
   delays: List<Delays>,
   arrivals: List<Size>,  // The batches that aren't ready yet. The last one is ready first.
   lanes: List<Lane> = [],
+  start: ProofOnly<Int>,
 }
+  claim tick_of(@schedule.carrier, @start) <= @schedule.now
+  claim every batch in @schedule.batches { batch.hours.keep_time(@start, @schedule.horizon) }
+  claim every lane in @lanes { is_lane(lane.batches.items(), @schedule.batches) }
   claim every lane in @lanes {
     every batch in lane.batches.items() { @schedule.is_ready(batch) }
+  }
+  claim are_arrivals(@arrivals, @schedule.batches)
+
+  // No batch is forgotten.
+  claim every batch, waiting in @schedule.waiting {
+    waiting == 0 or @arrivals.has(batch) or any lane in @lanes { lane.batches.items().has(batch) }
   }
   claim every method {
     identical(@schedule.carrier, old @schedule.carrier)
@@ -40,8 +53,23 @@ pub data Served { schedule: Schedule, delays: List<Delays> }
 // Schedules the batches, which are in queue order, from the second `start` to the second `horizon`.
 pub fn serve(take carrier: Carrier, take batches: List<Batch>, start: Int, horizon: Int) -> Served {
   require batches.all(batch => start <= batch.ready <= horizon)
+  proved require every batch in batches { batch.hours.keep_time(start, horizon) }
   claim identical(result.schedule.carrier, carrier) and identical(result.schedule.batches, batches)
   claim result.schedule.horizon == horizon
+
+  // The carrier is only idle while no batch has a message that could start.
+  claim before Schedule.wait(schedule, until) {
+    every batch in 0..schedule.batches.size { schedule.is_stopped(batch, until) }
+  }
+
+  // A batch only starts messages while none that's ahead of it in the queue could.
+  claim before Schedule.send(schedule, batch, until) {
+    every ahead in 0..batch { schedule.is_stopped(ahead, until) }
+  }
+
+  // It goes on until everything is sent, or the forecast ends.
+  claim result.schedule.now >= tick_of(carrier, horizon)
+    or every waiting in result.schedule.waiting { waiting == 0 }
 
   var arrivals = List.filled_by(batches.size, index => Size(index))
   arrivals.retain(index => batches[index].messages > 0)
@@ -51,6 +79,7 @@ pub fn serve(take carrier: Carrier, take batches: List<Batch>, start: Int, horiz
     delays: List.filled(batches.size, Delays.zero()),
     schedule: Schedule(carrier, batches, start, horizon),
     arrivals,
+    start: proof_only(start),
   }
 
   queue.admit_arrivals()
@@ -78,18 +107,21 @@ fn Queue.speed_limit(self, batch: Size) -> Limit {
 
 fn Queue.admit_arrivals(edit self) {
   while @next_arrival() is some(tick) and tick <= @schedule.now {
-    batch = @arrivals.pop() else panic("there's a next arrival")
+    batch = @arrivals.last() else panic("there's a next arrival")
     if tick < @schedule.now {
       run = @schedule.runs.last() else panic("only a message that's under way delays an arrival")
       @delays[batch].add(:queue(@speed_limit(run.batch)), @schedule.now - tick)
     }
 
     @join_lane(batch)
+    @arrivals.pop()
   }
 }
 
 fn Queue.join_lane(edit self, batch: Size) {
   proved require @schedule.is_ready(batch)
+  claim any lane in @lanes { lane.batches.items().has(batch) }
+  claim @arrivals == old @arrivals
 
   batches = @schedule.batches[..]
   index = @lanes.find_where(lane => share_a_lane(batches[lane.first()], batches[batch]))
@@ -102,10 +134,27 @@ fn Queue.join_lane(edit self, batch: Size) {
 fn Queue.advance(edit self) {
   from = @schedule.now
   var until = @next_arrival() else @schedule.tick_at(@schedule.horizon)
-  for edit lane in @lanes {
+  for at, edit lane in @lanes {
+    invariant @lanes.size == (old @lanes).size
+    invariant every i in 0..@lanes.size { identical(@lanes[i].batches, (old @lanes)[i].batches) }
+    invariant every batch in @arrivals {
+      tick_of(@schedule.carrier, @schedule.batches[batch].ready) >= until
+    }
+
+    invariant every i in 0..at {
+      @lanes[i].obstacle is none or @schedule.is_blocked(@lanes[i].batches.items()[0], until)
+    }
+
     outlook = @schedule.outlook(lane.first())
     until = min(until, outlook.until)
     lane.obstacle = outlook.obstacle
+  }
+
+  prove every lane in @lanes {
+    lane.obstacle is none
+      or every batch in lane.batches.items() { @schedule.is_blocked(batch, until) }
+  } by {
+    if lane.obstacle is not none { blocks_lane(@schedule, lane.batches.items(), @start, until) }
   }
 
   chosen = @lanes.find_min_by(lane => (lane.obstacle is not none, lane.first()))

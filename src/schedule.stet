@@ -182,6 +182,14 @@ pub spec fn Schedule.is_blocked(self, batch: Int, until: Int) -> Bool {
   0 <= batch < @batches.size and every tick in @now..until { not @has_room(batch, 1, tick) }
 }
 
+// Whether a batch has nothing that could start from now to just before `until`.
+pub spec fn Schedule.is_stopped(self, batch: Int, until: Int) -> Bool {
+  0 <= batch < @batches.size
+    and (@waiting[batch] == 0
+      or tick_of(@carrier, @batches[batch].ready) >= until
+      or @is_blocked(batch, until))
+}
+
 // Whether no message may run on from the second `first` into the second `edge`.
 spec fn Schedule.turns_at(self, first: Int, edge: Int) -> Bool {
   edge == @horizon or any quota in @carrier.quotas {
@@ -203,7 +211,8 @@ pub fn Schedule.new(
 ) -> Schedule {
   require start >= 0
   claim identical(result.carrier, carrier) and identical(result.batches, batches)
-  claim result.horizon == horizon
+  claim result.horizon == horizon and result.now == tick_of(carrier, start)
+  claim result.runs.is_empty()
 
   Schedule {
     runs: [],
@@ -296,6 +305,20 @@ pub fn Schedule.send(edit self, batch: Size, until: Tick) {
   require until > @now
   proved require @is_ready(batch)
 
+  // It adds at most one run, which starts now, and time only moves to the end of that.
+  claim if @runs.size == old @runs.size {
+    @runs == old @runs and @now == old @now
+  } else {
+    @runs.last() is some(run)
+      and @runs == old @runs + [run]
+      and run.batch == batch
+      and run.from == old @now
+      and end_of(run) - run.slot < until
+      and end_of(run) == @now
+  }
+
+  claim every index in 0..@waiting.size { @waiting[index] <= (old @waiting)[index] }
+
   parts = @batches[batch].parts
   slot = @carrier.pace.slot(parts)
   room = @outlook(batch).room
@@ -332,6 +355,7 @@ pub fn Schedule.send(edit self, batch: Size, until: Tick) {
 // Leaves the carrier idle.
 pub fn Schedule.wait(edit self, until: Tick) {
   require until > @now
+  claim @now == until and @runs == old @runs and @waiting == old @waiting
 
   @now = until
 }

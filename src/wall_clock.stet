@@ -1,5 +1,6 @@
 // What the clocks show in one time zone. A `second` counts from 1970 in UTC, and a `reading` counts
 // from 1970 on the local clock.
+import tzdata
 import zone
 
 pub const minute = 60
@@ -27,8 +28,9 @@ pub fn WallClock.of(name: Str, source: zone.Zone, first: Int, last: Int) -> Wall
   claim result.name == name and result.follows(source, first, last)
 
   var changes = List<Change>(), after = Moment.from_seconds(first)
+  end = Moment.from_seconds(last)
   first_offset = source.offset_at(after).seconds
-  while source.next_change(after) is some(at) and at <= Moment.from_seconds(last) {
+  while source.next_change(after) is some(at) and at <= end {
     invariant first <= after.seconds() and after == Moment.from_seconds(after.seconds())
     invariant every change in changes { change.at <= after.seconds() }
     invariant offset_in(first_offset, changes, after.seconds()) == source.offset_at(after).seconds
@@ -50,10 +52,23 @@ pub fn WallClock.of(name: Str, source: zone.Zone, first: Int, last: Int) -> Wall
 pub spec fn WallClock.follows(self, source: zone.Zone, first: Int, last: Int) -> Bool {
   opaque
   every second in first..=last {
-    if Moment.checked_from_seconds(second) is some(moment) {
-      @shows(second) == second + source.offset_at(moment).seconds
-    }
+    Moment.checked_from_seconds(second) is some(moment)
+      and @shows(second) == second + source.offset_at(moment).seconds
   }
+}
+
+// Whether this is the clock of the named zone, from the second `first` to the second `last`.
+pub spec fn WallClock.keeps_time(self, name: Str, first: Int, last: Int) -> Bool {
+  @name == name
+    and name.size <= Size.max_items()
+    and tzdata.load(name) returns _
+    and tzdata.load(name) is some(source)
+    and @follows(source, first, last)
+}
+
+pub proof fn same_name_same_time(a: WallClock, b: WallClock, first: Int, last: Int) {
+  require a.keeps_time(a.name, first, last), b.keeps_time(a.name, first, last)
+  claim every second in first..=last { a.shows(second) == b.shows(second) }
 }
 
 spec fn offset_in(first_offset: Int, changes: [Change], second: Int) -> Int {
