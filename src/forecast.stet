@@ -61,6 +61,9 @@ pub fn predict(plan: Plan) -> Forecast {
   claim result.timetables.size == plan.carriers.size
   claim every carrier, timetable in result.timetables { timetable.follows(plan, carrier) }
 
+  // No time is lost before a carrier's queue is served.
+  claim before queue.serve(_, _, start, _) { start == plan.start }
+
   // Nothing is sent before its campaign starts, or outside the forecast.
   claim every timetable in result.timetables { timetable.is_inside(plan) }
 

@@ -57,6 +57,8 @@ pub fn serve(take carrier: Carrier, take batches: List<Batch>, start: Int, horiz
   claim identical(result.schedule.carrier, carrier) and identical(result.schedule.batches, batches)
   claim result.schedule.horizon == horizon
 
+  claim before Schedule.new(_, _, from, _) { from == start }
+
   // The carrier is only idle while no batch has a message that could start.
   claim before Schedule.wait(schedule, until) {
     every batch in 0..schedule.batches.size { schedule.is_stopped(batch, until) }
