@@ -58,6 +58,18 @@ pub fn write(plan: Plan, forecast: Forecast, with_schedule: Bool) -> Text {
 }
 
 fn describe(plan: Plan, campaign: Campaign, outcome: Outcome) -> CampaignReport {
+  // The counts are the outcome's, and they add up both at the end and at the deadline.
+  claim result.submitted == outcome.tally.submitted and result.waiting == outcome.tally.waiting
+  claim result.sent + result.waiting == result.submitted
+  claim (result.deadline is none) == (campaign.deadline is none)
+  claim if result.deadline is some(due) {
+    due.sent == outcome.tally.in_time and due.sent + due.left == result.submitted
+  }
+
+  // A report never gives good news while it shows messages left.
+  claim (result.finishes is not none) == (result.waiting == 0)
+  claim (result.status == "on_time") == (result.deadline is some(due) and due.left == 0)
+
   tally = outcome.tally
   var time_spent = List<DelayReport>()
   if outcome.holdup is some(holdup) {
