@@ -15,12 +15,6 @@ proof fn quota_blocks(schedule: Schedule, batch: Int, index: Int, end: Int) {
     > quota.limit.max
 
   claim schedule.is_blocked(batch, tick_of(schedule.carrier, end))
-
-  prove every tick in schedule.now..tick_of(schedule.carrier, end) {
-    not schedule.has_room(batch, 1, tick)
-  } by {
-    lies_between(schedule.carrier, schedule.now, tick, end)
-  }
 }
 
 proof fn quiet_blocks(schedule: Schedule, batch: Int, end: Int) {
@@ -54,13 +48,6 @@ proof fn edge_blocks(schedule: Schedule, batch: Int, edge: Int) {
     or not schedule.batches[batch].hours.allow(edge)
 
   claim schedule.is_blocked(batch, tick_of(carrier, edge))
-
-  prove every tick in schedule.now..tick_of(carrier, edge) {
-    not schedule.has_room(batch, 1, tick)
-  } by {
-    lies_between(carrier, schedule.now, tick, edge)
-    prove second_of(carrier, tick + slot - 1) >= edge
-  }
 }
 
 proof fn lies_between(carrier: Carrier, now: Int, tick: Int, end: Int) {
@@ -81,6 +68,5 @@ pub proof fn blocks_alike(schedule: Schedule, a: Int, b: Int, start: Int, until:
 
   prove every tick in schedule.now..until { not schedule.has_room(b, 1, tick) } by {
     prove second_of(schedule.carrier, tick) >= start
-    prove not schedule.has_room(a, 1, tick)
   }
 }

@@ -116,9 +116,6 @@ fn from_input(input: PlanInput) -> Plan {
   var campaigns = List<Campaign>(), latest = start
   for index, given in input.campaigns {
     invariant campaigns.size == index and start <= latest <= last_second(home)
-    invariant every done, campaign in campaigns {
-      is_campaign(campaign, input.campaigns[done]) and campaign.is_within(latest)
-    }
 
     campaign = read_campaign(given, input.part_sizes, home, start, "campaigns[{index}]")
     latest = max(latest, campaign.deadline else campaign.start)
@@ -129,7 +126,6 @@ fn from_input(input: PlanInput) -> Plan {
   var reader = Reader { input, start, horizon }
   var carriers = List<Carrier>()
   for index, given in input.carriers {
-    invariant identical(reader.input, input) and reader.start == start and reader.horizon == horizon
     invariant carriers.size == index
     invariant every done, carrier in carriers {
       is_carrier(carrier, input.carriers[done], input, start, horizon)
@@ -139,7 +135,6 @@ fn from_input(input: PlanInput) -> Plan {
   }
 
   for index, given in input.campaigns {
-    invariant identical(reader.input, input) and reader.start == start and reader.horizon == horizon
     invariant campaigns.size == input.campaigns.size
     invariant every position, campaign in campaigns {
       is_campaign(campaign, input.campaigns[position]) and campaign.is_within(horizon)
@@ -336,12 +331,7 @@ fn Reader.read_groups(
   usual = read_windows(given.sending_hours else @input.sending_hours, "{path}.sending_hours")
   var groups = List<Group>()
   for index, group in given.recipients {
-    invariant identical(@input, old @input) and @start == old @start and @horizon == old @horizon
     invariant groups.size == index
-    invariant every done, made in groups {
-      is_group(made, given.recipients[done], given, @input, @start, @horizon)
-        and made.agrees_with(campaign, @start, @input.carriers.size)
-    }
 
     here = "{path}.recipients[{index}]"
     carrier = @input.carriers.find_where(carrier => carrier.name == group.carrier)

@@ -325,7 +325,6 @@ pub fn Schedule.send(edit self, batch: Size, until: Tick) {
   messages = Count(min(i128(room), (until - @now - 1) / slot + 1))
   if messages == 0 { return }
 
-  prove messages * slot <= room * slot
   prove second_of(@carrier, @now + messages * slot - 1)
     <= second_of(@carrier, @now + room * slot - 1)
   prove @has_room(batch, messages, @now)

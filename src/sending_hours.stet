@@ -1,6 +1,6 @@
 // The hours in which recipients may be sent messages. All other hours are quiet.
 import time
-import ./wall_clock { WallClock, day, minute, same_name_same_time }
+import ./wall_clock { WallClock, day, minute }
 
 type SecondOfDay = Int where 0 <= it <= day
 
@@ -55,8 +55,6 @@ pub proof fn same_hours(a: SendingHours, b: SendingHours, first: Int, last: Int)
   require a.keep_time(first, last), b.keep_time(first, last)
   require a.clock.name == b.clock.name and a.windows == b.windows
   claim every second in first..=last { a.allow(second) == b.allow(second) }
-
-  same_name_same_time(a.clock, b.clock, first, last)
 }
 
 // Sending is allowed, or isn't, at every second before `end`.

@@ -68,18 +68,6 @@ pub fn count(schedule: Schedule, deadlines: [Tick]) -> List<Tally> {
         and in_time[batch] == ended(schedule.runs[..at], batch, deadlines[batch])
     }
 
-    invariant every earlier in schedule.runs[..at] {
-      if late[earlier.batch] == 0 and earlier.messages > 0 {
-        end_of(earlier) <= deadlines[earlier.batch]
-      }
-    }
-
-    invariant every batch in 0..deadlines.size {
-      late[batch] == 0 or any earlier in schedule.runs[..at] {
-        earlier.batch == batch and end_of(earlier) > deadlines[batch]
-      }
-    }
-
     done = done_by(run, deadlines[run.batch])
     in_time[run.batch] += done
     late[run.batch] += run.messages - done

@@ -33,7 +33,6 @@ pub fn WallClock.of(name: Str, source: zone.Zone, first: Int, last: Int) -> Wall
   while source.next_change(after) is some(at) and at <= end {
     invariant first <= after.seconds() and after == Moment.from_seconds(after.seconds())
     invariant every change in changes { change.at <= after.seconds() }
-    invariant offset_in(first_offset, changes, after.seconds()) == source.offset_at(after).seconds
     invariant every moment: Moment {
       if first <= moment.seconds() and moment <= after {
         offset_in(first_offset, changes, moment.seconds()) == source.offset_at(moment).seconds
@@ -64,11 +63,6 @@ pub spec fn WallClock.keeps_time(self, name: Str, first: Int, last: Int) -> Bool
     and tzdata.load(name) returns _
     and tzdata.load(name) is some(source)
     and @follows(source, first, last)
-}
-
-pub proof fn same_name_same_time(a: WallClock, b: WallClock, first: Int, last: Int) {
-  require a.keeps_time(a.name, first, last), b.keeps_time(a.name, first, last)
-  claim every second in first..=last { a.shows(second) == b.shows(second) }
 }
 
 spec fn offset_in(first_offset: Int, changes: [Change], second: Int) -> Int {
