@@ -12,6 +12,20 @@ test "reads a window" {
   expect Window.parse("00:00-24:00") == Window { opens: 0, closes: 86_400 }
 }
 
+// The claims about a plan take each window as it's parsed.
+test "a window can open or close at any minute" {
+  for hours in 0..24 {
+    for minutes in 0..60 {
+      text = "{hours.zero_pad(2)}:{minutes.zero_pad(2)}"
+      second = hours * 3600 + minutes * 60
+      expect Window.parse("{text}-24:00") == Window { opens: second, closes: 86_400 }
+      if text != "12:34" {
+        expect Window.parse("12:34-{text}") == Window { opens: 45_240, closes: second }
+      }
+    }
+  }
+}
+
 test "refuses a window that's malformed, or could mean either always or never" {
   text =
     each("", "07:00", "7:00-19:00", "07:00-24:01", "07:00:30-19:00", "08:00-08:00", "24:00-00:00")

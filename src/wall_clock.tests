@@ -38,3 +38,13 @@ test "the clock agrees with its zone all year" {
     }
   }
 }
+
+// WallClock.of panics at a change that isn't on a whole second.
+test "every zone has a clock, from 1970 until its yearly rule has taken over" {
+  last = at("2100-01-01T00:00:00Z")
+  for name in tzdata.names() {
+    source = tzdata.load(name) else panic("that's a zone")
+    expect WallClock.of(name, source, 0, last).steady_from(last, last + 1).reading
+      == last + source.offset_at(Moment.from_seconds(last)).seconds
+  }
+}
