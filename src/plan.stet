@@ -35,7 +35,8 @@ pub data Campaign {
 // Some of a campaign's recipients, and the position of their carrier in the plan.
 pub data Group { carrier: Size, batch: Batch }
 
-// Whether each campaign's groups agree with it, and the forecast reaches its start and deadline.
+// Whether the forecast reaches each campaign's start and deadline, and its groups agree with it and
+// have clocks that last as long as the forecast.
 pub spec fn Plan.is_consistent(self) -> Bool {
   0 <= @start <= @horizon and every campaign in @campaigns {
     campaign.is_within(@horizon) and every group in campaign.groups {

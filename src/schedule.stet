@@ -241,6 +241,7 @@ pub fn Schedule.outlook(self, batch: Size) -> Outlook {
   // A batch is only held while not even one of its messages could start.
   claim (result.room > 0) == (result.obstacle is none and @waiting[batch] > 0)
   claim if result.obstacle is not none { @is_blocked(batch, result.until) }
+  claim result.until > @now or not @has_room(batch, 1, @now)
 
   parts = @batches[batch].parts
   second = @rounded_down(@now)
@@ -304,6 +305,10 @@ fn Schedule.held(self, cause: Cause, until_second: Int) -> Outlook {
 pub fn Schedule.send(edit self, batch: Size, until: Tick) {
   require until > @now
   proved require @is_ready(batch)
+
+  // It sends something just when a waiting message has room.
+  claim (@runs.size > old @runs.size)
+    == ((old @waiting)[batch] > 0 and (old self).has_room(batch, 1, old @now))
 
   // It adds at most one run, which starts now, and time only moves to the end of that.
   claim if @runs.size == old @runs.size {
