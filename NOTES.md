@@ -20,6 +20,7 @@ SPEC.md is silent on these. Each has the answer that the program uses today.
 4. Sent and waiting messages always add up to the number submitted.
 5. A carrier is never left idle while a waiting message could go, and nobody jumps the queue.
 6. A campaign is called on time only if every message is sent by its deadline.
+7. Nothing is sent before its campaign starts, or after the forecast ends.
 
 ## Other rules
 - A carrier sends one message at a time, evenly paced. A message may run on into the next second, so

@@ -51,22 +51,47 @@ plan's zone unless they have an offset. Counts and limits go up to a trillion.
 [NOTES.md](NOTES.md) has the finer rules, and what the forecast assumes about the gateway.
 
 ## What's proved, and what's tested
-These are proved of each carrier's schedule, whoever is chosen to go next:
+These are proved of every plan that's accepted, from its decoded JSON to its forecast.
+
+**The plan is used as it's written.**
+- Each carrier has one schedule, with all of its limits and no others. What's `used` is charged to
+  the hour or day that the carrier's own clock shows when the forecast begins.
+- Each group is in its carrier's schedule exactly once, with its count and its sending hours.
+- Every carrier's and recipient's clock follows its time zone for the whole forecast.
+
+**Each schedule keeps the rules.**
 - With all campaigns added together, no second, clock hour or calendar day has more parts or
   messages than its limit. For seconds that holds wherever the second starts.
-- No message is being sent at any second of its recipient's quiet hours.
-- Each message has one unbroken turn that's long enough for all its parts, inside the sending hours
-  and inside one period of each hourly or daily limit.
-- Sent and waiting messages add up to the number submitted. So do those sent by the deadline and
-  those left, and a group with none left has no message that ends after its deadline.
+- No message is being sent at any second of its recipient's quiet hours, before its campaign starts,
+  or outside the forecast.
+- Each message has one unbroken turn, inside the sending hours and inside one period of each hourly
+  or daily limit. The turn is as long as the per-second limits need, and no longer.
+- A carrier is never idle while a waiting message could start such a turn. No message starts while
+  one that's ahead of it could, by priority, then start, then the order in the plan.
 
-These are only tested:
-- That the forecast is as early as the rules allow, that the queue's order is kept, and what each
-  wait is put down to. A model that sends one message at a time checks them on generated plans.
-- Reading the plan and the time zones, counting a text's parts, giving each group its carrier and
-  deadline, gathering groups into campaigns, and printing.
+**Each campaign's outcome is what those schedules do.**
+- Its counts of messages submitted, sent, and sent by the deadline are exact. Sent and waiting
+  messages add up to the number submitted, and so do those sent by the deadline and those left.
+- It's on time if every message of every group is sent by its deadline, and not otherwise.
+- It has a finishing time if every message is sent before the forecast ends, and not otherwise.
+  That's the first second, from its start on, by which they all are.
+- An entry in the JSON report has its outcome's counts. It says `on_time` just when none are left at
+  the deadline, and has a finishing time just when none are waiting.
 
-Overflow and indexes are checked at run time.
+The proofs take Stet's libraries and its time zone data as right. These are only tested:
+- Decoding the JSON, reading its times and ranges of hours, counting a text's parts, and working out
+  when the forecast ends. The proofs start from whatever those give.
+- That a good plan is accepted, that a bad one is refused, and that the program comes to an end.
+- What held a campaign back, and where its time went. Where messages of different sizes share an
+  hourly or daily limit on parts, only the total time is compared with the model.
+- The periods that `--schedule` lists, the text report, the times in the JSON report, and printing
+  each outcome under the right campaign.
+
+A model that sends one message at a time is compared with the program on generated plans, from their
+JSON to both reports. Those plans are small, last for days and give `parts`, so texts, local times
+and large or long plans are tested by examples.
+
+Overflow, indexes, and that a zone's clocks change on a whole second are checked at run time.
 
 Time and memory grow with the number of sending periods, and not of messages. 200,000 campaigns
 took 2 seconds and 500 MB. One that was still sending 12 times a day in the year 9999 took 23
