@@ -70,3 +70,15 @@ pub proof fn blocks_alike(schedule: Schedule, a: Int, b: Int, start: Int, until:
     prove second_of(schedule.carrier, tick) >= start
   }
 }
+
+// A batch that has room for some messages has room for the first of them.
+proof fn has_room_for_one(schedule: Schedule, batch: Int, messages: Int) {
+  require 0 <= batch < schedule.batches.size, messages > 0
+  require schedule.has_room(batch, messages, schedule.now)
+  claim schedule.has_room(batch, 1, schedule.now)
+
+  // The first message ends no later than the last.
+  spec slot = schedule.carrier.pace.slot(schedule.batches[batch].parts)
+  prove second_of(schedule.carrier, schedule.now + slot - 1)
+    <= second_of(schedule.carrier, schedule.now + messages * slot - 1)
+}

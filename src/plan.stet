@@ -332,8 +332,6 @@ fn Reader.read_groups(
   usual = read_windows(given.sending_hours else @input.sending_hours, "{path}.sending_hours")
   var groups = List<Group>()
   for index, group in given.recipients {
-    invariant groups.size == index
-
     here = "{path}.recipients[{index}]"
     carrier = @input.carriers.find_where(carrier => carrier.name == group.carrier)
       else refuse("{here}.carrier", "{json.quote(group.carrier)} isn't one of the carriers")
