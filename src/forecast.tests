@@ -159,6 +159,18 @@ test "a used-up limit is to blame even during quiet hours, and the daily one bef
   ]
 }
 
+// After 1,790 seconds the hour has 200 parts left, so the long message couldn't go even if it were
+// first.
+test "a limit is to blame as soon as shorter messages have left too little of it" {
+  campaigns = [campaign("Short", 1, 18_100), campaign("Long", 201, 1)]
+  expect outcomes(campaigns, `{"max": 18100, "unit": "parts", "per": "hour"},`)[1].holdup?.delays
+    == [
+      (Cause.limit(Limit { max: 18_100, unit: :parts, per: :hour }), 1810),
+      (:queue(speed), 1790),
+      (:limit(speed), 21),
+    ]
+}
+
 test "the holdup is about the recipients who are reached last, or never" {
   both = `{"name": "A", "parts": 3, "recipients": [`
     + `{"carrier": "Safaricom", "count": 1}, {"carrier": "Airtel", "count": 60}]}`
