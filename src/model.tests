@@ -73,12 +73,6 @@ pub fn World.speed_limit(self, index: Int) -> (Int, Bool) {
   (rate else panic("some limit sets the speed"), by_parts)
 }
 
-// The program looks for causes once in each period of constant rate. So it doesn't see the moment
-// when shorter messages leave too little of a quota of parts for a longer one.
-pub fn World.shows_every_cause(self) -> Bool {
-  not @caps.any(cap => cap.counts_parts) or @groups.all(group => group.parts == @groups[0].parts)
-}
-
 fn Model.is_quiet(self, index: Int, second: Int) -> Bool {
   not @world.groups[index].open_minutes[local(@group_zones[index], second) % 86_400 / 60]
 }

@@ -101,8 +101,7 @@ fn expect_agreement(drawn: Drawn, scale: Int) {
       delays.longest_first(),
       ((cause, ticks)) => (reason_for(cause), served.schedule.beats(ticks)),
     )
-    expect beats.values().sum() == expected.delays[index].values().sum()
-    if world.shows_every_cause() { expect beats == expected.delays[index] }
+    expect beats == expected.delays[index]
   }
 }
 

@@ -130,7 +130,7 @@ fn expect_outcome(drawn: DrawnPlan, number: Int, groups: [Fate], reported: Campa
   }
 }
 
-fn expect_causes(drawn: DrawnPlan, groups: [Fate], time_spent: [Delay]) {
+fn expect_causes(groups: [Fate], time_spent: [Delay]) {
   with_messages = groups.filter(group => group.waiting + group.ends.size > 0)
   slowest = with_messages.max_by(group => (group.waiting, group.last_second())) else {
     expect time_spent.is_empty()
@@ -139,9 +139,7 @@ fn expect_causes(drawn: DrawnPlan, groups: [Fate], time_spent: [Delay]) {
 
   expect time_spent.all(entry => entry.carrier == carrier_name(slowest.carrier))
   expect time_spent.map(entry => -entry.seconds).is_sorted()
-  if drawn.share_of(slowest.carrier).world.shows_every_cause() {
-    expect Set.of(time_spent) == Set.of(slowest.delays) and time_spent.size == slowest.delays.size
-  }
+  expect Set.of(time_spent) == Set.of(slowest.delays) and time_spent.size == slowest.delays.size
 }
 
 fn readable(drawn: DrawnPlan, time: Str) -> Text {
@@ -224,7 +222,7 @@ fn expect_agreement(drawn: DrawnPlan) {
   for number, reported in report.campaigns {
     groups = all_groups.filter(group => group.campaign == number)
     expect_outcome(drawn, number, groups, reported)
-    expect_causes(drawn, groups, reported.time_spent)
+    expect_causes(groups, reported.time_spent)
   }
 
   expect text_report.write(given, predicted, true).words().list().join(" ")
