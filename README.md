@@ -82,8 +82,7 @@ The proofs take Stet's libraries and its time zone data as right. These are only
 - Decoding the JSON, reading its times and ranges of hours, counting a text's parts, and working out
   when the forecast ends. The proofs start from whatever those give.
 - That a good plan is accepted, that a bad one is refused, and that the program comes to an end.
-- What held a campaign back, and where its time went. Where messages of different sizes share an
-  hourly or daily limit on parts, only the total time is compared with the model.
+- What held a campaign back, and where its time went.
 - The periods that `--schedule` lists, the text report, the times in the JSON report, and printing
   each outcome under the right campaign.
 

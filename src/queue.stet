@@ -1,6 +1,7 @@
 // Decides who goes next on one carrier: the first batch in the queue that's able to send.
 part queue_proof
 
+import ./blame { Blame }
 import ./carrier { Carrier, Limit, Tick }
 import ./delays { Cause, Delays }
 import ./schedule { Batch, Schedule, blocks_alike, tick_of }
@@ -174,12 +175,14 @@ fn Queue.send(edit self, index: Size, until: Tick) {
   @schedule.send(batch, until)
 
   elapsed = @schedule.now - from
-  limit = @speed_limit(batch)
-  for edit lane in @lanes { lane.delays.add(lane.obstacle else :queue(limit), elapsed) }
+  blame = Blame.for_last_run(@schedule)
+  for edit lane in @lanes {
+    blame.add_wait(edit lane.delays, lane.first(), lane.obstacle)
+  }
 
   // The rest of its lane was queuing, but this batch was sending.
-  @delays[batch].add(:queue(limit), -elapsed)
-  @delays[batch].add(:limit(limit), elapsed)
+  @delays[batch].add(:queue(blame.speed), -elapsed)
+  @delays[batch].add(:limit(blame.speed), elapsed)
 
   if @schedule.waiting[batch] == 0 {
     @delays[batch].add_all(@lanes[index].delays)

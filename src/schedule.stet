@@ -231,6 +231,11 @@ pub fn Schedule.tick_at(self, second: Int) -> Tick { @carrier.pace.ticks_per_sec
 pub fn Schedule.rounded_down(self, ticks: Tick) -> Int { Int(ticks.floor_div(@tick_at(1))) }
 pub fn Schedule.rounded_up(self, ticks: Tick) -> Int { @rounded_down(ticks + @tick_at(1) - 1) }
 
+// What's left of the carrier's quota at this position, in one of its periods.
+pub fn Schedule.quota_left(self, index: Size, period: Int) -> Int {
+  @carrier.quotas[index].allowance(period) - (@spent[index].get(period) else 0)
+}
+
 // Returns how many of a batch's messages could leave back to back, starting now. A message only
 // starts if all of it fits before the sending hours close, and inside one period of each quota.
 pub fn Schedule.outlook(self, batch: Size) -> Outlook {
@@ -254,8 +259,7 @@ pub fn Schedule.outlook(self, batch: Size) -> Outlook {
     invariant every done in 0..index { @quota_has_room(done, parts, room, second, edge) }
 
     period = @carrier.clock.period_at(second, quota.limit.per.seconds)
-    left = quota.allowance(period.number) - (@spent[index].get(period.number) else 0)
-    affordable = left / quota.limit.unit.cost(parts)
+    affordable = @quota_left(index, period.number) / quota.limit.unit.cost(parts)
     if affordable == 0 {
       proof quota_blocks(self, batch, index, period.end)
       return @held(:limit(quota.limit), period.end)
