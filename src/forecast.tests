@@ -171,6 +171,21 @@ test "a limit is to blame as soon as shorter messages have left too little of it
     ]
 }
 
+// One message waits behind three that take 25 seconds each, so the last is under way at 17:01.
+fn wait_around_17_01(start: Str, hours: Str) -> List<(Cause, Int)>? {
+  more = "\"start\": \"2027-01-08 {start}\", \"sending_hours\": [\"{hours}\"],"
+  outcomes([campaign("Long", 250, 3), campaign("Short", 1, 1, more)])[1].holdup?.delays
+}
+
+test "quiet hours are to blame for just as long as they last, even with a message under way" {
+  expect wait_around_17_01("17:00:50", "17:01-19:00")
+    == [(Cause.queue(speed), 15), (:quiet_hours, 10), (:limit(speed), 1)]
+  expect wait_around_17_01("17:00:55", "17:01-19:00")
+    == [(Cause.queue(speed), 15), (:quiet_hours, 5), (:limit(speed), 1)]
+  expect wait_around_17_01("17:00:10", "17:02-17:01")
+    == [(Cause.quiet_hours, 60), (:queue(speed), 50), (:limit(speed), 1)]
+}
+
 test "the holdup is about the recipients who are reached last, or never" {
   both = `{"name": "A", "parts": 3, "recipients": [`
     + `{"carrier": "Safaricom", "count": 1}, {"carrier": "Airtel", "count": 60}]}`
