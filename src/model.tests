@@ -141,32 +141,51 @@ fn Model.idle(edit self) {
   @now = next * beats_per_second
 }
 
-fn Model.step(edit self) {
-  from = @now
-  indexes = List.filled_by(@world.groups.size, index => index)
-  waiting = indexes.filter(index => @is_waiting(index)).map(index => (index, @obstacle(index)))
-  sender = waiting.first_where(((_, obstacle)) => obstacle is none)?.0
-  if sender is some(index) { @send(index) } else { @idle() }
-
-  for (index, obstacle) in waiting {
-    reason = obstacle
-      else if sender == index {
-        @sending(index)
-      } else {
-        @behind(sender else panic("someone could send"))
-      }
-
-    @delays[index].get_or_insert(reason, 0) += @now - from
+// Why a group is waiting at one second of the turn that `sender` is about to take.
+fn Model.reason_at(self, second: Int, index: Int, sender: Int) -> Reason {
+  for cap_index, cap in @world.caps {
+    if @is_full(cap_index, @world.groups[index]) { return reached(cap) }
   }
 
-  for index in indexes {
-    ready = @world.groups[index].ready * beats_per_second
-    if @left[index] > 0 and from < ready < @now {
-      @delays[index].get_or_insert(
-        @behind(sender else panic("idling stops for an arrival")),
-        0,
-      ) += @now - ready
+  if @is_quiet(index, second) { return :quiet }
+
+  // A message that was too long to start before a pause goes on waiting for that pause.
+  if @is_waiting(index) and @obstacle(index) is some(pause) {
+    var is_over = false
+    for earlier in @now / beats_per_second..second {
+      if pause == :quiet and @is_quiet(index, earlier) { is_over = true }
     }
+
+    if not is_over { return pause }
+  }
+
+  if index == sender { @sending(index) } else { @behind(sender) }
+}
+
+fn Model.account_for_turn(edit self, index: Int, sender: Int) {
+  var beat = max(@now, @world.groups[index].ready * beats_per_second)
+  end = @now + @world.beats_for(@world.groups[sender])
+  while beat < end {
+    second = beat / beats_per_second
+    next = min(end, (second + 1) * beats_per_second)
+    reason = @reason_at(second, index, sender)
+    @delays[index].get_or_insert(reason, 0) += next - beat
+    beat = next
+  }
+}
+
+fn Model.step(edit self) {
+  unfinished = List.filled_by(@world.groups.size, index => index).filter(index => @left[index] > 0)
+  waiting = unfinished.filter(index => @is_waiting(index)).map(index => (index, @obstacle(index)))
+  if waiting.first_where(((_, obstacle)) => obstacle is none)?.0 is some(sender) {
+    for index in unfinished { @account_for_turn(index, sender) }
+    return @send(sender)
+  }
+
+  from = @now
+  @idle()
+  for (index, obstacle) in waiting {
+    @delays[index].get_or_insert(obstacle else panic("nobody could send"), 0) += @now - from
   }
 }
 
