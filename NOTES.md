@@ -43,7 +43,8 @@ SPEC.md is silent on these. Each has the answer that the program uses today.
   an hourly limit, has no finishing time. The report says how many of its messages are left.
 - A wait with several causes is put down to a used-up daily limit first, then an hourly one, then
   quiet hours, then the queue. A limit is used up for a campaign once the messages that have ended
-  leave too little for one of its own. Quiet hours are looked at once in each period of constant rate.
+  leave too little for one of its own. If a message is passed over because it couldn't end before
+  quiet hours, or before an hour or a day turns, its wait until then is put down to those.
 - Finishing times and time spent are rounded up to a second. The schedule's periods are rounded
   outward, so two may seem to share a second.
 - Times run from 1970 to 9999, both in the plan's zone and in UTC.

@@ -30,18 +30,29 @@ pub fn Blame.for_last_run(schedule: Schedule) -> Blame {
   Blame { schedule, run, speed: carrier.pace.tighter_limit(run.parts), remainders }
 }
 
-// Accounts for a batch's wait during the run. `obstacle` is what held it when the run began.
-pub fn Blame.add_wait(self, edit delays: Delays, batch: Size, obstacle: Cause?) {
+// A batch waits from the tick `from` to the end of a run. Before `until` it's held by `obstacle`,
+// or if that's none, its sending hours are known to be open.
+pub data Wait { batch: Size, from: Tick, obstacle: Cause?, until: Tick }
+
+pub fn Blame.add_wait(self, edit delays: Delays, wait: Wait) {
+  batch = @schedule.batches[wait.batch]
   var end = @run.end()
   for remainder in @remainders {
-    since = max(@run.from, @used_up_at(remainder, @schedule.batches[batch].parts))
+    since = max(wait.from, @used_up_at(remainder, batch.parts))
     if since < end {
       delays.add(:limit(remainder.limit), end - since)
       end = since
     }
   }
 
-  delays.add(obstacle else :queue(@speed), end - @run.from)
+  var tick = min(wait.until, end)
+  delays.add(wait.obstacle else :queue(@speed), tick - wait.from)
+  while tick < end {
+    stretch = batch.hours.stretch_at(@schedule.rounded_down(tick))
+    next = min(@schedule.tick_at(stretch.end), end)
+    delays.add(if stretch.is_open { :queue(@speed) } else { :quiet_hours }, next - tick)
+    tick = next
+  }
 }
 
 // Counts back from the run's end to when the limit last had room for a message of this size. A run

@@ -1,8 +1,8 @@
 // Decides who goes next on one carrier: the first batch in the queue that's able to send.
 part queue_proof
 
-import ./blame { Blame }
-import ./carrier { Carrier, Limit, Tick }
+import ./blame { Blame, Wait }
+import ./carrier { Carrier, Tick }
 import ./delays { Cause, Delays }
 import ./schedule { Batch, Schedule, blocks_alike, tick_of }
 import ./sending_hours { same_hours }
@@ -10,7 +10,12 @@ import ./sending_hours { same_hours }
 // Waiting batches whose messages have the same size and sending hours. Whatever stops one stops
 // them all, so each step only has to look at the first of each lane, and add to the lane's delays.
 // A lane is never empty.
-type Lane { batches: Heap<Size>, delays: Delays = Delays.zero(), obstacle: Cause? = none }
+type Lane {
+  batches: Heap<Size>,
+  delays: Delays = Delays.zero(),
+  obstacle: Cause? = none,  // This and `until` are from the lane's latest outlook.
+  until: Tick = 0,
+}
 
 fn Lane.first(self) -> Size { @batches.peek() else panic("an empty lane is removed") }
 
@@ -104,16 +109,13 @@ fn Queue.next_arrival(self) -> Tick? {
   @arrivals.last().map(batch => @schedule.tick_at(@schedule.batches[batch].ready))
 }
 
-fn Queue.speed_limit(self, batch: Size) -> Limit {
-  @schedule.carrier.pace.tighter_limit(@schedule.batches[batch].parts)
-}
-
 fn Queue.admit_arrivals(edit self) {
   while @next_arrival() is some(tick) and tick <= @schedule.now {
     batch = @arrivals.last() else panic("there's a next arrival")
     if tick < @schedule.now {
-      run = @schedule.runs.last() else panic("only a message that's under way delays an arrival")
-      @delays[batch].add(:queue(@speed_limit(run.batch)), @schedule.now - tick)
+      // Only a message that's under way delays an arrival.
+      wait = Wait { batch, from: tick, obstacle: none, until: tick }
+      Blame.for_last_run(@schedule).add_wait(edit @delays[batch], wait)
     }
 
     @join_lane(batch)
@@ -151,6 +153,7 @@ fn Queue.advance(edit self) {
     outlook = @schedule.outlook(lane.first())
     until = min(until, outlook.until)
     lane.obstacle = outlook.obstacle
+    lane.until = outlook.until
   }
 
   prove every lane in @lanes {
@@ -177,7 +180,8 @@ fn Queue.send(edit self, index: Size, until: Tick) {
   elapsed = @schedule.now - from
   blame = Blame.for_last_run(@schedule)
   for edit lane in @lanes {
-    blame.add_wait(edit lane.delays, lane.first(), lane.obstacle)
+    wait = Wait { batch: lane.first(), from, obstacle: lane.obstacle, until: lane.until }
+    blame.add_wait(edit lane.delays, wait)
   }
 
   // The rest of its lane was queuing, but this batch was sending.

@@ -1,4 +1,4 @@
-import ./carrier { Pace, Per, Quota, Unit }
+import ./carrier { Limit, Pace, Per, Quota, Unit }
 import ./helpers { at, clock_in, hours_in }
 import ./model
 import ./samples { Few, Hours, Place, Rate, Start }
