@@ -186,6 +186,19 @@ test "quiet hours are to blame for just as long as they last, even with a messag
     == [(Cause.quiet_hours, 60), (:queue(speed), 50), (:limit(speed), 1)]
 }
 
+// The clocks go back from 03:45 to 02:45, so they show the used-up hour for 15 minutes, and later
+// for 60 more.
+test "a used-up hour is to blame again when the clocks come back to it" {
+  source = plan_json(quota(5, "hour", used: 5) + ten_parts, campaign("A", 1, 1))
+    .replace("Africa/Nairobi", "Pacific/Chatham")
+    .replace("2027-01-08 17:00", "2027-04-04 03:30+13:45")
+  expect predict(plan.read(source)).outcomes[0].holdup?.delays == [
+    (Cause.quiet_hours, 195 * 60),
+    (:limit(Limit { max: 5, unit: :messages, per: :hour }), 75 * 60),
+    (:limit(speed), 1),
+  ]
+}
+
 test "the holdup is about the recipients who are reached last, or never" {
   both = `{"name": "A", "parts": 3, "recipients": [`
     + `{"carrier": "Safaricom", "count": 1}, {"carrier": "Airtel", "count": 60}]}`
