@@ -131,3 +131,17 @@ test "the model also agrees about campaigns that take many hours" {
     100,
   )
 }
+
+test "the model also agrees about a used-up limit at each turn of each clock" {
+  expect_agreement(
+    Drawn {
+      start: each(Start.all),
+      place: each(Place.all),
+      parts_rate: 1,
+      messages_rate: none,
+      quotas: [DrawnQuota { max: 1, used: 1, unit: :messages, is_daily: each(false, true) }],
+      groups: [DrawnGroup { messages: 2, parts: 1, delay: 0, place: :nairobi, hours: :brief }],
+    },
+    1,
+  )
+}

@@ -4,6 +4,7 @@ pub table Place | zone_name: Str {
   london        | "Europe/London"
   kathmandu     | "Asia/Kathmandu"
   lord_howe     | "Australia/Lord_Howe"
+  chatham       | "Pacific/Chatham"
 }
 
 // Each is just before a turn of the hour or the day, or a change of the clocks.
@@ -15,6 +16,7 @@ pub table Start | text: Str {
   hour_skipped  | "2027-03-28T00:59:45Z"
   hour_repeated | "2027-10-31T00:59:45Z"
   half_repeated | "2027-04-03T14:59:45Z"
+  hour_resumed  | "2027-04-03T13:59:45Z"
 }
 
 pub table Hours | text: Str {
