@@ -274,8 +274,10 @@ pub fn Schedule.outlook(self, batch: Size) -> Outlook {
 
   stretch = @batches[batch].hours.stretch_at(second)
   if not stretch.is_open {
-    proof quiet_blocks(self, batch, stretch.end)
-    return @held(:quiet_hours, stretch.end)
+    // Look again at the edge, since the clocks may go back into a period that's used up.
+    end = min(stretch.end, edge)
+    proof quiet_blocks(self, batch, end)
+    return @held(:quiet_hours, end)
   }
 
   if stretch.end <= edge {
