@@ -35,6 +35,13 @@ test "a text is measured with the plan's part sizes" {
   expect read(small).campaigns[0].parts == 3
 }
 
+test "refuses part sizes that are the wrong way round" {
+  alphabet = each("gsm", "unicode")
+  sizes = `"part_sizes": {"` + alphabet + `": {"single": 153, "multi": 160}}, "carriers"`
+  expect mistake(`"carriers"`, sizes) == "part_sizes.{alphabet}: multi can't be more than single"
+  expect mistake(`"carriers"`, sizes.replace("153", "160")) == "accepted"
+}
+
 test "recipients' own hours come before their campaign's, and those before the plan's" {
   expect read(sample).campaigns[0].groups[0].batch.hours.windows[0].opens == 7 * 3600
   plan = changed(
