@@ -34,12 +34,25 @@ pub fn count_parts(text: Str, sizes: PartSizes) -> Int {
   }
 }
 
+// The units that one character takes.
+type Width = Int where 1 <= it <= 2
+
 // A character is never split between two parts.
-fn pack(widths: [Int], capacity: Capacity) -> Int {
+fn pack(widths: [Width], capacity: Capacity) -> Int {
+  claim (result == 1) == (widths.sum() <= capacity.single)
+
+  // Several parts have room for the whole text, and each but the last wastes at most one unit.
+  claim result == 1 or (result - 1) * (capacity.multi - 1) < widths.sum() <= result * capacity.multi
+
   if widths.sum() <= capacity.single { return 1 }
 
   var parts = 1, filled = 0
-  for width in widths {
+  for at, width in widths {
+    invariant parts >= 1 and 0 <= filled <= capacity.multi and (at == 0 or filled > 0)
+    invariant (parts - 1) * (capacity.multi - 1)
+      <= widths[..at].sum() - filled
+      <= (parts - 1) * capacity.multi
+
     if filled + width > capacity.multi {
       parts += 1
       filled = 0
