@@ -33,7 +33,7 @@ plan's zone unless they have an offset. Counts and limits go up to a trillion.
 | the plan | `time_zone` | Such as `Africa/Nairobi`. The report uses it too. |
 | | `start` | When the forecast begins. |
 | | `sending_hours` | Such as `["07:00-12:00", "14:00-19:00"]`, or `["00:00-24:00"]` for all day. Other hours are quiet. |
-| | `part_sizes`? | Characters in a lone part, and in each of several. The default is `{"gsm": {"single": 160, "multi": 153}, "unicode": {"single": 70, "multi": 67}}`. |
+| | `part_sizes`? | Characters in a lone part, and in each of several, which can't be more. The default is `{"gsm": {"single": 160, "multi": 153}, "unicode": {"single": 70, "multi": 67}}`. |
 | | `look_ahead_days`? | How far to go past the last start or deadline. The default is 366. |
 | | `carriers`, `campaigns` | Lists of the following. |
 | a carrier | `name`, `limits` | It needs a limit per second. Hourly and daily ones are optional. |

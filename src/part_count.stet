@@ -6,6 +6,7 @@ pub type PartSize = Int where it >= 2
 
 // The units in a message of one part, and in each part of a longer one, which also has a header.
 pub data Capacity { single: PartSize, multi: PartSize }
+  where multi <= single, "multi can't be more than single"
 
 pub data PartSizes {
   gsm: Capacity = Capacity { single: 160, multi: 153 },
