@@ -33,3 +33,11 @@ test "a campaign that has no deadline, and doesn't finish" {
       `"status":"no_deadline","parts_each":5,"submitted":3,"sent":0,"waiting":3,"finishes":null,"deadline":null`
     )
 }
+
+test "a time whose offset isn't whole minutes is written in UTC" {
+  source = plan_json(`{"max": 1, "unit": "parts", "per": "second"}`, "")
+    .replace("Africa/Nairobi", "Africa/Monrovia")
+    .replace("2027-01-08 17:00", "1970-06-01 12:00Z")
+  given = plan.read(source)
+  expect write(given, predict(given), false).contains("1971-06-02T12:00:00+00:00")
+}
