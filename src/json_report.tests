@@ -1,5 +1,6 @@
+import tzdata
 import ./forecast { predict }
-import ./helpers { plan_json }
+import ./helpers { at, plan_json }
 import ./plan
 
 // Returns the report without its spaces and line breaks.
@@ -40,4 +41,16 @@ test "a time whose offset isn't whole minutes is written in UTC" {
     .replace("2027-01-08 17:00", "1970-06-01 12:00Z")
   given = plan.read(source)
   expect write(given, predict(given), false).contains("1971-06-02T12:00:00+00:00")
+}
+
+test "a time reads back as the same second, at every offset that any zone has had" {
+  for name in tzdata.names() {
+    home = tzdata.load(name) else panic("that's a zone")
+    given = Plan { zone: home, start: 0, horizon: 0, carriers: [], campaigns: [] }
+    var next: Moment? = Moment.from_seconds(0)
+    while next is some(moment) and moment.seconds() < at("2040-01-01T00:00:00Z") {
+      expect at(show_time(given, moment.seconds())) == moment.seconds()
+      next = home.next_change(moment)
+    }
+  }
 }
