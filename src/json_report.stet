@@ -1,9 +1,11 @@
 // Writes a forecast for a program to read. Times have the plan's zone's offset.
 import json { Json }
+import zone
 import ./carrier { Limit }
 import ./delays { Cause }
 import ./forecast { Forecast, Outcome, Sending, Status }
 import ./plan { Campaign, Plan }
+import ./wall_clock { minute }
 
 data Report {
   forecast_until: Text,
@@ -116,6 +118,10 @@ fn describe_sending(plan: Plan, sending: Sending) -> SendingReport {
   }
 }
 
+// RFC 3339 has no way to write an offset with seconds, so such a time is given in UTC.
 fn show_time(plan: Plan, second: Int) -> Text {
-  plan.zone.format("%FT%T%:z", Moment.from_seconds(second))
+  moment = Moment.from_seconds(second)
+  pattern = "%FT%T%:z"
+  if plan.zone.offset_at(moment).seconds % minute != 0 { return zone.format(pattern, moment) }
+  plan.zone.format(pattern, moment)
 }
