@@ -15,7 +15,7 @@ def forecast(carriers, campaigns, hours="07:00-19:00"):
     plan = {
         "time_zone": "Africa/Nairobi",
         "start": "2027-01-08 17:00",
-        "sending_hours": [hours],
+        "sending_hours": hours.split(),
         "carriers": carriers,
         "campaigns": campaigns,
     }
@@ -103,6 +103,21 @@ def a_century_of_hours():
     assert report["campaigns"][0]["sent"] + report["campaigns"][0]["waiting"] == TRILLION
 
 
+def hours_listed_a_minute_at_a_time():
+    limits = [limit(1, "parts", "second"), limit(10, "parts", "hour")]
+    campaign = {
+        "name": "Slow",
+        "parts": 1,
+        "deadline": "2031-01-08 17:00",
+        "recipients": [{"carrier": "Slow", "count": TRILLION}],
+    }
+    carriers = [{"name": "Slow", "limits": limits}]
+    times = [f"{minute // 60:02}:{minute % 60:02}" for minute in range(1441)]
+    minutes = " ".join(f"{opens}-{closes}" for opens, closes in zip(times, times[1:]))
+    assert forecast(carriers, [campaign], minutes) == forecast(carriers, [campaign], "00:00-24:00")
+
+
 twenty_thousand_campaigns()
 largest_numbers_at_the_end_of_the_calendar()
 a_century_of_hours()
+hours_listed_a_minute_at_a_time()
