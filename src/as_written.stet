@@ -89,8 +89,16 @@ spec fn is_group(
     )
 }
 
+// The windows allow just the times that the texts do.
 spec fn are_windows(windows: [Window], texts: [Text]) -> Bool {
-  windows.size == texts.size and every index, text in texts {
-    text.size <= Size.max_items() and Window.parse(text) == windows[index]
-  }
+  opaque
+  are_apart(windows)
+    and (every text in texts {
+      text.size <= Size.max_items() and Window.parse(text) is not none
+    })
+    and every second in 0..day {
+      include(windows, second) == any text in texts {
+        Window.parse(text) is some(window) and window.includes(second)
+      }
+    }
 }

@@ -31,19 +31,31 @@ fn Window.covers(self, time_of_day: Int) -> Bool {
   }
 }
 
+pub spec fn Window.includes(self, time_of_day: Int) -> Bool {
+  if @opens < @closes {
+    @opens <= time_of_day < @closes
+  } else {
+    not (@closes <= time_of_day < @opens)
+  }
+}
+
+pub spec fn include(windows: [Window], time_of_day: Int) -> Bool {
+  any window in windows { window.includes(time_of_day) }
+}
+
+// Whether they're in order within one day, with quiet hours between each and the next. Then a
+// stretch has only a few pieces, however many windows there are.
+pub spec fn are_apart(windows: [Window]) -> Bool {
+  (every window in windows { window.opens < window.closes })
+    and every i in 1..windows.size { windows[i - 1].closes < windows[i].opens }
+}
+
 pub data SendingHours { clock: Frozen<WallClock>, windows: List<Window> }
 
 // Whether the recipient's clock shows a time inside one of the windows at this second.
 pub spec fn SendingHours.allow(self, second: Int) -> Bool {
   opaque
-  time_of_day = @clock.shows(second).floor_mod(day)
-  any window in @windows {
-    if window.opens < window.closes {
-      window.opens <= time_of_day < window.closes
-    } else {
-      not (window.closes <= time_of_day < window.opens)
-    }
-  }
+  include(@windows, @clock.shows(second).floor_mod(day))
 }
 
 pub spec fn SendingHours.keep_time(self, first: Int, last: Int) -> Bool {
