@@ -10,7 +10,7 @@ import ./carrier {
 }
 import ./part_count { PartSizes, count_parts }
 import ./schedule { Batch }
-import ./sending_hours { SendingHours, Window, are_apart, include }
+import ./sending_hours { SendingHours, Window, are_apart, include, join_windows }
 import ./wall_clock { WallClock, day }
 
 // Times are seconds since 1970. The forecast runs from `start` to `horizon`, which is never before
@@ -204,7 +204,7 @@ fn read_windows(texts: [Text], path: Str) -> List<Window> {
     windows.push(window)
   }
 
-  windows
+  join_windows(windows)
 }
 
 // Reads all but the recipients.

@@ -50,6 +50,51 @@ pub spec fn are_apart(windows: [Window]) -> Bool {
     and every i in 1..windows.size { windows[i - 1].closes < windows[i].opens }
 }
 
+// Joins the windows that touch or overlap.
+pub fn join_windows(windows: [Window]) -> List<Window> {
+  claim are_apart(result)
+  claim every second in 0..day { include(result, second) == include(windows, second) }
+
+  sorted = split_at_midnight(windows).sorted_by(window => window.opens)
+  var joined = List<Window>()
+  for at, window in sorted {
+    invariant are_apart(joined)
+    invariant every second in 0..day { include(joined, second) == include(sorted[..at], second) }
+    invariant joined.is_empty()
+      or (at > 0 and joined[joined.size - 1].opens <= sorted[at - 1].opens)
+
+    if joined.last() is some(last) and window.opens <= last.closes {
+      joined[joined.size - 1] = Window {
+        opens: last.opens,
+        closes: max(last.closes, window.closes),
+      }
+    } else {
+      joined.push(window)
+    }
+  }
+
+  joined
+}
+
+fn split_at_midnight(windows: [Window]) -> List<Window> {
+  claim every window in result { window.opens < window.closes }
+  claim every second in 0..day { include(result, second) == include(windows, second) }
+
+  var split = List<Window>()
+  for at, window in windows {
+    invariant every second in 0..day { include(split, second) == include(windows[..at], second) }
+
+    if window.opens < window.closes {
+      split.push(window)
+    } else {
+      split.push(Window { opens: window.opens, closes: day })
+      if window.closes > 0 { split.push(Window { opens: 0, closes: window.closes }) }
+    }
+  }
+
+  split
+}
+
 pub data SendingHours { clock: Frozen<WallClock>, windows: List<Window> }
 
 // Whether the recipient's clock shows a time inside one of the windows at this second.
