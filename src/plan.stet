@@ -138,7 +138,8 @@ fn from_input(input: PlanInput) -> Plan {
   for index, given in input.campaigns {
     invariant campaigns.size == input.campaigns.size
     invariant every position, campaign in campaigns {
-      is_campaign(campaign, input.campaigns[position]) and campaign.is_within(horizon)
+      is_campaign(campaign, input.campaigns[position], input.part_sizes, home, start)
+        and campaign.is_within(latest)
     }
 
     invariant every done in 0..index {
@@ -177,6 +178,7 @@ fn last_second(home: zone.Zone) -> Int {
 
 fn read_time(text: Str, home: zone.Zone, path: Str) -> Int {
   claim if succeeds { 0 <= result <= last_second(home) }
+  claim if succeeds { is_time(result, text, home) }
 
   parsed = zone.parse_iso8601(text) else refuse(path, "must be a time such as 2027-01-08 17:00")
   :unique(moment) = parsed.moment_in(home)
@@ -215,7 +217,7 @@ fn read_campaign(
   plan_start: Int,
   path: Str,
 ) -> Campaign {
-  claim if succeeds { is_campaign(result, given) }
+  claim if succeeds { is_campaign(result, given, sizes, home, plan_start) }
   claim if succeeds and plan_start <= last_second(home) { result.is_within(last_second(home)) }
   claim if succeeds and result.deadline is some(due) { result.start <= max(due, plan_start) }
 
