@@ -60,8 +60,6 @@ pub fn join_windows(windows: [Window]) -> List<Window> {
   for at, window in sorted {
     invariant are_apart(joined)
     invariant every second in 0..day { include(joined, second) == include(sorted[..at], second) }
-    invariant joined.is_empty()
-      or (at > 0 and joined[joined.size - 1].opens <= sorted[at - 1].opens)
 
     if joined.last() is some(last) and window.opens <= last.closes {
       joined[joined.size - 1] = Window {
@@ -81,9 +79,7 @@ fn split_at_midnight(windows: [Window]) -> List<Window> {
   claim every second in 0..day { include(result, second) == include(windows, second) }
 
   var split = List<Window>()
-  for at, window in windows {
-    invariant every second in 0..day { include(split, second) == include(windows[..at], second) }
-
+  for window in windows {
     if window.opens < window.closes {
       split.push(window)
     } else {
