@@ -11,7 +11,16 @@ SPEC.md is silent on these. Each has the answer that the program uses today.
 - **Does a campaign stop at its deadline?** No. It keeps its place and its share of the limits, so
   that a late campaign still has a finishing time.
 - **Which limit "held a campaign back", when several did?** The one that cost the most time, from
-  start to finish, for the recipients who are reached last. Quiet hours count as a limit.
+  start to finish, for the recipients who are reached last. Quiet hours count as a limit. That isn't
+  always the one to raise: 100,000 messages at 1,000 a day, sent only from 14:00 to 18:00, are put
+  down to quiet hours, though they'd take about 100 days without any. The alternative is to name the
+  limit whose removal would help most.
+- **Is a campaign queuing when it waits for its own recipients?** Yes. A lone campaign that lists two
+  groups on one carrier can be "queuing behind others", as the second waits for the first. The
+  alternative is to count that time as sending.
+- **How large can a plan be?** There's no limit, and README.md gives the two shapes that are slow.
+  Tens of thousands of campaigns with different hours would need a new design of queue, and
+  forecasts over thousands of years a limit on how far to look.
 
 ## Rules that must always hold
 1. No carrier's limit for a second, an hour or a day is exceeded, with all campaigns added together.
@@ -41,10 +50,13 @@ SPEC.md is silent on these. Each has the answer that the program uses today.
   `^{}\[~]|€`, form feed and characters such as emoji count twice, and aren't split between parts.
 - A campaign that isn't finished when the forecast ends, such as one whose messages are larger than
   an hourly limit, has no finishing time. The report says how many of its messages are left.
-- A wait with several causes is put down to a used-up daily limit first, then an hourly one, then
-  quiet hours, then the queue. A limit is used up for a campaign once the messages that have ended
-  leave too little for one of its own. If a message is passed over because it couldn't end before
-  quiet hours, or before an hour or a day turns, its wait until then is put down to those.
+- Each moment of a wait is put down to a used-up daily limit first, then an hourly one, then quiet
+  hours, then the queue. A limit is used up for a campaign once the messages that have ended leave
+  too little for one of its own.
+- If a message is passed over because it couldn't end before quiet hours, or before a limit's hour
+  or day turns, its wait until then is put down to those hours or that limit.
+- For a campaign that doesn't finish, the time spent is that of the group with the most left.
 - Finishing times and time spent are rounded up to a second. The schedule's periods are rounded
   outward, so two may seem to share a second.
-- Times run from 1970 to 9999, both in the plan's zone and in UTC.
+- Times run from the start of 1970 in UTC, until 9999 ends in the plan's zone or in UTC.
+- The JSON report gives a time in UTC if the zone's offset then wasn't a whole number of minutes.

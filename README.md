@@ -21,7 +21,8 @@ That prints two campaigns. The second is:
 
 `--schedule` also lists each period of sending, and `--json` prints the report as JSON. With no
 file, the plan is read from standard input. The exit code is 0 for a forecast, even a late one, 1
-for a mistake in the plan, 2 for a wrong option or an unreadable file, and 3 if output was lost.
+for a mistake in the plan, 2 for a wrong option or an unreadable file, and 3 if output was lost. If
+its reader goes away, as with `| head`, it ends quietly with 141.
 
 ## The plan
 A plan is a JSON file, like [examples/reminders.json](examples/reminders.json). Fields with a `?`
@@ -54,6 +55,10 @@ plan's zone unless they have an offset. Counts and limits go up to a trillion.
 These are proved of every plan that's accepted, from its decoded JSON to its forecast.
 
 **The plan is used as it's written.**
+- Each campaign has its own start, deadline, priority and parts. Times are read in the plan's zone,
+  and texts are measured with the plan's part sizes.
+- The forecast runs for at least `look_ahead_days` past every start and deadline, or to the end of
+  the year 9999.
 - Each carrier has one schedule, with all of its limits and no others. What's `used` is charged to
   the hour or day that the carrier's own clock shows when the forecast begins.
 - Each group is in its carrier's schedule exactly once, with its count and its sending hours.
@@ -79,8 +84,9 @@ These are proved of every plan that's accepted, from its decoded JSON to its for
   the deadline, and has a finishing time just when none are waiting.
 
 The proofs take Stet's libraries and its time zone data as right. These are only tested:
-- Decoding the JSON, reading its times and ranges of hours, counting a text's parts, and working out
-  when the forecast ends. The proofs start from whatever those give.
+- Decoding the JSON, reading a range of hours, and counting a text's parts. The proofs start from
+  whatever those give.
+- That the forecast goes no further than it's asked to, and just where the year 9999 ends.
 - That a good plan is accepted, that a bad one is refused, and that the program comes to an end.
 - What held a campaign back, and where its time went.
 - The periods that `--schedule` lists, the text report, the times in the JSON report, and printing
@@ -93,5 +99,7 @@ and large or long plans are tested by examples.
 Overflow, indexes, and that a zone's clocks change on a whole second are checked at run time.
 
 Time and memory grow with the number of sending periods, and not of messages. 200,000 campaigns
-took 2 seconds and 500 MB. One that was still sending 12 times a day in the year 9999 took 23
-seconds and 7 GB.
+took 2 seconds and 500 MB. One that was still sending 12 times a day in the year 9999 took 27
+seconds and 7 GB. Each period also takes time for every different mix of parts, zone and hours that's
+waiting. So with nearly every campaign different, and all waiting at once, 2,000 took 0.2 seconds
+and 20,000 took 22.
