@@ -91,19 +91,16 @@ fn DrawnCarrier.caps(self) -> List<model.Cap> {
   ].filter_map(found => found)
 }
 
-// One carrier's world, and the position of the campaign that each of its groups belongs to.
-pub data Share { world: model.World, campaigns: List<Int> }
-
-pub fn DrawnPlan.share_of(self, number: Int) -> Share {
+pub fn DrawnPlan.world_of(self, number: Int) -> model.World {
   queue = List
     .filled_by(@campaigns.size, index => index)
     .sorted_by(index => (-(@campaigns[index].priority else 0), @start_of(@campaigns[index]), index))
-  var groups = List<model.Group>(), campaigns = List<Int>()
+  var groups = List<model.Group>()
   for index in queue {
     campaign = @campaigns[index]
     for group in campaign.groups.filter(group => group.carrier == number) {
-      campaigns.push(index)
       groups.push(model.Group {
+        campaign: index,
         messages: group.count,
         parts: campaign.parts,
         ready: max(@start_of(campaign), @begins()),
@@ -114,7 +111,7 @@ pub fn DrawnPlan.share_of(self, number: Int) -> Share {
   }
 
   carrier = @carriers[number]
-  world = model.World {
+  model.World {
     zone_name: (carrier.place else @place).zone_name,
     parts_per_second: carrier.parts_rate,
     messages_per_second: carrier.messages_rate,
@@ -123,8 +120,6 @@ pub fn DrawnPlan.share_of(self, number: Int) -> Share {
     start: @begins(),
     horizon: @horizon(),
   }
-
-  Share { world, campaigns }
 }
 
 // The format that README.md describes. A field that's none is left out.

@@ -6,7 +6,14 @@ import zone
 pub data Cap { max: Int, counts_parts: Bool, period_seconds: Int, used: Int = 0 }
 
 // `open_minutes` says, for each minute of the local day, whether sending is allowed.
-pub data Group { messages: Int, parts: Int, ready: Int, zone_name: Text, open_minutes: List<Bool> }
+pub data Group {
+  campaign: Int,
+  messages: Int,
+  parts: Int,
+  ready: Int,
+  zone_name: Text,
+  open_minutes: List<Bool>,
+}
 
 pub data World {
   zone_name: Text,
@@ -159,7 +166,8 @@ fn Model.reason_at(self, second: Int, index: Int, sender: Int) -> Reason {
     if not is_over { return pause }
   }
 
-  if index == sender { @sending(index) } else { @behind(sender) }
+  is_own = @world.groups[index].campaign == @world.groups[sender].campaign
+  if is_own { @sending(sender) } else { @behind(sender) }
 }
 
 fn Model.account_for_turn(edit self, index: Int, sender: Int) {

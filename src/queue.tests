@@ -5,7 +5,16 @@ import ./samples { Few, Hours, Place, Rate, Start }
 
 type Delay = Int where -5 <= it <= 40
 
-data DrawnGroup { messages: u8, parts: Rate, delay: Delay, place: Place, hours: Hours }
+// A group that `continues` the campaign before it has that campaign's parts and delay.
+data DrawnGroup {
+  messages: u8,
+  parts: Rate,
+  delay: Delay,
+  place: Place,
+  hours: Hours,
+  continues: Bool = false,
+}
+
 data DrawnQuota { max: Few, used: u8, unit: Unit, is_daily: Bool }
 
 data Drawn {
@@ -20,6 +29,11 @@ data Drawn {
     and quotas.size <= 4
     and groups.size <= 6
 
+// A campaign is numbered by the position of its first group.
+fn Drawn.campaign_of(self, index: Int) -> Int {
+  @groups[..index + 1].find_last_where(group => not group.continues) else 0
+}
+
 // `scale` multiplies the numbers of messages and the quotas.
 fn Drawn.world(self, scale: Int) -> model.World {
   start = at(@start.text)
@@ -33,12 +47,17 @@ fn Drawn.world(self, scale: Int) -> model.World {
       counts_parts: quota.unit == :parts,
       period_seconds: if quota.is_daily { 86_400 } else { 3600 },
     }),
-    groups: @groups.map(group => model.Group {
-      messages: Int(group.messages) * scale,
-      parts: group.parts,
-      ready: start + max(group.delay, 0),
-      zone_name: group.place.zone_name,
-      open_minutes: group.hours.open_minutes(),
+    groups: List.filled_by(@groups.size, index => {
+      group = @groups[index]
+      campaign = @campaign_of(index)
+      model.Group {
+        campaign,
+        messages: Int(group.messages) * scale,
+        parts: @groups[campaign].parts,
+        ready: start + max(@groups[campaign].delay, 0),
+        zone_name: group.place.zone_name,
+        open_minutes: group.hours.open_minutes(),
+      }
     }),
     start,
     horizon: start + 26 * 3600,

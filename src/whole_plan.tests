@@ -1,7 +1,7 @@
 // Compares the program with the model on whole plans, from their JSON to both of their reports.
 import json { Json }
 import tzdata
-import ./drawn_plan { DrawnPlan, Share, campaign_name, carrier_name, period_name, unit_name }
+import ./drawn_plan { DrawnPlan, campaign_name, carrier_name, period_name, unit_name }
 import ./forecast
 import ./helpers { at }
 import ./json_report
@@ -50,13 +50,13 @@ fn delay(reason: model.Reason, carrier: Int, beats: Int) -> Delay {
   Delay { cause, carrier: carrier_name(carrier), limit: reached, seconds: whole_seconds(beats) }
 }
 
-fn fates(share: Share, carrier: Int, result: model.Result) -> List<Fate> {
-  List.filled_by(share.campaigns.size, group => {
+fn fates(world: model.World, carrier: Int, result: model.Result) -> List<Fate> {
+  List.filled_by(world.groups.size, group => {
     ends = result.sent.filter(message => message.group == group).map(message => message.end)
     Fate {
-      campaign: share.campaigns[group],
+      campaign: world.groups[group].campaign,
       carrier,
-      waiting: share.world.groups[group].messages - ends.size,
+      waiting: world.groups[group].messages - ends.size,
       ends,
       delays: result.delays[group].map((reason, beats) => delay(reason, carrier, beats)),
     }
@@ -72,7 +72,7 @@ fn iso(drawn: DrawnPlan, second: Int) -> Text { show(drawn, "%Y-%m-%dT%H:%M:%S%:
 
 // Returns each unbroken series of one group's messages, with the second in which it begins.
 fn periods(drawn: DrawnPlan, carrier: Int, sent: [model.Message]) -> List<(Int, Period)> {
-  share = drawn.share_of(carrier)
+  world = drawn.world_of(carrier)
   var found = List<(Int, Period)>(), first = 0
   for index, message in sent {
     if sent.get(index + 1) is some(next)
@@ -82,7 +82,7 @@ fn periods(drawn: DrawnPlan, carrier: Int, sent: [model.Message]) -> List<(Int, 
     }
 
     from = sent[first].beat / beats_per_second
-    (rate, by_parts) = share.world.speed_limit(message.group)
+    (rate, by_parts) = world.speed_limit(message.group)
     found.push(
       (
         from,
@@ -90,7 +90,7 @@ fn periods(drawn: DrawnPlan, carrier: Int, sent: [model.Message]) -> List<(Int, 
           from: iso(drawn, from),
           to: iso(drawn, whole_seconds(message.end)),
           carrier: carrier_name(carrier),
-          campaign: campaign_name(share.campaigns[message.group]),
+          campaign: campaign_name(world.groups[message.group].campaign),
           messages: index + 1 - first,
           rate: limit(rate, by_parts, 1),
         },
@@ -207,9 +207,9 @@ fn Report.wording(self, drawn: DrawnPlan) -> Text {
 fn expect_agreement(drawn: DrawnPlan) {
   var all_groups = List<Fate>(), all_periods = List<(Int, Period)>()
   for carrier in 0..drawn.carriers.size {
-    share = drawn.share_of(carrier)
-    result = model.run(share.world)
-    all_groups.append(fates(share, carrier, result))
+    world = drawn.world_of(carrier)
+    result = model.run(world)
+    all_groups.append(fates(world, carrier, result))
     all_periods.append(periods(drawn, carrier, result.sent))
   }
 
@@ -232,4 +232,11 @@ fn expect_agreement(drawn: DrawnPlan) {
 test "a plan's report says what the model did" (drawn: DrawnPlan) {
   set_time_limit(120s)
   expect_agreement(drawn)
+}
+
+test "a campaign that has a carrier to itself never queues there" (drawn: DrawnPlan) {
+  for campaign in drawn.campaigns {
+    given = plan.read(DrawnPlan { ..drawn, campaigns: [campaign] }.json())
+    expect not json_report.write(given, forecast.predict(given), false).contains("queue")
+  }
 }
