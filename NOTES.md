@@ -15,9 +15,6 @@ SPEC.md is silent on these. Each has the answer that the program uses today.
   always the one to raise: 100,000 messages at 1,000 a day, sent only from 14:00 to 18:00, are put
   down to quiet hours, though they'd take about 100 days without any. The alternative is to name the
   limit whose removal would help most.
-- **Is a campaign queuing when it waits for its own recipients?** Yes. A lone campaign that lists two
-  groups on one carrier can be "queuing behind others", as the second waits for the first. The
-  alternative is to count that time as sending.
 - **How large can a plan be?** There's no limit, and README.md gives the two shapes that are slow.
   Tens of thousands of campaigns with different hours would need a new design of queue, and
   forecasts over thousands of years a limit on how far to look.
@@ -30,6 +27,7 @@ SPEC.md is silent on these. Each has the answer that the program uses today.
 5. A carrier is never left idle while a waiting message could go, and nobody jumps the queue.
 6. A campaign is called on time only if every message is sent by its deadline.
 7. Nothing is sent before its campaign starts, or after the forecast ends.
+8. A campaign that has a carrier to itself is never said to queue there.
 
 ## Other rules
 - A carrier sends one message at a time, evenly paced. A message may run on into the next second, so
@@ -53,6 +51,8 @@ SPEC.md is silent on these. Each has the answer that the program uses today.
 - Each moment of a wait is put down to a used-up daily limit first, then an hourly one, then quiet
   hours, then the queue. A limit is used up for a campaign once the messages that have ended leave
   too little for one of its own.
+- Time that would be put down to the queue counts as sending while one of the campaign's own messages
+  is under way on that carrier.
 - If a message is passed over because it couldn't end before quiet hours, or before a limit's hour
   or day turns, its wait until then is put down to those hours or that limit.
 - For a campaign that doesn't finish, the time spent is that of the group with the most left.

@@ -34,7 +34,8 @@ pub fn Blame.for_last_run(schedule: Schedule) -> Blame {
 // or if that's none, its sending hours are known to be open.
 pub data Wait { batch: Size, from: Tick, obstacle: Cause?, until: Tick }
 
-pub fn Blame.add_wait(self, edit delays: Delays, wait: Wait) {
+// Returns how much of the wait was put down to the queue.
+pub fn Blame.add_wait(self, edit delays: Delays, wait: Wait) -> Tick {
   batch = @schedule.batches[wait.batch]
   var end = @run.end()
   for remainder in @remainders {
@@ -47,12 +48,16 @@ pub fn Blame.add_wait(self, edit delays: Delays, wait: Wait) {
 
   var tick = min(wait.until, end)
   delays.add(wait.obstacle else :queue(@speed), tick - wait.from)
+  var queued: Tick = if wait.obstacle is none { tick - wait.from } else { 0 }
   while tick < end {
     stretch = batch.hours.stretch_at(@schedule.rounded_down(tick))
     next = min(@schedule.tick_at(stretch.end), end)
     delays.add(if stretch.is_open { :queue(@speed) } else { :quiet_hours }, next - tick)
+    if stretch.is_open { queued += next - tick }
     tick = next
   }
+
+  queued
 }
 
 // Counts back from the run's end to when the limit last had room for a message of this size. A run

@@ -2,7 +2,7 @@
 import ./carrier { Limit, Tick }
 
 // `limit` is waiting for an hourly or daily limit, or sending at a per-second one. `queue` is
-// waiting while other batches send at a per-second limit.
+// waiting while other campaigns send at a per-second limit.
 pub type Cause = quiet_hours | limit(Limit) | queue(Limit)
 
 pub type Delays { ticks: Map<Cause, Tick> = Map() }

@@ -62,7 +62,7 @@ pub fn predict(plan: Plan) -> Forecast {
   claim every carrier, timetable in result.timetables { timetable.follows(plan, carrier) }
 
   // No time is lost before a carrier's queue is served.
-  claim before queue.serve(_, _, start, _) { start == plan.start }
+  claim before queue.serve(_, _, _, start, _) { start == plan.start }
 
   // Nothing is sent before its campaign starts, or outside the forecast.
   claim every timetable in result.timetables { timetable.is_inside(plan) }
@@ -89,7 +89,8 @@ pub fn predict(plan: Plan) -> Forecast {
     }
 
     proof has_plans_clocks(plan, index, lineup.batches, lineup.owners)
-    served = queue.serve(plan.carriers[index], lineup.batches, plan.start, plan.horizon)
+    served =
+      queue.serve(plan.carriers[index], lineup.batches, lineup.owners, plan.start, plan.horizon)
     schedule.append(list_sending(served.schedule, index, lineup.owners))
     deadlines = lineup.owners.map(owner => plan.campaigns[owner].deadline else plan.horizon)
     for batch, outcome in batch_outcomes(served, index, deadlines) {

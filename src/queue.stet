@@ -2,7 +2,7 @@
 part queue_proof
 
 import ./blame { Blame, Wait }
-import ./carrier { Carrier, Tick }
+import ./carrier { Carrier, Limit, Tick }
 import ./delays { Cause, Delays }
 import ./schedule { Batch, Schedule, blocks_alike, tick_of }
 import ./sending_hours { same_hours }
@@ -13,11 +13,26 @@ import ./sending_hours { same_hours }
 type Lane {
   batches: Heap<Size>,
   delays: Delays = Delays.zero(),
+
+  // For each campaign that has joined, how long the lane has queued behind that one's messages.
+  queued_behind: Map<Size, Tick> = Map(),
   obstacle: Cause? = none,  // This and `until` are from the lane's latest outlook.
   until: Tick = 0,
 }
 
 fn Lane.first(self) -> Size { @batches.peek() else panic("an empty lane is removed") }
+
+// Adds the lane's delays to those of a batch that's leaving it. While the lane queued behind the
+// batch's own campaign, that batch was sending at `speed`.
+fn Lane.settle(self, edit delays: Delays, owner: Size, speed: Limit) {
+  sending = @queued_behind[owner]
+  if sending > 0 {
+    delays.add(:queue(speed), -sending)
+    delays.add(:limit(speed), sending)
+  }
+
+  delays.add_all(@delays)
+}
 
 fn is_ahead(a: Size, b: Size) -> Bool { a < b }
 
@@ -31,6 +46,7 @@ fn share_a_lane(a: Batch, b: Batch) -> Bool {
 // the batch's when it joins, and added when it leaves.
 type Queue {
   schedule: Schedule,
+  owners: [Size],
   delays: List<Delays>,
   arrivals: List<Size>,  // The batches that aren't ready yet. The last one is ready first.
   lanes: List<Lane> = [],
@@ -57,7 +73,15 @@ type Queue {
 pub data Served { schedule: Schedule, delays: List<Delays> }
 
 // Schedules the batches, which are in queue order, from the second `start` to the second `horizon`.
-pub fn serve(take carrier: Carrier, take batches: List<Batch>, start: Int, horizon: Int) -> Served {
+// `owners` has the campaign of each. A campaign's batches have the same parts, and are ready
+// together.
+pub fn serve(
+  take carrier: Carrier,
+  take batches: List<Batch>,
+  owners: [Size],
+  start: Int,
+  horizon: Int,
+) -> Served {
   require batches.all(batch => start <= batch.ready <= horizon)
   proved require every batch in batches { batch.hours.keep_time(start, horizon) }
   claim identical(result.schedule.carrier, carrier) and identical(result.schedule.batches, batches)
@@ -86,6 +110,7 @@ pub fn serve(take carrier: Carrier, take batches: List<Batch>, start: Int, horiz
   var queue = Queue {
     delays: List.filled(batches.size, Delays.zero()),
     schedule: Schedule(carrier, batches, start, horizon),
+    owners,
     arrivals,
     start: proof_only(start),
   }
@@ -97,7 +122,10 @@ pub fn serve(take carrier: Carrier, take batches: List<Batch>, start: Int, horiz
   }
 
   for lane in queue.lanes {
-    for batch in lane.batches.unordered() { queue.delays[batch].add_all(lane.delays) }
+    for batch in lane.batches.unordered() {
+      speed = queue.schedule.carrier.pace.tighter_limit(queue.schedule.batches[batch].parts)
+      lane.settle(edit queue.delays[batch], owners[batch], speed)
+    }
   }
 
   Served { schedule: queue.schedule, delays: queue.delays }
@@ -113,9 +141,9 @@ fn Queue.admit_arrivals(edit self) {
   while @next_arrival() is some(tick) and tick <= @schedule.now {
     batch = @arrivals.last() else panic("there's a next arrival")
     if tick < @schedule.now {
-      // Only a message that's under way delays an arrival.
+      // Only another campaign's message that's under way delays an arrival.
       wait = Wait { batch, from: tick, obstacle: none, until: tick }
-      Blame.for_last_run(@schedule).add_wait(edit @delays[batch], wait)
+      _ = Blame.for_last_run(@schedule).add_wait(edit @delays[batch], wait)
     }
 
     @join_lane(batch)
@@ -130,8 +158,13 @@ fn Queue.join_lane(edit self, batch: Size) {
 
   batches = @schedule.batches[..]
   index = @lanes.find_where(lane => share_a_lane(batches[lane.first()], batches[batch]))
-    else return @lanes.push(Lane { batches: Heap.of([batch], is_ahead) })
+    else return @lanes.push(Lane {
+      batches: Heap.of([batch], is_ahead),
+      queued_behind: Map.of_pairs([(@owners[batch], 0)]),
+    })
+
   @lanes[index].batches.push(batch, is_ahead)
+  @lanes[index].queued_behind[@owners[batch]] = 0
   @delays[batch].subtract_all(@lanes[index].delays)
 }
 
@@ -177,19 +210,15 @@ fn Queue.send(edit self, index: Size, until: Tick) {
   from = @schedule.now
   @schedule.send(batch, until)
 
-  elapsed = @schedule.now - from
   blame = Blame.for_last_run(@schedule)
   for edit lane in @lanes {
     wait = Wait { batch: lane.first(), from, obstacle: lane.obstacle, until: lane.until }
-    blame.add_wait(edit lane.delays, wait)
+    queued = blame.add_wait(edit lane.delays, wait)
+    if edit lane.queued_behind.get(@owners[batch]) is some(ticks) { ticks += queued }
   }
 
-  // The rest of its lane was queuing, but this batch was sending.
-  @delays[batch].add(:queue(blame.speed), -elapsed)
-  @delays[batch].add(:limit(blame.speed), elapsed)
-
   if @schedule.waiting[batch] == 0 {
-    @delays[batch].add_all(@lanes[index].delays)
+    @lanes[index].settle(edit @delays[batch], @owners[batch], blame.speed)
     @lanes[index].batches.pop(is_ahead)
     if @lanes[index].batches.is_empty() { _ = @lanes.swap_remove(index) }
   }

@@ -86,6 +86,7 @@ fn Drawn.serve(self, world: model.World) -> Served {
   serve(
     Carrier { name: "Test", clock: Frozen.of(clock), pace, quotas },
     batches,
+    world.groups.map(group => Size(group.campaign)),
     world.start,
     world.horizon,
   )
