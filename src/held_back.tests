@@ -1,10 +1,15 @@
 // Examples of "Held back by" and "Time spent", from a plan's JSON to its report.
 import ./forecast { predict }
 import ./helpers { plan_json }
+import ./json_report
 import ./plan
 import ./text_report
 
-const ten_parts = `{"max": 10, "unit": "parts", "per": "second"}`
+const ten_parts = limit(10, "parts", "second")
+
+fn limit(max: Int, unit: Str, per: Str) -> Text {
+  "\{\"max\":{max},\"unit\":\"{unit}\",\"per\":\"{per}\"}"
+}
 
 // The campaign has a group on Safaricom for each of the counts.
 fn campaign(name: Str, counts: [Int], more: Str = "") -> Text {
@@ -34,4 +39,123 @@ test "a lone campaign's groups don't queue behind each other" {
       Time spent    0:15:00 sending at 10 parts a second
 
     """
+}
+
+test "quiet hours aren't blamed for what a daily limit did" {
+  limits = [ten_parts, limit(1000, "messages", "day")]
+  source = plan_from("14:00", limits, [campaign("Survey", [100_000])])
+  expect report(source.replace("07:00-19:00", "14:00-18:00")) == """
+    Survey: no deadline
+      Messages      100,000 of 1 part each
+      Finishes      Sat 2027-04-17 14:01:40 EAT
+      Held back by  Safaricom's limit of 1,000 messages a day
+      Time spent    1386:00:00 waiting for quiet hours to end
+                     987:15:00 waiting on the limit of 1,000 messages a day
+                       2:46:40 sending at 10 parts a second
+
+    """
+}
+
+test "quiet hours aren't blamed for a deadline that was missed before they began" {
+  clinic = campaign("Clinic", [80_000], due("08 18:00"))
+  expect report(plan_from("17:00", [ten_parts], [clinic])) == """
+    Clinic: late
+      Messages      80,000 of 1 part each
+      Finishes      Sat 2027-01-09 07:13:20 EAT
+      Deadline      Fri 2027-01-08 18:00:00 EAT, with 36,000 sent and 44,000 left
+      Held back by  Safaricom's limit of 10 parts a second
+      Time spent    12:00:00 waiting for quiet hours to end
+                     2:13:20 sending at 10 parts a second
+
+    """
+}
+
+test "what's left at the deadline counts for more than the finishing time" {
+  limits = [ten_parts, limit(50_000, "parts", "hour")]
+  fees = campaign("Fees", [120_000], due("08 18:00"))
+  expect report(plan_from("17:00", limits, [fees])) == """
+    Fees: late
+      Messages      120,000 of 1 part each
+      Finishes      Sat 2027-01-09 08:20:00 EAT
+      Deadline      Fri 2027-01-08 18:00:00 EAT, with 36,000 sent and 84,000 left
+      Held back by  Safaricom's limit of 10 parts a second
+      Time spent    12:00:00 waiting for quiet hours to end
+                     3:20:00 sending at 10 parts a second
+
+    """
+}
+
+test "quiet hours are named when lifting them helps most" {
+  limits = [limit(200, "parts", "second"), limit(100_000, "parts", "hour")]
+  overnight = campaign("Overnight", [250_000], due("09 08:00"))
+  expect report(plan_from("20:00", limits, [overnight])) == """
+    Overnight: late
+      Messages      250,000 of 1 part each
+      Finishes      Sat 2027-01-09 09:04:10 EAT
+      Deadline      Sat 2027-01-09 08:00:00 EAT, with 100,000 sent and 150,000 left
+      Held back by  quiet hours, for recipients on Safaricom
+      Time spent    11:00:00 waiting for quiet hours to end
+                     1:43:20 waiting on the limit of 100,000 parts an hour
+                     0:20:50 sending at 200 parts a second
+
+    """
+}
+
+test "a limit per second is shown as its queue if more time was spent queuing" {
+  campaigns = [campaign("Promotion", [36_000]), campaign("Clinic", [1000], due("08 10:30"))]
+  expect report(plan_from("10:00", [ten_parts], campaigns)) == """
+    Promotion: no deadline
+      Messages      36,000 of 1 part each
+      Finishes      Fri 2027-01-08 11:00:00 EAT
+      Held back by  Safaricom's limit of 10 parts a second
+      Time spent    1:00:00 sending at 10 parts a second
+
+    Clinic: late
+      Messages      1,000 of 1 part each
+      Finishes      Fri 2027-01-08 11:01:40 EAT
+      Deadline      Fri 2027-01-08 10:30:00 EAT, with 0 sent and 1,000 left
+      Held back by  the queue for Safaricom's limit of 10 parts a second
+      Time spent    1:00:00 queuing behind others at 10 parts a second
+                    0:01:40 sending at 10 parts a second
+
+    """
+}
+
+test "if no lifting helps, what took longest is named" {
+  limits = [ten_parts, limit(10, "messages", "second"), limit(100_000, "parts", "day")]
+  expect report(plan_from("10:00", limits, [campaign("Clinic", [6000])])) == """
+    Clinic: no deadline
+      Messages      6,000 of 1 part each
+      Finishes      Fri 2027-01-08 10:10:00 EAT
+      Held back by  Safaricom's limit of 10 parts a second
+      Time spent    0:10:00 sending at 10 parts a second
+
+    """
+}
+
+// Returns the JSON report without its spaces and line breaks.
+fn compact_json(source: Str) -> Text {
+  given = plan.read(source)
+  json_report.write(given, predict(given), false).words().list().join("")
+}
+
+fn delay_json(cause: Str, reached: Str, seconds: Int) -> Text {
+  "\{\"cause\":\"{cause}\",\"carrier\":\"Safaricom\",\"limit\":{reached},\"seconds\":{seconds}}"
+}
+
+test "in JSON, what's named has the seconds that were spent on it" {
+  speed = limit(200, "parts", "second")
+  daily = limit(100_000, "parts", "day")
+  fees = campaign("Fees", [150_000], due("08 19:00"))
+  time_spent = [
+    delay_json("quiet_hours", "null", 25_200),
+    delay_json("limit", daily, 21_100),
+    delay_json("limit", speed, 750),
+  ]
+  expect compact_json(plan_from("18:00", [speed, daily], [fees]))
+    == `{"forecast_until":"2028-01-09T19:00:00+03:00","campaigns":[{"name":"Fees","status":"late",`
+      + `"parts_each":1,"submitted":150000,"sent":150000,"waiting":0,`
+      + `"finishes":"2027-01-09T07:04:10+03:00",`
+      + `"deadline":{"at":"2027-01-08T19:00:00+03:00","sent":100000,"left":50000},`
+      + "\"held_back_by\":{time_spent[1]},\"time_spent\":[{time_spent.join(",")}]}]}"
 }

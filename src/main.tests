@@ -26,7 +26,7 @@ test "the example" with scenarios {
       Messages      350,000 of 3 parts each
       Finishes      Sat 2027-01-09 08:10:00 EAT
       Deadline      Sat 2027-01-09 08:00:00 EAT, with 310,000 sent and 40,000 left
-      Held back by  quiet hours, for recipients on Safaricom
+      Held back by  Safaricom's limit of 300,000 parts an hour
       Time spent    12:00:00 waiting for quiet hours to end
                      1:45:00 waiting on the limit of 300,000 parts an hour
                      1:15:00 sending at 200 parts a second
