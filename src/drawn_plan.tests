@@ -198,8 +198,8 @@ fn DrawnPlan.campaign_json(self, number: Int) -> CampaignJson {
   }
 }
 
-pub fn DrawnPlan.json(self) -> Text {
-  json.encode(PlanJson {
+fn DrawnPlan.written(self) -> PlanJson {
+  PlanJson {
     time_zone: @place.zone_name,
     start: in_utc(@begins()),
     sending_hours: ranges(@hours),
@@ -210,5 +210,34 @@ pub fn DrawnPlan.json(self) -> Text {
       limits: @carriers[number].limits(),
     }),
     campaigns: List.filled_by(@campaigns.size, number => @campaign_json(number)),
-  })
+  }
+}
+
+pub fn DrawnPlan.json(self) -> Text { json.encode(@written()) }
+
+// What someone might lift by editing the plan.
+pub type Lifted = nothing | quiet_hours | limit(unit: Text, per: Text)
+
+// Returns the plan with only one carrier's recipients, and one thing lifted for them.
+pub fn DrawnPlan.json_with(self, carrier: Int, lifted: Lifted) -> Text {
+  var edited = @written()
+  for edit campaign in edited.campaigns {
+    campaign.recipients.retain(group => group.carrier == carrier_name(carrier))
+    if lifted == :quiet_hours {
+      for edit group in campaign.recipients { group.sending_hours = ["00:00-24:00"] }
+    }
+  }
+
+  edit limits = edited.carriers[carrier].limits
+  if lifted is :limit(unit, per)
+      and limits.find_where(limit => limit.unit == unit and limit.per == per) is some(index) {
+    if per == "second" { limits[index].max = 1_000_000_000_000 } else { _ = limits.remove(index) }
+  }
+
+  json.encode(edited)
+}
+
+// Returns the `max` of a carrier's limit, if it has such a limit.
+pub fn DrawnPlan.max_of(self, carrier: Int, unit: Str, per: Str) -> Int? {
+  @carriers[carrier].limits().first_where(limit => limit.unit == unit and limit.per == per)?.max
 }

@@ -1,7 +1,7 @@
 // Compares the program with the model on whole plans, from their JSON to both of their reports.
 import json { Json }
 import tzdata
-import ./drawn_plan { DrawnPlan, campaign_name, carrier_name, period_name, unit_name }
+import ./drawn_plan { DrawnPlan, Lifted, campaign_name, carrier_name, period_name, unit_name }
 import ./forecast
 import ./helpers { at }
 import ./json_report
@@ -125,21 +125,69 @@ fn expect_outcome(drawn: DrawnPlan, number: Int, groups: [Fate], reported: Campa
     waiting: submitted - ends.size,
     finishes: if ends.size == submitted { iso(drawn, finish) } else { none },
     deadline,
-    held_back_by: reported.time_spent.first(),
+    held_back_by: reported.held_back_by,
     time_spent: reported.time_spent,
   }
 }
 
-fn expect_causes(groups: [Fate], time_spent: [Delay]) {
+fn expect_causes(drawn: DrawnPlan, groups: [Fate], reported: Campaign) {
+  time_spent = reported.time_spent
   with_messages = groups.filter(group => group.waiting + group.ends.size > 0)
   slowest = with_messages.max_by(group => (group.waiting, group.last_second())) else {
-    expect time_spent.is_empty()
+    expect time_spent.is_empty() and reported.held_back_by is none
     return
   }
 
   expect time_spent.all(entry => entry.carrier == carrier_name(slowest.carrier))
   expect time_spent.map(entry => -entry.seconds).is_sorted()
   expect Set.of(time_spent) == Set.of(slowest.delays) and time_spent.size == slowest.delays.size
+  expect reported.held_back_by == held_back_by(drawn, slowest.carrier, slowest.campaign, time_spent)
+}
+
+// How a campaign fares on one carrier once the plan is edited, where less is better. The model
+// can't count in trillionths of a second, so this uses the program's counts and times, which are
+// proved.
+fn fares(drawn: DrawnPlan, carrier: Int, campaign: Int, lifted: Lifted) -> (Int, Int, Int) {
+  outcome = forecast.predict(plan.read(drawn.json_with(carrier, lifted))).outcomes[campaign]
+  has_deadline = drawn.campaigns[campaign].time_allowed is not none
+  (
+    if has_deadline { outcome.tally.left_at_deadline() } else { 0 },
+    outcome.tally.waiting,
+    outcome.finish() else Int.max_value(),
+  )
+}
+
+// The first of these wins a tie. Lifting a limit that the carrier doesn't have changes nothing.
+const edits: List<Lifted> = [
+  :nothing,
+  :limit("parts", "day"),
+  :limit("messages", "day"),
+  :limit("parts", "hour"),
+  :limit("messages", "hour"),
+  :quiet_hours,
+  :limit("parts", "second"),
+  :limit("messages", "second"),
+]
+
+fn held_back_by(drawn: DrawnPlan, carrier: Int, campaign: Int, time_spent: [Delay]) -> Delay {
+  results = edits.map(lifted => fares(drawn, carrier, campaign, lifted))
+  best =
+    results.find_where(result => results.all(other => result <= other)) else panic("one is best")
+  match edits[best] {
+    :nothing => time_spent[0]
+    :quiet_hours => spent_on(time_spent, "quiet_hours", carrier, none)
+    :limit(unit, per) => {
+      max = drawn.max_of(carrier, unit, per) else panic("only a real limit can help")
+      own = spent_on(time_spent, "limit", carrier, Limit { max, unit, per })
+      queue = spent_on(time_spent, "queue", carrier, Limit { max, unit, per })
+      if queue.seconds > own.seconds { queue } else { own }
+    }
+  }
+}
+
+fn spent_on(time_spent: [Delay], cause: Str, carrier: Int, reached: Limit?) -> Delay {
+  time_spent.first_where(entry => entry.cause == cause and entry.limit == reached)
+    else Delay { cause, carrier: carrier_name(carrier), limit: reached, seconds: 0 }
 }
 
 fn readable(drawn: DrawnPlan, time: Str) -> Text {
@@ -180,7 +228,7 @@ fn Campaign.wording(self, drawn: DrawnPlan) -> Text {
     text += "Deadline {readable(drawn, due.at)}, with {due.sent} sent and {due.left} left "
   }
 
-  if @held_back_by is some(longest) { text += "Held back by {longest.wording().0} Time spent " }
+  if @held_back_by is some(named) { text += "Held back by {named.wording().0} Time spent " }
   for entry in @time_spent {
     minutes = entry.seconds / 60
     text += "{minutes / 60}:{(minutes % 60).zero_pad(2)}:{(entry.seconds % 60).zero_pad(2)} "
@@ -222,14 +270,16 @@ fn expect_agreement(drawn: DrawnPlan) {
   for number, reported in report.campaigns {
     groups = all_groups.filter(group => group.campaign == number)
     expect_outcome(drawn, number, groups, reported)
-    expect_causes(groups, reported.time_spent)
+    expect_causes(drawn, groups, reported)
   }
 
   expect text_report.write(given, predicted, true).words().list().join(" ")
     == report.wording(drawn).trim()
 }
 
-test "a plan's report says what the model did" (drawn: DrawnPlan) {
+test "a plan's report says what the model did, and names the edit that would help most" (
+  drawn: DrawnPlan,
+) {
   set_time_limit(120s)
   expect_agreement(drawn)
 }
