@@ -10,11 +10,6 @@ SPEC.md is silent on these. Each has the answer that the program uses today.
   day. So two allowances can be spent close together, on either side of the hour.
 - **Does a campaign stop at its deadline?** No. It keeps its place and its share of the limits, so
   that a late campaign still has a finishing time.
-- **Which limit "held a campaign back", when several did?** The one that cost the most time, from
-  start to finish, for the recipients who are reached last. Quiet hours count as a limit. That isn't
-  always the one to raise: 100,000 messages at 1,000 a day, sent only from 14:00 to 18:00, are put
-  down to quiet hours, though they'd take about 100 days without any. The alternative is to name the
-  limit whose removal would help most.
 - **How large can a plan be?** There's no limit, and README.md gives the two shapes that are slow.
   Tens of thousands of campaigns with different hours would need a new design of queue, and
   forecasts over thousands of years a limit on how far to look.
@@ -28,6 +23,8 @@ SPEC.md is silent on these. Each has the answer that the program uses today.
 6. A campaign is called on time only if every message is sent by its deadline.
 7. Nothing is sent before its campaign starts, or after the forecast ends.
 8. A campaign that has a carrier to itself is never said to queue there.
+9. When lifting a single thing would help a campaign on the carrier that's named, editing the plan to
+   lift the one that's named helps it there at least as much as lifting any other.
 
 ## Other rules
 - A carrier sends one message at a time, evenly paced. A message may run on into the next second, so
@@ -55,7 +52,21 @@ SPEC.md is silent on these. Each has the answer that the program uses today.
   is under way on that carrier.
 - If a message is passed over because it couldn't end before quiet hours, or before a limit's hour
   or day turns, its wait until then is put down to those hours or that limit.
-- For a campaign that doesn't finish, the time spent is that of the group with the most left.
+- "Time spent" is that of the group with the most left when the forecast ends, or else the one that
+  finishes last, with the longest first. "Held back by" is about that group's carrier. A campaign
+  with no messages has neither.
+- To find what held a campaign back, each of that carrier's limits, and quiet hours, is lifted alone,
+  for every campaign on it. An hourly or daily limit is then gone, a limit per second is a trillion,
+  and without quiet hours every recipient may be sent to all day.
+- A lifting is judged by all of the campaign's messages on that carrier: the fewest left at its
+  deadline, then the fewest left when the forecast ends, then the earliest finishing time in whole
+  seconds. If some are still left, there's no finishing time to compare.
+- A tie goes to a daily limit, then an hourly one, then quiet hours, then a limit per second, and to
+  parts before messages. If no lifting beats the real forecast, the first entry of "Time spent" is
+  named.
+- A limit per second that wins is shown as "the queue for" it if "Time spent" shows longer queuing at
+  it than sending. In JSON, `held_back_by` has the `seconds` that `time_spent` gives for the same
+  cause and limit, or 0.
 - Finishing times and time spent are rounded up to a second. The schedule's periods are rounded
   outward, so two may seem to share a second.
 - Times run from the start of 1970 in UTC, until 9999 ends in the plan's zone or in UTC.

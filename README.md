@@ -13,11 +13,15 @@ That prints two campaigns. The second is:
       Messages      350,000 of 3 parts each
       Finishes      Sat 2027-01-09 08:10:00 EAT
       Deadline      Sat 2027-01-09 08:00:00 EAT, with 310,000 sent and 40,000 left
-      Held back by  quiet hours, for recipients on Safaricom
+      Held back by  Safaricom's limit of 300,000 parts an hour
       Time spent    12:00:00 waiting for quiet hours to end
                      1:45:00 waiting on the limit of 300,000 parts an hour
                      1:15:00 sending at 200 parts a second
                      0:10:00 queuing behind others at 200 parts a second
+
+"Held back by" names the limit, or the quiet hours, whose lifting would help the campaign most. That
+needn't be what took longest: without the hourly limit, School fees would be done on Safaricom
+before the night began.
 
 `--schedule` also lists each period of sending, and `--json` prints the report as JSON. With no
 file, the plan is read from standard input. The exit code is 0 for a forecast, even a late one, 1

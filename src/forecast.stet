@@ -3,6 +3,7 @@ part forecast_proof
 
 import ./carrier { Limit }
 import ./delays { Cause }
+import ./lifting { Restriction }
 import ./plan { Campaign, Group, Plan }
 import ./queue { Served }
 import ./schedule { Batch, Run, Schedule, end_of, ended, sent, tick_of }
@@ -13,8 +14,22 @@ import ./timetable {
 }
 
 // Where the time went for one batch, longest first, in seconds that are each rounded up. `carrier`
-// is a position in the plan.
-pub data Holdup { carrier: Size, delays: List<(Cause, Int)> }
+// is a position in the plan. `worth_lifting` is what would help its campaign most on that carrier,
+// and is none if nothing would.
+pub data Holdup { carrier: Size, delays: List<(Cause, Int)>, worth_lifting: Restriction? }
+
+pub fn Holdup.held_back_by(self) -> Cause {
+  match @worth_lifting {
+    some(:quiet_hours) => :quiet_hours
+    some(:limit(limit)) if @seconds_on(:queue(limit)) > @seconds_on(:limit(limit)) => :queue(limit)
+    some(:limit(limit)) => :limit(limit)
+    none => @delays[0].0
+  }
+}
+
+pub fn Holdup.seconds_on(self, cause: Cause) -> Int {
+  @delays.first_where(delay => delay.0 == cause)?.1 else 0
+}
 
 // `last_sent` is the second by which its last scheduled message has left. `holdup` is about the
 // batch that's furthest behind, and is none if the campaign has no messages.
@@ -91,9 +106,11 @@ pub fn predict(plan: Plan) -> Forecast {
     proof has_plans_clocks(plan, index, lineup.batches, lineup.owners)
     served =
       queue.serve(plan.carriers[index], lineup.batches, lineup.owners, plan.start, plan.horizon)
-    schedule.append(list_sending(served.schedule, index, lineup.owners))
     deadlines = lineup.owners.map(owner => plan.campaigns[owner].deadline else plan.horizon)
-    for batch, outcome in batch_outcomes(served, index, deadlines) {
+    helpful = lifting.most_helpful(served.schedule, lineup.owners, deadlines, plan.start)
+    schedule.append(list_sending(served.schedule, index, lineup.owners))
+    worth_lifting = lineup.owners.map(owner => helpful.get(owner))
+    for batch, outcome in batch_outcomes(served, index, deadlines, worth_lifting) {
       invariant by_campaign.size == plan.campaigns.size
       invariant every owner, campaign in plan.campaigns {
         describe_each(
@@ -159,7 +176,12 @@ pub spec fn Outcome.is_right(self, plan: Plan, campaign: Campaign, shares: [Shar
 }
 
 // Returns the outcome that each batch would have as a campaign of its own.
-fn batch_outcomes(served: Served, carrier: Size, deadlines: [Int]) -> List<Outcome> {
+fn batch_outcomes(
+  served: Served,
+  carrier: Size,
+  deadlines: [Int],
+  worth_lifting: [Restriction?],
+) -> List<Outcome> {
   claim result.size == deadlines.size and deadlines.size == served.schedule.batches.size
   claim every batch, outcome in result {
     outcome.describes(served.schedule, batch, deadlines[batch])
@@ -179,7 +201,11 @@ fn batch_outcomes(served: Served, carrier: Size, deadlines: [Int]) -> List<Outco
     outcomes.push(Outcome {
       tally: counted,
       last_sent: schedule.batches[batch].ready,
-      holdup: if delays.is_empty() { none } else { Holdup { carrier, delays } },
+      holdup: if delays.is_empty() {
+        none
+      } else {
+        Holdup { carrier, delays, worth_lifting: worth_lifting[batch] }
+      },
     })
   }
 

@@ -140,7 +140,7 @@ test "a campaign with no recipients finishes as it starts" {
     == [january("08T17:00:00")]
 }
 
-fn main_cause(outcome: Outcome) -> Cause? { outcome.holdup.map(holdup => holdup.delays[0].0) }
+fn main_cause(outcome: Outcome) -> Cause? { outcome.holdup.map(holdup => holdup.held_back_by()) }
 
 const speed = Limit { max: 10, unit: :parts, per: :second }
 

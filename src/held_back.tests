@@ -159,3 +159,49 @@ test "in JSON, what's named has the seconds that were spent on it" {
       + `"deadline":{"at":"2027-01-08T19:00:00+03:00","sent":100000,"left":50000},`
       + "\"held_back_by\":{time_spent[1]},\"time_spent\":[{time_spent.join(",")}]}]}"
 }
+
+// Returns what the last campaign is held back by.
+fn named(source: Str) -> Text {
+  line = report(source).lines().last_where(line => line.contains("Held back by"))
+    else panic("a campaign has messages")
+  line.trim().trim_prefix("Held back by").trim()
+}
+
+// The promotion goes at the limit on messages, and so does the time that's spent behind it.
+test "what's named can be a limit that only slowed the campaign ahead" {
+  limits = [ten_parts, limit(5, "messages", "second")]
+  long = campaign("Long", [10]).replace(`"parts": 1`, `"parts": 3`)
+  expect named(plan_from("10:00", limits, [campaign("Promotion", [6000]), long]))
+    == "the queue for Safaricom's limit of 5 messages a second"
+}
+
+// The message ends at 07:00:01 with quiet hours lifted, and just after 07:00:00 with the speed
+// lifted.
+test "finishing times tie in whole seconds, and quiet hours then come before the speed" {
+  pair = campaign("Pair", [1]).replace(`"parts": 1`, `"parts": 2`)
+  expect named(plan_from("06:59:59", [limit(1, "parts", "second")], [pair]))
+    == "quiet hours, for recipients on Safaricom"
+}
+
+// But for the hourly limit, the first campaign would be done before the second starts.
+test "in JSON, what's named has 0 seconds if no time was put down to it" {
+  limits = [ten_parts, limit(6000, "parts", "hour")]
+  second = campaign("Second", [10], `"start": "2027-01-08 11:00",`)
+  expect compact_json(plan_from("10:00", limits, [campaign("First", [9000]), second]))
+    .contains(`"held_back_by":` + delay_json("limit", limits[1], 0))
+}
+
+// The last group misses the deadline whatever is lifted, and would finish soonest with no hourly
+// limit.
+test "a campaign is judged by all of its groups on the carrier" {
+  limits = [ten_parts, limit(5000, "parts", "hour")]
+  groups = campaign("A", [20_000, 1], due("08 10:01"))
+  expect named(plan_from("10:00", limits, [groups])) == "Safaricom's limit of 10 parts a second"
+}
+
+// Sending faster, or earlier in the day, only brings forward the last of the same messages.
+test "a campaign that still wouldn't finish isn't helped by sending the same messages sooner" {
+  limits = [ten_parts, limit(10, "parts", "day"), limit(10, "messages", "day")]
+  source = plan_from("10:00", limits, [campaign("A", [100_000])])
+  expect named(source) == "Safaricom's limit of 10 parts a day"
+}

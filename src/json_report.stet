@@ -73,9 +73,11 @@ fn describe(plan: Plan, campaign: Campaign, outcome: Outcome) -> CampaignReport 
   claim (result.status == "on_time") == (result.deadline is some(due) and due.left == 0)
 
   tally = outcome.tally
-  var time_spent = List<DelayReport>()
+  var held_back_by: DelayReport? = none, time_spent = List<DelayReport>()
   if outcome.holdup is some(holdup) {
     carrier = plan.carriers[holdup.carrier].name
+    named = holdup.held_back_by()
+    held_back_by = describe_delay(named, carrier, holdup.seconds_on(named))
     for (cause, seconds) in holdup.delays {
       time_spent.push(describe_delay(cause, carrier, seconds))
     }
@@ -94,7 +96,7 @@ fn describe(plan: Plan, campaign: Campaign, outcome: Outcome) -> CampaignReport 
       sent: tally.in_time,
       left: tally.left_at_deadline(),
     }),
-    held_back_by: time_spent.first(),
+    held_back_by,
     time_spent,
   }
 }

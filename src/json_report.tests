@@ -12,6 +12,7 @@ fn compact_report(campaign: Str) -> Text {
 
 test "a late campaign" {
   quiet = `{"cause":"quiet_hours","carrier":"Safaricom","limit":null,"seconds":25200}`
+  daily = `{"cause":"limit","carrier":"Safaricom","limit":{"max":4,"unit":"parts","per":"day"},"seconds":25196}`
   expect compact_report(
     `{"name": "A", "parts": 2, "deadline": "2027-01-09 07:00", "recipients": [{"carrier": "Safaricom", "count": 3}]}`
   )
@@ -19,10 +20,10 @@ test "a late campaign" {
       + `"parts_each":2,"submitted":3,"sent":3,"waiting":0,"finishes":"2027-01-09T07:00:02+03:00",`
       + `"deadline":{"at":"2027-01-09T07:00:00+03:00","sent":2,"left":1},`
       + `"held_back_by":`
-      + quiet
+      + daily
       + `,"time_spent":[`
       + quiet
-      + `,{"cause":"limit","carrier":"Safaricom","limit":{"max":4,"unit":"parts","per":"day"},"seconds":25196}`
+      + ",{daily}"
       + `,{"cause":"limit","carrier":"Safaricom","limit":{"max":1,"unit":"parts","per":"second"},"seconds":6}]}]}`
 }
 

@@ -8,6 +8,8 @@ type SecondOfDay = Int where 0 <= it <= day
 // at an earlier time than it opens.
 pub data Window { opens: SecondOfDay, closes: SecondOfDay } where opens != closes and opens < day
 
+pub const all_day = Window { opens: 0, closes: day }
+
 // Reads a window such as 07:00-19:00.
 pub fn Window.parse(text: Str) -> Window? {
   (first, second) = text.cut('-')

@@ -45,8 +45,8 @@ fn describe(plan: Plan, campaign: Campaign, outcome: Outcome) -> Text {
 
 fn describe_holdup(plan: Plan, holdup: Holdup) -> Text {
   name = printf.replace_control_chars(plan.carriers[holdup.carrier].name)
-  (main_cause, longest) = holdup.delays[0]
-  var rows = row("Held back by", match main_cause {
+  (_, longest) = holdup.delays[0]
+  var rows = row("Held back by", match holdup.held_back_by() {
     :quiet_hours => "quiet hours, for recipients on {name}"
     :limit(limit) => "{name}'s limit of {show_limit(limit)}"
     :queue(limit) => "the queue for {name}'s limit of {show_limit(limit)}"
