@@ -82,3 +82,20 @@ proof fn has_room_for_one(schedule: Schedule, batch: Int, messages: Int) {
   prove second_of(schedule.carrier, schedule.now + slot - 1)
     <= second_of(schedule.carrier, schedule.now + messages * slot - 1)
 }
+
+// Sending never makes room for a batch that's blocked.
+pub proof fn stays_blocked(earlier: Schedule, later: Schedule, batch: Int, until: Int) {
+  require earlier.is_blocked(batch, until), later.now >= earlier.now
+  require identical(later.carrier, earlier.carrier), identical(later.batches, earlier.batches)
+  require later.horizon == earlier.horizon
+  require later.runs == earlier.runs
+    or (later.runs.last() is some(run) and later.runs == earlier.runs + [run])
+
+  claim later.is_blocked(batch, until)
+
+  prove every index in 0..later.spent.size {
+    every period: Int {
+      (later.spent[index].get(period) else 0) >= (earlier.spent[index].get(period) else 0)
+    }
+  }
+}

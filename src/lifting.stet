@@ -65,7 +65,7 @@ fn schedule_without(
     :limit(limit) => (without(real.carrier, limit), real.batches)
   }
 
-  queue.serve(carrier, batches, owners, start, real.horizon).schedule
+  queue.serve(carrier, batches, owners, start, real.horizon, keeps_delays: false).schedule
 }
 
 fn at_any_hour(batch: Batch) -> Batch {

@@ -4,7 +4,7 @@ part queue_proof
 import ./blame { Blame, Wait }
 import ./carrier { Carrier, Limit, Tick }
 import ./delays { Cause, Delays }
-import ./schedule { Batch, Schedule, blocks_alike, tick_of }
+import ./schedule { Batch, Schedule, blocks_alike, stays_blocked, tick_of }
 import ./sending_hours { same_hours }
 
 // Waiting batches whose messages have the same size and sending hours. Whatever stops one stops
@@ -47,6 +47,7 @@ fn share_a_lane(a: Batch, b: Batch) -> Bool {
 type Queue {
   schedule: Schedule,
   owners: [Size],
+  keeps_delays: Bool,
   delays: List<Delays>,
   arrivals: List<Size>,  // The batches that aren't ready yet. The last one is ready first.
   lanes: List<Lane> = [],
@@ -58,6 +59,7 @@ type Queue {
   claim every lane in @lanes {
     every batch in lane.batches.items() { @schedule.is_ready(batch) }
   }
+  claim every lane in @lanes { lane.is_held_as_noted(@schedule) }
   claim are_arrivals(@arrivals, @schedule.batches)
 
   // No batch is forgotten.
@@ -74,13 +76,14 @@ pub data Served { schedule: Schedule, delays: List<Delays> }
 
 // Schedules the batches, which are in queue order, from the second `start` to the second `horizon`.
 // `owners` has the campaign of each. A campaign's batches have the same parts, and are ready
-// together.
+// together. Without `keeps_delays` it's much faster, and the delays are all zero.
 pub fn serve(
   take carrier: Carrier,
   take batches: List<Batch>,
   owners: [Size],
   start: Int,
   horizon: Int,
+  keeps_delays: Bool = true,
 ) -> Served {
   require batches.all(batch => start <= batch.ready <= horizon)
   proved require every batch in batches { batch.hours.keep_time(start, horizon) }
@@ -111,6 +114,7 @@ pub fn serve(
     delays: List.filled(batches.size, Delays.zero()),
     schedule: Schedule(carrier, batches, start, horizon),
     owners,
+    keeps_delays,
     arrivals,
     start: proof_only(start),
   }
@@ -140,7 +144,7 @@ fn Queue.next_arrival(self) -> Tick? {
 fn Queue.admit_arrivals(edit self) {
   while @next_arrival() is some(tick) and tick <= @schedule.now {
     batch = @arrivals.last() else panic("there's a next arrival")
-    if tick < @schedule.now {
+    if @keeps_delays and tick < @schedule.now {
       // Only another campaign's message that's under way delays an arrival.
       wait = Wait { batch, from: tick, obstacle: none, until: tick }
       _ = Blame.for_last_run(@schedule).add_wait(edit @delays[batch], wait)
@@ -165,6 +169,7 @@ fn Queue.join_lane(edit self, batch: Size) {
 
   @lanes[index].batches.push(batch, is_ahead)
   @lanes[index].queued_behind[@owners[batch]] = 0
+  @lanes[index].obstacle = none
   @delays[batch].subtract_all(@lanes[index].delays)
 }
 
@@ -172,6 +177,7 @@ fn Queue.join_lane(edit self, batch: Size) {
 fn Queue.advance(edit self) {
   from = @schedule.now
   var until = @next_arrival() else @schedule.tick_at(@schedule.horizon)
+  var leader = @schedule.batches.size  // The foremost batch that's been found able to send.
   for at, edit lane in @lanes {
     invariant @lanes.size == (old @lanes).size
     invariant every i in 0..@lanes.size { identical(@lanes[i].batches, (old @lanes)[i].batches) }
@@ -179,42 +185,73 @@ fn Queue.advance(edit self) {
       tick_of(@schedule.carrier, @schedule.batches[batch].ready) >= until
     }
 
-    invariant every i in 0..at {
-      @lanes[i].obstacle is none or @schedule.is_blocked(@lanes[i].batches.items()[0], until)
+    invariant every i in 0..@lanes.size { @lanes[i].is_held_as_noted(@schedule) }
+    invariant leader == @schedule.batches.size or any i in 0..at {
+      @lanes[i].obstacle is none and @lanes[i].batches.items()[0] == leader
     }
 
-    outlook = @schedule.outlook(lane.first())
-    until = min(until, outlook.until)
-    lane.obstacle = outlook.obstacle
-    lane.until = outlook.until
+    invariant every i in 0..at {
+      @lanes[i].batches.items()[0] >= leader
+        or (@lanes[i].obstacle is not none and until <= @lanes[i].until)
+    }
+
+    // Only the delays depend on the lanes behind the leader, or on why a lane is still held.
+    if not @keeps_delays and lane.first() > leader { continue }
+    if @keeps_delays or lane.obstacle is none or lane.until <= from {
+      outlook = @schedule.outlook(lane.first())
+      lane.obstacle = outlook.obstacle
+      lane.until = outlook.until
+    }
+
+    until = min(until, lane.until)
+    if lane.obstacle is none { leader = min(leader, lane.first()) }
   }
 
   prove every lane in @lanes {
-    lane.obstacle is none
+    lane.batches.items()[0] >= leader
       or every batch in lane.batches.items() { @schedule.is_blocked(batch, until) }
   } by {
-    if lane.obstacle is not none { blocks_lane(@schedule, lane.batches.items(), @start, until) }
+    if lane.batches.items()[0] < leader {
+      blocks_lane(@schedule, lane.batches.items(), @start, until)
+    }
   }
 
   chosen = @lanes.find_min_by(lane => (lane.obstacle is not none, lane.first()))
   if chosen is some(index) and @lanes[index].obstacle is none { return @send(index, until) }
 
   @schedule.wait(until)
+  if not @keeps_delays { return }
   for edit lane in @lanes {
     lane.delays.add(lane.obstacle else panic("no lane is able to send"), until - from)
   }
 }
 
 fn Queue.send(edit self, index: Size, until: Tick) {
+  require @lanes[index].obstacle is none
+
   batch = @lanes[index].first()
   from = @schedule.now
   @schedule.send(batch, until)
+  prove every lane in @lanes { lane.is_held_as_noted(@schedule) } by {
+    if lane.obstacle is not none {
+      stays_blocked(old @schedule, @schedule, lane.batches.items()[0], lane.until)
+    }
+  }
 
   blame = Blame.for_last_run(@schedule)
-  for edit lane in @lanes {
-    wait = Wait { batch: lane.first(), from, obstacle: lane.obstacle, until: lane.until }
-    queued = blame.add_wait(edit lane.delays, wait)
-    if edit lane.queued_behind.get(@owners[batch]) is some(ticks) { ticks += queued }
+  if @keeps_delays {
+    for edit lane in @lanes {
+      invariant @lanes.size == (old @lanes).size
+      invariant every i in 0..@lanes.size {
+        identical(@lanes[i].batches, (old @lanes)[i].batches)
+          and @lanes[i].obstacle == (old @lanes)[i].obstacle
+          and @lanes[i].until == (old @lanes)[i].until
+      }
+
+      wait = Wait { batch: lane.first(), from, obstacle: lane.obstacle, until: lane.until }
+      queued = blame.add_wait(edit lane.delays, wait)
+      if edit lane.queued_behind.get(@owners[batch]) is some(ticks) { ticks += queued }
+    }
   }
 
   if @schedule.waiting[batch] == 0 {

@@ -64,7 +64,7 @@ fn Drawn.world(self, scale: Int) -> model.World {
   }
 }
 
-fn Drawn.serve(self, world: model.World) -> Served {
+fn Drawn.serve(self, world: model.World, keeps_delays: Bool) -> Served {
   clock = clock_in(world.zone_name)
   quotas = world.caps.map(cap => Quota {
     limit: Limit {
@@ -89,6 +89,7 @@ fn Drawn.serve(self, world: model.World) -> Served {
     world.groups.map(group => Size(group.campaign)),
     world.start,
     world.horizon,
+    keeps_delays,
   )
 }
 
@@ -112,9 +113,10 @@ fn reason_for(cause: Cause) -> model.Reason {
 
 fn expect_agreement(drawn: Drawn, scale: Int) {
   world = drawn.world(scale)
-  served = drawn.serve(world)
+  served = drawn.serve(world, keeps_delays: true)
   expected = model.run(world)
   expect served.schedule.each_message() == expected.sent
+  expect drawn.serve(world, keeps_delays: false).schedule.each_message() == expected.sent
 
   for index, delays in served.delays {
     beats = Map.of(

@@ -9,6 +9,13 @@ spec fn is_lane(members: [Size], batches: [Batch]) -> Bool {
     and every member in members { share_a_lane(batches[members[0]], batches[member]) }
 }
 
+// Whether the lane's latest outlook is still right about how long it can't send.
+spec fn Lane.is_held_as_noted(self, schedule: Schedule) -> Bool {
+  opaque
+  @obstacle is none
+    or (@batches.items().first() is some(first) and schedule.is_blocked(first, @until))
+}
+
 spec fn are_arrivals(arrivals: [Size], batches: [Batch]) -> Bool {
   (every batch in arrivals { batch < batches.size }) and every later in 0..arrivals.size {
     every earlier in 0..later {

@@ -11,7 +11,7 @@ from datetime import datetime, timedelta
 TRILLION = 10**12
 
 
-def forecast(carriers, campaigns, hours="07:00-19:00"):
+def forecast(carriers, campaigns, hours="07:00-19:00", seconds=60):
     plan = {
         "time_zone": "Africa/Nairobi",
         "start": "2027-01-08 17:00",
@@ -21,7 +21,11 @@ def forecast(carriers, campaigns, hours="07:00-19:00"):
     }
     command = [os.environ["PROGRAM"], "--json", "--schedule"]
     printed = subprocess.run(
-        command, input=json.dumps(plan).encode(), stdout=subprocess.PIPE, check=True, timeout=60
+        command,
+        input=json.dumps(plan).encode(),
+        stdout=subprocess.PIPE,
+        check=True,
+        timeout=seconds,
     )
     return json.loads(printed.stdout)
 
@@ -78,6 +82,34 @@ def twenty_thousand_campaigns():
         assert outcome["deadline"]["sent"] + outcome["deadline"]["left"] == submitted, outcome
 
 
+def fifty_thousand_campaigns_with_the_same_hours():
+    """There are seven things to lift, and messages of every size. It takes about 5 seconds."""
+    draw = random.Random(2)
+    limits = [
+        limit(997, "parts", "second"),
+        limit(401, "messages", "second"),
+        limit(2_000_000, "parts", "hour"),
+        limit(900_000, "messages", "hour"),
+        limit(10_000_000, "parts", "day"),
+        limit(7_000_000, "messages", "day"),
+    ]
+    campaigns = [
+        {
+            "name": f"Campaign {number}",
+            "parts": draw.randint(1, 255),
+            "start": str(datetime(2027, 1, 8, 17) + timedelta(seconds=10 * number)),
+            "recipients": [{"carrier": "Safaricom", "count": draw.randint(1, 500)}],
+        }
+        for number in range(50_000)
+    ]
+    report = forecast([{"name": "Safaricom", "limits": limits}], campaigns, seconds=30)
+
+    # Without the daily limit on parts, more than twice as many would go each day.
+    assert all(outcome["waiting"] == 0 for outcome in report["campaigns"])
+    for outcome in report["campaigns"][1000:]:
+        assert outcome["held_back_by"]["limit"] == limit(10_000_000, "parts", "day"), outcome
+
+
 def largest_numbers_at_the_end_of_the_calendar():
     limits = [limit(TRILLION, "parts", "second"), limit(TRILLION - 1, "messages", "second")]
     campaign = {
@@ -118,6 +150,7 @@ def hours_listed_a_minute_at_a_time():
 
 
 twenty_thousand_campaigns()
+fifty_thousand_campaigns_with_the_same_hours()
 largest_numbers_at_the_end_of_the_calendar()
 a_century_of_hours()
 hours_listed_a_minute_at_a_time()
