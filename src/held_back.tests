@@ -205,3 +205,22 @@ test "a campaign that still wouldn't finish isn't helped by sending the same mes
   source = plan_from("10:00", limits, [campaign("A", [100_000])])
   expect named(source) == "Safaricom's limit of 10 parts a day"
 }
+
+// With either lifted, the last 50 go at the turn of the hour, and not an hour after that.
+test "a tie goes to a daily limit before an hourly one, and to that before quiet hours" {
+  limits = [limit(200, "parts", "second"), limit(50, "parts", "hour")]
+  used_up = `{"max": 1000, "unit": "messages", "per": "day", "used": 1000}`
+  at_midnight = plan_from("23:00", limits + [used_up], [campaign("A", [100])])
+  expect named(at_midnight.replace("07:00-19:00", "00:00-24:00"))
+    == "Safaricom's limit of 1,000 messages a day"
+  expect named(plan_from("06:00", limits, [campaign("A", [100])]))
+    == "Safaricom's limit of 50 parts an hour"
+}
+
+// Each limit slows one of the campaigns by 10 seconds.
+test "a tie goes to parts before messages" {
+  limits = [limit(5, "messages", "second"), ten_parts]
+  long = campaign("Long", [50]).replace(`"parts": 1`, `"parts": 4`)
+  expect named(plan_from("10:00", limits, [campaign("Short", [100]), long]))
+    == "Safaricom's limit of 10 parts a second"
+}
