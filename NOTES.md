@@ -1,18 +1,9 @@
 # Notes
 
 ## Open questions
-SPEC.md is silent on these. Each has the answer that the program uses today.
-
-- **How do campaigns share a carrier?** They queue: higher priority first, then the earlier start,
-  then the order in the plan. A gateway that takes turns among campaigns would finish small ones
-  sooner than this forecast says, and the ones at the front later.
-- **Is a carrier's hour a clock hour, or any 60 minutes?** A clock hour, as its day is a calendar
-  day. So two allowances can be spent close together, on either side of the hour.
-- **Does a campaign stop at its deadline?** No. It keeps its place and its share of the limits, so
-  that a late campaign still has a finishing time.
-- **How large can a plan be?** There's no limit, and README.md gives the two shapes that are slow.
-  Tens of thousands of campaigns with different hours would need a new design of queue, and
-  forecasts over thousands of years a limit on how far to look.
+- **Should "Held back by" look at a campaign's other carriers?** It only tries the carrier that the
+  campaign finishes last on, and judges by its messages there. So a campaign that uses several may
+  have more left at its deadline on another one, where a lifting would help it more.
 
 ## Rules that must always hold
 1. No carrier's limit for a second, an hour or a day is exceeded, with all campaigns added together.
@@ -27,6 +18,11 @@ SPEC.md is silent on these. Each has the answer that the program uses today.
    lift the one that's named helps it there at least as much as lifting any other.
 
 ## Other rules
+- Campaigns queue for a carrier by priority, then start, then their order in the plan.
+- A carrier's hour is a clock hour, as its day is a calendar day. So two allowances can be spent
+  close together, on either side of the hour.
+- A campaign goes on sending past its deadline, and keeps its place in the queue.
+- A plan has no size limit. 50,000 campaigns with the same sending hours take only a few seconds.
 - A carrier sends one message at a time, evenly paced. A message may run on into the next second, so
   10 parts a second carries 3⅓ three-part messages a second.
 - A message doesn't start unless it can end before quiet hours, before the forecast ends, and within

@@ -92,18 +92,24 @@ The proofs take Stet's libraries and its time zone data as right. These are only
   whatever those give.
 - That the forecast goes no further than it's asked to, and just where the year 9999 ends.
 - That a good plan is accepted, that a bad one is refused, and that the program comes to an end.
-- What held a campaign back, and where its time went.
+- What held a campaign back, and where its time went. That includes that the lifting that's named
+  helps most, and that a campaign with a carrier to itself never queues there.
 - The periods that `--schedule` lists, the text report, the times in the JSON report, and printing
   each outcome under the right campaign.
 
 A model that sends one message at a time is compared with the program on generated plans, from their
 JSON to both reports. Those plans are small, last for days and give `parts`, so texts, local times
-and large or long plans are tested by examples.
+and large or long plans are tested by examples. "Held back by" is checked on the same plans, by
+lifting each thing in their JSON and forecasting them again.
 
 Overflow, indexes, and that a zone's clocks change on a whole second are checked at run time.
 
-Time and memory grow with the number of sending periods, and not of messages. 200,000 campaigns
-took 2 seconds and 500 MB. One that was still sending 12 times a day in the year 9999 took 27
-seconds and 7 GB. Each period also takes time for every different mix of parts, zone and hours that's
-waiting. So with nearly every campaign different, and all waiting at once, 2,000 took 0.2 seconds
-and 20,000 took 22.
+Time and memory grow with the number of sending periods, and not of messages. Each carrier is also
+forecast again for each of its limits, and once without quiet hours. With all six limits, 50,000
+campaigns with the same hours took under a second, or 4 seconds with messages of all 255 sizes.
+200,000 took 3 seconds and 400 MB. Two shapes of plan are slow:
+- A campaign that was still sending 12 times a day in the year 9999 took a minute and 9 GB, with two
+  limits.
+- Each period takes time for every different mix of parts, zone and hours that's waiting. So with
+  nearly every campaign different, and all waiting at once, 2,000 took 0.3 seconds and 20,000 took
+  20, with two limits. With six, they took 1 and 70.
