@@ -175,7 +175,35 @@ fn Queue.join_lane(edit self, batch: Size) {
 
 // Moves through one period of constant rate, in which one batch sends or the carrier is idle.
 fn Queue.advance(edit self) {
+  // These are serve's claims. Its proof is many times slower without them.
+  claim before Schedule.wait(schedule, end) {
+    every batch in 0..schedule.batches.size { schedule.is_stopped(batch, end) }
+  }
+
+  claim before Schedule.send(schedule, batch, end) {
+    every ahead in 0..batch { schedule.is_stopped(ahead, end) }
+  }
+
   from = @schedule.now
+  until = @update_outlooks()
+  chosen = @lanes.find_min_by(lane => (lane.obstacle is not none, lane.first()))
+  if chosen is some(index) and @lanes[index].obstacle is none { return @send(index, until) }
+
+  @schedule.wait(until)
+  if not @keeps_delays { return }
+  for edit lane in @lanes {
+    lane.delays.add(lane.obstacle else panic("no lane is able to send"), until - from)
+  }
+}
+
+// Notes which lanes are held, and returns the first tick at which another batch might get to send.
+fn Queue.update_outlooks(edit self) -> Tick {
+  claim identical(@schedule, old @schedule)
+  claim every batch in 0..@schedule.batches.size {
+    @schedule.is_stopped(batch, result)
+      or any lane in @lanes { lane.obstacle is none and lane.batches.items()[0] <= batch }
+  }
+
   var until = @next_arrival() else @schedule.tick_at(@schedule.horizon)
   var leader = @schedule.batches.size  // The foremost batch that's been found able to send.
   for at, edit lane in @lanes {
@@ -197,7 +225,7 @@ fn Queue.advance(edit self) {
 
     // Only the delays depend on the lanes behind the leader, or on why a lane is still held.
     if not @keeps_delays and lane.first() > leader { continue }
-    if @keeps_delays or lane.obstacle is none or lane.until <= from {
+    if @keeps_delays or lane.obstacle is none or lane.until <= @schedule.now {
       outlook = @schedule.outlook(lane.first())
       lane.obstacle = outlook.obstacle
       lane.until = outlook.until
@@ -216,14 +244,7 @@ fn Queue.advance(edit self) {
     }
   }
 
-  chosen = @lanes.find_min_by(lane => (lane.obstacle is not none, lane.first()))
-  if chosen is some(index) and @lanes[index].obstacle is none { return @send(index, until) }
-
-  @schedule.wait(until)
-  if not @keeps_delays { return }
-  for edit lane in @lanes {
-    lane.delays.add(lane.obstacle else panic("no lane is able to send"), until - from)
-  }
+  until
 }
 
 fn Queue.send(edit self, index: Size, until: Tick) {
