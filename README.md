@@ -113,3 +113,5 @@ campaigns with the same hours took under a second, or 4 seconds with messages of
 - Each period takes time for every different mix of parts, zone and hours that's waiting. So with
   nearly every campaign different, and all waiting at once, 2,000 took 0.3 seconds and 20,000 took
   20, with two limits. With six, they took 1 and 70.
+
+Those times are from the quicker runs. Others on the same machine took up to twice as long.
