@@ -1,9 +1,7 @@
 # Notes
 
 ## Open questions
-- **Should "Held back by" look at a campaign's other carriers?** It only tries the carrier that the
-  campaign finishes last on, and judges by its messages there. So a campaign that uses several may
-  have more left at its deadline on another one, where a lifting would help it more.
+None.
 
 ## Rules that must always hold
 1. No carrier's limit for a second, an hour or a day is exceeded, with all campaigns added together.
@@ -16,6 +14,10 @@
 8. A campaign that has a carrier to itself is never said to queue there.
 9. When lifting a single thing would help a campaign on the carrier that's named, editing the plan to
    lift the one that's named helps it there at least as much as lifting any other.
+10. Writing any one remedy into the plan gives a plan that's accepted, and in which the campaign is
+    on time.
+11. A remedy names exactly the campaigns that it would turn from on time to late.
+12. `--rescue` only adds to the report, and costs nothing unless it's asked for.
 
 ## Other rules
 - Campaigns queue for a carrier by priority, then start, then their order in the plan.
@@ -51,6 +53,8 @@
 - "Time spent" is that of the group with the most left when the forecast ends, or else the one that
   finishes last, with the longest first. "Held back by" is about that group's carrier. A campaign
   with no messages has neither.
+- "Held back by" keeps to that one carrier, even if the campaign has more left at its deadline on
+  another. The remedies cover all of its carriers.
 - To find what held a campaign back, each of that carrier's limits, and quiet hours, is lifted alone,
   for every campaign on it. An hourly or daily limit is then gone, a limit per second is a trillion,
   and without quiet hours every recipient may be sent to all day.
@@ -67,3 +71,7 @@
   outward, so two may seem to share a second.
 - Times run from the start of 1970 in UTC, until 9999 ends in the plan's zone or in UTC.
 - The JSON report gives a time in UTC if the zone's offset then wasn't a whole number of minutes.
+- "Go first" isn't offered if the plan already has the highest priority that can be written,
+  9223372036854775807. A priority is shown without commas.
+- "Start sooner" is only for a campaign that starts after the forecast begins.
+- A mistake in the plan is reported before a wrong name for `--rescue`.
