@@ -68,7 +68,8 @@ pub data Forecast {
 // A carrier's batches in queue order, and the position of the campaign that each belongs to.
 data Lineup { batches: List<Batch> = [], owners: List<Size> = [] }
 
-pub fn predict(plan: Plan) -> Forecast {
+// Without `finds_holdups` it's many times faster, and no outcome has a holdup.
+pub fn predict(plan: Plan, finds_holdups: Bool = true) -> Forecast {
   proved require plan.is_consistent()
 
   // Each carrier has one schedule, with the plan's limits and every one of its groups. So all that
@@ -104,10 +105,21 @@ pub fn predict(plan: Plan) -> Forecast {
     }
 
     proof has_plans_clocks(plan, index, lineup.batches, lineup.owners)
-    served =
-      queue.serve(plan.carriers[index], lineup.batches, lineup.owners, plan.start, plan.horizon)
+    served = queue.serve(
+      plan.carriers[index],
+      lineup.batches,
+      lineup.owners,
+      plan.start,
+      plan.horizon,
+      keeps_delays: finds_holdups,
+    )
     deadlines = lineup.owners.map(owner => plan.campaigns[owner].deadline else plan.horizon)
-    helpful = lifting.most_helpful(served.schedule, lineup.owners, deadlines, plan.start)
+    helpful = if finds_holdups {
+      lifting.most_helpful(served.schedule, lineup.owners, deadlines, plan.start)
+    } else {
+      Map<Size, Restriction>()
+    }
+
     schedule.append(list_sending(served.schedule, index, lineup.owners))
     worth_lifting = lineup.owners.map(owner => helpful.get(owner))
     for batch, outcome in batch_outcomes(served, index, deadlines, worth_lifting) {

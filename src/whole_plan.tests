@@ -290,3 +290,12 @@ test "a campaign that has a carrier to itself never queues there" (drawn: DrawnP
     expect not json_report.write(given, forecast.predict(given), false).contains("queue")
   }
 }
+
+test "a forecast without holdups is otherwise the same" (drawn: DrawnPlan) {
+  given = plan.read(drawn.json())
+  full = forecast.predict(given)
+  quick = forecast.predict(given, finds_holdups: false)
+  expect quick.schedule == full.schedule
+  expect quick.outcomes
+    == full.outcomes.map(outcome => forecast.Outcome { ..outcome, holdup: none })
+}
