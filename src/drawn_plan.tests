@@ -123,7 +123,7 @@ pub fn DrawnPlan.world_of(self, number: Int) -> model.World {
 }
 
 // The format that README.md describes. A field that's none is left out.
-data PlanJson is Json {
+pub data PlanJson is Json {
   time_zone: Text,
   start: Text,
   sending_hours: List<Text>,
@@ -132,10 +132,10 @@ data PlanJson is Json {
   campaigns: List<CampaignJson>,
 }
 
-data CarrierJson { name: Text, time_zone: Text?, limits: List<LimitJson> }
-data LimitJson { max: Int, unit: Text, per: Text, used: Int? = none }
+pub data CarrierJson { name: Text, time_zone: Text?, limits: List<LimitJson> }
+pub data LimitJson { max: Int, unit: Text, per: Text, used: Int? = none }
 
-data CampaignJson {
+pub data CampaignJson {
   name: Text,
   parts: Int,
   priority: Int?,
@@ -145,7 +145,7 @@ data CampaignJson {
   recipients: List<GroupJson>,
 }
 
-data GroupJson { carrier: Text, count: Int, time_zone: Text?, sending_hours: List<Text>? }
+pub data GroupJson { carrier: Text, count: Int, time_zone: Text?, sending_hours: List<Text>? }
 
 pub fn carrier_name(number: Int) -> Text { "Carrier {number}" }
 pub fn campaign_name(number: Int) -> Text { "Campaign {number}" }
@@ -160,7 +160,7 @@ pub table period_name(seconds: Int) -> Str {
   else => "day"
 }
 
-fn in_utc(second: Int) -> Text { "{Moment.from_seconds(second)}" }
+pub fn in_utc(second: Int) -> Text { "{Moment.from_seconds(second)}" }
 fn zone_of(place: Place?) -> Text? { (try place).zone_name }
 fn ranges(hours: Hours) -> List<Text> { hours.text.words().map(range => "{range}") }
 
@@ -198,7 +198,7 @@ fn DrawnPlan.campaign_json(self, number: Int) -> CampaignJson {
   }
 }
 
-fn DrawnPlan.written(self) -> PlanJson {
+pub fn DrawnPlan.written(self) -> PlanJson {
   PlanJson {
     time_zone: @place.zone_name,
     start: in_utc(@begins()),

@@ -1,27 +1,11 @@
 // Examples of "Held back by" and "Time spent", from a plan's JSON to its report.
 import ./forecast { predict }
-import ./helpers { plan_json }
+import ./helpers { campaign, due, limit, plan_from }
 import ./json_report
 import ./plan
 import ./text_report
 
 const ten_parts = limit(10, "parts", "second")
-
-fn limit(max: Int, unit: Str, per: Str) -> Text {
-  "\{\"max\":{max},\"unit\":\"{unit}\",\"per\":\"{per}\"}"
-}
-
-// The campaign has a group on Safaricom for each of the counts.
-fn campaign(name: Str, counts: [Int], more: Str = "") -> Text {
-  groups = counts.map(count => "\{\"carrier\": \"Safaricom\", \"count\": {count}}")
-  "\{\"name\": \"{name}\", \"parts\": 1, {more} \"recipients\": [{groups.join(",")}]}"
-}
-
-fn due(time: Str) -> Text { "\"deadline\": \"2027-01-{time}\"," }
-
-fn plan_from(start: Str, limits: [Text], campaigns: [Text]) -> Text {
-  plan_json(limits.join(","), campaigns.join(",")).replace("08 17:00", "08 {start}")
-}
 
 fn report(source: Str) -> Text {
   given = plan.read(source)

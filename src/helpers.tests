@@ -33,3 +33,19 @@ pub fn plan_json(limits: Str, campaigns: Str) -> Text {
     + campaigns
     + `]}`
 }
+
+pub fn limit(max: Int, unit: Str, per: Str) -> Text {
+  "\{\"max\":{max},\"unit\":\"{unit}\",\"per\":\"{per}\"}"
+}
+
+// The campaign has a group on Safaricom for each of the counts.
+pub fn campaign(name: Str, counts: [Int], more: Str = "") -> Text {
+  groups = counts.map(count => "\{\"carrier\": \"Safaricom\", \"count\": {count}}")
+  "\{\"name\": \"{name}\", \"parts\": 1, {more} \"recipients\": [{groups.join(",")}]}"
+}
+
+pub fn due(time: Str) -> Text { "\"deadline\": \"2027-01-{time}\"," }
+
+pub fn plan_from(start: Str, limits: [Text], campaigns: [Text]) -> Text {
+  plan_json(limits.join(","), campaigns.join(",")).replace("08 17:00", "08 {start}")
+}

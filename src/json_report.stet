@@ -5,12 +5,14 @@ import ./carrier { Limit }
 import ./delays { Cause }
 import ./forecast { Forecast, Outcome, Sending, Status }
 import ./plan { Campaign, Plan }
+import ./rescue { Remedy, Rescue }
 import ./wall_clock { minute }
 
 data Report {
   forecast_until: Text,
   campaigns: List<CampaignReport>,
   schedule: List<SendingReport>?,
+  rescue: RescueReport?,
 }
 
 data CampaignReport {
@@ -38,11 +40,16 @@ data SendingReport {
   rate: Limit,
 }
 
+data RescueReport { campaign: Text, remedies: List<RemedyReport> }
+
+// Each kind has one of the optional fields, and the others are left out.
+data RemedyReport { kind: Text, priority: Int? = none, makes_late: List<Text> }
+
 Report is Json
 CampaignReport is Json { writes_null = true }
 DelayReport is Json { writes_null = true }
 
-pub fn write(plan: Plan, forecast: Forecast, with_schedule: Bool) -> Text {
+pub fn write(plan: Plan, forecast: Forecast, with_schedule: Bool, rescue: Rescue? = none) -> Text {
   report = Report {
     forecast_until: show_time(plan, plan.horizon),
     campaigns: List.filled_by(
@@ -54,6 +61,10 @@ pub fn write(plan: Plan, forecast: Forecast, with_schedule: Bool) -> Text {
     } else {
       none
     },
+    rescue: rescue.map(found => RescueReport {
+      campaign: plan.campaigns[found.campaign].name,
+      remedies: found.remedies.map(remedy => describe_remedy(plan, remedy)),
+    }),
   }
 
   json.pretty(json.encode(report)) + "\n"
@@ -117,6 +128,13 @@ fn describe_sending(plan: Plan, sending: Sending) -> SendingReport {
     campaign: plan.campaigns[sending.campaign].name,
     messages: sending.messages,
     rate: sending.limit,
+  }
+}
+
+fn describe_remedy(plan: Plan, remedy: Remedy) -> RemedyReport {
+  makes_late = remedy.makes_late.map(other => plan.campaigns[other].name)
+  match remedy.change {
+    :go_first(priority) => RemedyReport { kind: "go_first", priority, makes_late }
   }
 }
 

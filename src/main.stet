@@ -1,10 +1,11 @@
-// finish-times [--json] [--schedule] [PLAN]
+// finish-times [--json] [--schedule] [--rescue NAME] [PLAN]
 import cli
 import io
 import system
 import ./forecast
 import ./json_report
 import ./plan
+import ./rescue
 import ./text_report
 
 // Predicts when bulk text campaigns will finish. PLAN is a JSON file, or standard input by default.
@@ -12,9 +13,10 @@ data Options {
   file: cli.FileOrDash?,
   json: Bool,      // print JSON
   schedule: Bool,  // also list each period of sending
+  rescue: Text?,   // also say what would get this campaign on time
 }
 
-Options is cli.Cli { file as "PLAN" }
+Options is cli.Cli { file as "PLAN", rescue as "--rescue NAME" }
 
 fn report_error(exit_code: u8, message: Str) -> u8 {
   io.report(exit_code, "finish-times: {system.unquoted_line(message)}")
@@ -27,11 +29,19 @@ fn main() -> u8 {
   }
 
   given = plan.read(source) catch e { return report_error(1, "{e.path}: {e.reason}") }
+  var chosen: Size? = none
+  if options.rescue is some(name) {
+    chosen = rescue.choose(given, name) catch e {
+      return report_error(2, "--rescue: \"{name}\" {e.reason}")
+    }
+  }
+
   predicted = forecast.predict(given)
+  found = chosen.map(owner => rescue.find(given, predicted, owner))
   report = if options.json {
-    json_report.write(given, predicted, options.schedule)
+    json_report.write(given, predicted, options.schedule, found)
   } else {
-    text_report.write(given, predicted, options.schedule)
+    text_report.write(given, predicted, options.schedule, found)
   }
 
   io.with_stdout(add => add(report)) catch e {

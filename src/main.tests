@@ -2,7 +2,7 @@
 import json
 import tasks
 import server/scenarios { CommandResult, run_command, start_command }
-import ./helpers { plan_json }
+import ./helpers { campaign, plan_json }
 
 const example: [u8] = embed "../examples/reminders.json"
 
@@ -104,6 +104,22 @@ test "each exit code" with scenarios {
     expect run_command("x")
       == CommandResult { exit_code: 2, stderr: "finish-times: \"x\": no such file or folder\n" }
     expect run_command("--help").stdout.contains("usage")
+  })
+}
+
+test "a rescue needs a campaign with exactly that name, and a deadline" with scenarios {
+  input = plan_json(ten_parts, campaign("Clinic", [12_000]))
+  with_tool(() => {
+    name = each("Clinics", "clinic", "Clin", "")
+    expect run_command("--rescue '{name}'", input: input) == CommandResult {
+      exit_code: 2,
+      stderr: "finish-times: --rescue: \"{name}\" isn't one of the campaigns\n",
+    }
+
+    expect run_command("--json --rescue Clinic", input: input) == CommandResult {
+      exit_code: 2,
+      stderr: "finish-times: --rescue: \"Clinic\" has no deadline\n",
+    }
   })
 }
 

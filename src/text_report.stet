@@ -3,11 +3,13 @@ import printf
 import unicode
 import ./carrier { Limit }
 import ./delays { Cause }
+import ./edits { Edit }
 import ./forecast { Forecast, Holdup, Outcome, Sending }
 import ./plan { Campaign, Plan }
+import ./rescue { Rescue }
 import ./wall_clock { hour, minute }
 
-pub fn write(plan: Plan, forecast: Forecast, with_schedule: Bool) -> Text {
+pub fn write(plan: Plan, forecast: Forecast, with_schedule: Bool, rescue: Rescue? = none) -> Text {
   var blocks = List<Text>()
   for index, campaign in plan.campaigns {
     blocks.push(describe(plan, campaign, forecast.outcomes[index]))
@@ -17,6 +19,7 @@ pub fn write(plan: Plan, forecast: Forecast, with_schedule: Bool) -> Text {
     blocks.push(schedule_table(plan, forecast.schedule))
   }
 
+  if rescue is some(found) { blocks.push(describe_rescue(plan, forecast, found)) }
   if blocks.is_empty() { "There are no campaigns.\n" } else { blocks.join("\n") }
 }
 
@@ -83,6 +86,40 @@ fn schedule_table(plan: Plan, schedule: [Sending]) -> Text {
   }
 
   unicode.format_table(rows, [:left, :left, :left, :left, :right])
+}
+
+fn describe_rescue(plan: Plan, forecast: Forecast, rescue: Rescue) -> Text {
+  campaign = plan.campaigns[rescue.campaign]
+  name = printf.replace_control_chars(campaign.name)
+  if forecast.outcomes[rescue.campaign].status(campaign) == :on_time {
+    return "{name} is on time, and needs no remedy.\n"
+  }
+
+  if rescue.remedies.is_empty() { return "No single remedy gets {name} on time.\n" }
+
+  var block = "To get {name} on time, any one of these is enough:\n"
+  for remedy in rescue.remedies {
+    (label, lines) = describe_edit(remedy.change)
+    for index, line in lines {
+      block += row(if index == 0 { label } else { "" }, line)
+    }
+
+    for other in remedy.makes_late {
+      block += row(
+        "",
+        "but then {printf.replace_control_chars(plan.campaigns[other].name)} is late",
+      )
+    }
+  }
+
+  block
+}
+
+// Returns a label, and the lines that go beside it.
+fn describe_edit(change: Edit) -> (Text, List<Text>) {
+  match change {
+    :go_first(priority) => ("Go first", ["with priority {priority}"])
+  }
 }
 
 fn row(label: Str, value: Str) -> Text { "  {label.pad_end(14)}{value}\n" }

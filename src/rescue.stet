@@ -1,0 +1,73 @@
+// Finds what would get a late campaign on time. Each edit that's proposed is made to the plan, and
+// the forecast of that plan decides whether it's offered.
+import ./edits { Edit }
+import ./forecast { Forecast, Status }
+import ./plan { Plan }
+
+// Campaigns are given by their positions in the plan.
+pub data Rescue { campaign: Size, remedies: List<Remedy> }
+pub data Remedy { change: Edit, makes_late: List<Size> }
+
+pub table Refusal | reason: Str {
+  unknown         | "isn't one of the campaigns"
+  no_deadline     | "has no deadline"
+}
+
+// Returns the position of the campaign that's to be rescued.
+pub fn choose(plan: Plan, name: Str) -> Size {
+  owner = plan.campaigns.find_where(campaign => campaign.name == name) else fail Refusal.unknown
+  if plan.campaigns[owner].deadline is none { fail Refusal.no_deadline }
+  owner
+}
+
+// `predicted` is the forecast of the plan as it's given.
+pub fn find(plan: Plan, predicted: Forecast, owner: Size) -> Rescue {
+  proved require plan.is_consistent()
+
+  now = statuses(plan, predicted)
+  var remedies = List<Remedy>()
+  if now[owner] == :late {
+    for change in propose(plan) {
+      if as_remedy(plan, now, owner, change) is some(remedy) { remedies.push(remedy) }
+    }
+  }
+
+  Rescue { campaign: owner, remedies }
+}
+
+fn statuses(plan: Plan, predicted: Forecast) -> List<Status> {
+  List.filled_by(
+    plan.campaigns.size,
+    index => predicted.outcomes[index].status(plan.campaigns[index]),
+  )
+}
+
+fn statuses_after(plan: Plan, owner: Size, change: Edit) -> List<Status> {
+  proved require plan.is_consistent()
+
+  edited = edits.apply(plan, owner, change)
+  statuses(edited, forecast.predict(edited, finds_holdups: false))
+}
+
+// Returns none if the edit isn't enough.
+fn as_remedy(plan: Plan, now: [Status], owner: Size, change: Edit) -> Remedy? {
+  proved require plan.is_consistent()
+
+  then = statuses_after(plan, owner, change)
+  if then[owner] != :on_time { return none }
+
+  var makes_late = List<Size>()
+  for other, status in now {
+    if status == :on_time and then[other] == :late { makes_late.push(other) }
+  }
+
+  Remedy { change, makes_late }
+}
+
+fn propose(plan: Plan) -> List<Edit> { [go_first(plan)].filter_map(change => change) }
+
+// A plan with a priority that doesn't fit in an Int would be refused.
+fn go_first(plan: Plan) -> Edit? {
+  highest = try plan.campaigns.map(campaign => campaign.priority).max()
+  :go_first(try highest.checked_add(1))
+}

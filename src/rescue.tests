@@ -1,0 +1,46 @@
+// Examples of remedies, from a plan's JSON to what's added to its report.
+import ./helpers { campaign, due, limit, plan_from }
+import ./plan
+import ./text_report
+
+const one_message = limit(1, "messages", "second")
+
+fn advice(source: Str, name: Str) -> Text {
+  given = plan.read(source)
+  predicted = forecast.predict(given)
+  usual = text_report.write(given, predicted, true) + "\n"
+  report = text_report.write(given, predicted, true, find(given, predicted, choose(given, name)))
+  expect report.starts_with(usual)
+  report.trim_prefix(usual)
+}
+
+test "a campaign that's on time needs no remedy" {
+  clinic = campaign("Clinic", [each(12_000, 0)], due("08 18:00"))
+  expect advice(plan_from("17:00", [limit(200, "parts", "second")], [clinic]), "Clinic")
+    == "Clinic is on time, and needs no remedy.\n"
+}
+
+test "nothing helps if the deadline comes before the sending hours, or before the forecast" {
+  dawn =
+    campaign("Dawn", [1000], due(each("09 06:30", "08 12:00"))).replace(`"parts": 1`, `"parts": 2`)
+  expect advice(plan_from("20:00", [limit(200, "parts", "second")], [dawn]), "Dawn")
+    == "No single remedy gets Dawn on time.\n"
+}
+
+fn behind_priority(priority: Int) -> Text {
+  ahead = campaign(`A\n`, [60], due("08 10:01") + "\"priority\": {priority},")
+  advice(plan_from("10:00", [one_message], [ahead, campaign(`B\t`, [60], due("08 10:01"))]), "B\t")
+}
+
+test "going first isn't offered if no higher priority can be written" {
+  expect behind_priority(Int.max_value() - 1).contains("with priority 9223372036854775807\n")
+  expect not behind_priority(Int.max_value()).contains("Go first")
+}
+
+test "control characters in names are replaced" {
+  expect behind_priority(0).lines()[..3] == [
+    "To get B\u{fffd} on time, any one of these is enough:",
+    "  Go first      with priority 1",
+    "                but then A\u{fffd} is late",
+  ]
+}
