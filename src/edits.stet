@@ -1,15 +1,26 @@
 // The edits to a plan that might get one of its campaigns on time.
+import ./carrier { Parts }
 import ./plan { Plan }
 
-pub type Edit = | go_first(priority: Int)
+pub type Edit = go_first(priority: Int) | start_sooner(start: Int) | shorten(parts: Parts)
 
 // Returns the plan as it would be read if the edit were written into it. `owner` is the position of
 // the campaign.
 pub fn apply(take plan: Plan, owner: Size, change: Edit) -> Plan {
+  require if change is :start_sooner(start) { start <= plan.horizon }
   claim if (old plan).is_consistent() { result.is_consistent() }
 
+  edit campaign = plan.campaigns[owner]
   match change {
-    :go_first(priority) => plan.campaigns[owner].priority = priority
+    :go_first(priority) => campaign.priority = priority
+    :start_sooner(start) => {
+      campaign.start = start
+      for edit group in campaign.groups { group.batch.ready = max(start, plan.start) }
+    }
+    :shorten(parts) => {
+      campaign.parts = parts
+      for edit group in campaign.groups { group.batch.parts = parts }
+    }
   }
 
   plan

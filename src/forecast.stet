@@ -66,7 +66,7 @@ pub data Forecast {
 }
 
 // A carrier's batches in queue order, and the position of the campaign that each belongs to.
-data Lineup { batches: List<Batch> = [], owners: List<Size> = [] }
+pub data Lineup { batches: List<Batch> = [], owners: List<Size> = [] }
 
 // Without `finds_holdups` it's many times faster, and no outcome has a holdup.
 pub fn predict(plan: Plan, finds_holdups: Bool = true) -> Forecast {
@@ -77,8 +77,8 @@ pub fn predict(plan: Plan, finds_holdups: Bool = true) -> Forecast {
   claim result.timetables.size == plan.carriers.size
   claim every carrier, timetable in result.timetables { timetable.follows(plan, carrier) }
 
-  // No time is lost before a carrier's queue is served.
-  claim before queue.serve(_, _, _, start, _) { start == plan.start }
+  // No time is lost before a carrier's queue is served, and it's served to the end.
+  claim before queue.serve(_, _, _, start, _, _, stop) { start == plan.start and stop is none }
 
   // Nothing is sent before its campaign starts, or outside the forecast.
   claim every timetable in result.timetables { timetable.is_inside(plan) }
@@ -287,7 +287,7 @@ fn list_sending(schedule: Schedule, carrier: Size, owners: [Size]) -> List<Sendi
   listed
 }
 
-fn line_up(plan: Plan) -> List<Lineup> {
+pub fn line_up(plan: Plan) -> List<Lineup> {
   claim result.size == plan.carriers.size
   claim every carrier, lineup in result {
     has_every_group(plan, carrier, lineup.batches, lineup.owners)

@@ -43,7 +43,13 @@ data SendingReport {
 data RescueReport { campaign: Text, remedies: List<RemedyReport> }
 
 // Each kind has one of the optional fields, and the others are left out.
-data RemedyReport { kind: Text, priority: Int? = none, makes_late: List<Text> }
+data RemedyReport {
+  kind: Text,
+  priority: Int? = none,
+  start: Text? = none,
+  parts: Int? = none,
+  makes_late: List<Text>,
+}
 
 Report is Json
 CampaignReport is Json { writes_null = true }
@@ -135,6 +141,12 @@ fn describe_remedy(plan: Plan, remedy: Remedy) -> RemedyReport {
   makes_late = remedy.makes_late.map(other => plan.campaigns[other].name)
   match remedy.change {
     :go_first(priority) => RemedyReport { kind: "go_first", priority, makes_late }
+    :start_sooner(start) => RemedyReport {
+      kind: "start_sooner",
+      start: show_time(plan, start),
+      makes_late,
+    }
+    :shorten(parts) => RemedyReport { kind: "shorten", parts, makes_late }
   }
 }
 

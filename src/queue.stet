@@ -76,7 +76,8 @@ pub data Served { schedule: Schedule, delays: List<Delays> }
 
 // Schedules the batches, which are in queue order, from the second `start` to the second `horizon`.
 // `owners` has the campaign of each. A campaign's batches have the same parts, and are ready
-// together. Without `keeps_delays` it's much faster, and the delays are all zero.
+// together. Without `keeps_delays` it's much faster, and the delays are all zero. With a `stop`,
+// the schedule is only worked out as far as that second.
 pub fn serve(
   take carrier: Carrier,
   take batches: List<Batch>,
@@ -84,8 +85,10 @@ pub fn serve(
   start: Int,
   horizon: Int,
   keeps_delays: Bool = true,
+  stop: Int? = none,
 ) -> Served {
   require batches.all(batch => start <= batch.ready <= horizon)
+  require (stop else horizon) <= horizon
   proved require every batch in batches { batch.hours.keep_time(start, horizon) }
   claim identical(result.schedule.carrier, carrier) and identical(result.schedule.batches, batches)
   claim result.schedule.horizon == horizon
@@ -102,8 +105,8 @@ pub fn serve(
     every ahead in 0..batch { schedule.is_stopped(ahead, until) }
   }
 
-  // It goes on until everything is sent, or the forecast ends.
-  claim result.schedule.now >= tick_of(carrier, horizon)
+  // It goes on until everything is sent, or the forecast ends, unless it's told to stop sooner.
+  claim result.schedule.now >= tick_of(carrier, stop else horizon)
     or every waiting in result.schedule.waiting { waiting == 0 }
 
   var arrivals = List.filled_by(batches.size, index => Size(index))
@@ -120,7 +123,7 @@ pub fn serve(
   }
 
   queue.admit_arrivals()
-  while not queue.is_empty() and queue.schedule.now < queue.schedule.tick_at(horizon) {
+  while not queue.is_empty() and queue.schedule.now < queue.schedule.tick_at(stop else horizon) {
     queue.advance()
     queue.admit_arrivals()
   }

@@ -1,8 +1,11 @@
 // Finds what would get a late campaign on time. Each edit that's proposed is made to the plan, and
 // the forecast of that plan decides whether it's offered.
+import ./carrier { Parts }
 import ./edits { Edit }
 import ./forecast { Forecast, Status }
 import ./plan { Plan }
+import ./search
+import ./trial { trials_of }
 
 // Campaigns are given by their positions in the plan.
 pub data Rescue { campaign: Size, remedies: List<Remedy> }
@@ -27,7 +30,7 @@ pub fn find(plan: Plan, predicted: Forecast, owner: Size) -> Rescue {
   now = statuses(plan, predicted)
   var remedies = List<Remedy>()
   if now[owner] == :late {
-    for change in propose(plan) {
+    for change in propose(plan, owner) {
       if as_remedy(plan, now, owner, change) is some(remedy) { remedies.push(remedy) }
     }
   }
@@ -64,10 +67,39 @@ fn as_remedy(plan: Plan, now: [Status], owner: Size, change: Edit) -> Remedy? {
   Remedy { change, makes_late }
 }
 
-fn propose(plan: Plan) -> List<Edit> { [go_first(plan)].filter_map(change => change) }
+fn propose(plan: Plan, owner: Size) -> List<Edit> {
+  proved require plan.is_consistent()
+
+  [go_first(plan), start_sooner(plan, owner), shorten(plan, owner)].filter_map(change => change)
+}
 
 // A plan with a priority that doesn't fit in an Int would be refused.
 fn go_first(plan: Plan) -> Edit? {
   highest = try plan.campaigns.map(campaign => campaign.priority).max()
   :go_first(try highest.checked_add(1))
+}
+
+fn start_sooner(plan: Plan, owner: Size) -> Edit? {
+  proved require plan.is_consistent()
+
+  own = plan.campaigns[owner].start
+  if own <= plan.start or not is_enough(plan, owner, :start_sooner(plan.start)) { return none }
+  latest = search.bisect(plan.start, own, start => is_enough(plan, owner, :start_sooner(start)))
+  :start_sooner(latest)
+}
+
+fn shorten(plan: Plan, owner: Size) -> Edit? {
+  proved require plan.is_consistent()
+
+  own = plan.campaigns[owner].parts
+  if not is_enough(plan, owner, :shorten(1)) { return none }
+  most = search.bisect(1, own, parts => is_enough(plan, owner, :shorten(Parts(parts))))
+  :shorten(Parts(most))
+}
+
+fn is_enough(plan: Plan, owner: Size, change: Edit) -> Bool {
+  proved require plan.is_consistent()
+
+  edited = edits.apply(plan, owner, change)
+  trials_of(edited, owner).all(trial => trial.is_on_time(edited.carriers[trial.carrier]))
 }

@@ -44,3 +44,21 @@ test "control characters in names are replaced" {
     "                but then A\u{fffd} is late",
   ]
 }
+
+// Listed first, it wins a tie with the promotion's start. Listed second, it needs a second more.
+test "a sooner start gives a new place in the queue" {
+  promotion = campaign("Promotion", [7200], `"start": "2027-01-08 11:00",` + due("08 13:00"))
+  clinic = campaign("Clinic", [60], `"start": "2027-01-08 12:00",` + due("08 12:30"))
+  knock_on = " EAT\n                but then Promotion is late\n"
+  expect advice(plan_from("10:00", [one_message], [clinic, promotion]), "Clinic")
+    .contains("  Start sooner  at Fri 2027-01-08 11:00:00" + knock_on)
+  expect advice(plan_from("10:00", [one_message], [promotion, clinic]), "Clinic")
+    .contains("  Start sooner  at Fri 2027-01-08 10:59:59" + knock_on)
+}
+
+test "a text is shortened to the most parts that are enough" {
+  text = "a".repeat(153 * 255)
+  essay = campaign("Essay", [6], due("08 10:01")).replace(`"parts": 1`, "\"text\": \"{text}\"")
+  expect advice(plan_from("10:00", [limit(10, "parts", "second")], [essay]), "Essay")
+    .contains("  Shorten       to 100 parts each\n")
+}

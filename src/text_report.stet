@@ -99,7 +99,7 @@ fn describe_rescue(plan: Plan, forecast: Forecast, rescue: Rescue) -> Text {
 
   var block = "To get {name} on time, any one of these is enough:\n"
   for remedy in rescue.remedies {
-    (label, lines) = describe_edit(remedy.change)
+    (label, lines) = describe_edit(plan, remedy.change)
     for index, line in lines {
       block += row(if index == 0 { label } else { "" }, line)
     }
@@ -116,9 +116,11 @@ fn describe_rescue(plan: Plan, forecast: Forecast, rescue: Rescue) -> Text {
 }
 
 // Returns a label, and the lines that go beside it.
-fn describe_edit(change: Edit) -> (Text, List<Text>) {
+fn describe_edit(plan: Plan, change: Edit) -> (Text, List<Text>) {
   match change {
     :go_first(priority) => ("Go first", ["with priority {priority}"])
+    :start_sooner(start) => ("Start sooner", ["at {show_time(plan, start)}"])
+    :shorten(parts) => ("Shorten", ["to {parts.with_noun("part", "parts")} each"])
   }
 }
 
