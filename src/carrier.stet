@@ -103,3 +103,23 @@ pub fn Quota.allowance(self, period: Int) -> Count {
 
 // Its hours and days go by `clock`.
 pub data Carrier { name: Text, clock: Frozen<WallClock>, pace: Pace, quotas: List<Quota> }
+
+// Lists them by second, hour and day, with parts before messages.
+pub fn Carrier.limits(self) -> List<Limit> {
+  per_second = Unit.all.filter_map(unit => @pace.max_per_second(unit)
+    .map(max => Limit { max, unit, per: :second }))
+  (per_second + @quotas.map(quota => quota.limit)).sorted_by(
+    limit => (limit.per.seconds, Int(limit.unit))
+  )
+}
+
+// Gives one of its limits a new figure. What's been used stays spent.
+pub fn Carrier.set_max(edit self, limit: Limit, max: PositiveCount) {
+  match (limit.per, limit.unit) {
+    (:second, :parts) => @pace = Pace { ..@pace, parts: max }
+    (:second, :messages) => @pace = Pace { ..@pace, messages: max }
+    else => for edit quota in @quotas {
+      if quota.limit.per == limit.per and quota.limit.unit == limit.unit { quota.limit.max = max }
+    }
+  }
+}

@@ -1,8 +1,15 @@
 // The edits to a plan that might get one of its campaigns on time.
-import ./carrier { Parts }
+import ./carrier { Limit, Parts, PositiveCount }
 import ./plan { Plan }
 
-pub type Edit = go_first(priority: Int) | start_sooner(start: Int) | shorten(parts: Parts)
+pub type Edit =
+  | go_first(priority: Int)
+  | start_sooner(start: Int)
+  | shorten(parts: Parts)
+  | raise_limits(List<Raise>)
+
+// `limit` is as the plan gives it, and `carrier` is a position in the plan.
+pub data Raise { carrier: Size, limit: Limit, to: PositiveCount } where to > limit.max
 
 // Returns the plan as it would be read if the edit were written into it. `owner` is the position of
 // the campaign.
@@ -20,6 +27,9 @@ pub fn apply(take plan: Plan, owner: Size, change: Edit) -> Plan {
     :shorten(parts) => {
       campaign.parts = parts
       for edit group in campaign.groups { group.batch.parts = parts }
+    }
+    :raise_limits(raises) => for raise in raises {
+      plan.carriers[raise.carrier].set_max(raise.limit, raise.to)
     }
   }
 

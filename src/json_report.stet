@@ -1,7 +1,7 @@
 // Writes a forecast for a program to read. Times have the plan's zone's offset.
 import json { Json }
 import zone
-import ./carrier { Limit }
+import ./carrier { Limit, Per, Unit }
 import ./delays { Cause }
 import ./forecast { Forecast, Outcome, Sending, Status }
 import ./plan { Campaign, Plan }
@@ -48,8 +48,11 @@ data RemedyReport {
   priority: Int? = none,
   start: Text? = none,
   parts: Int? = none,
+  limits: List<RaiseReport>? = none,
   makes_late: List<Text>,
 }
+
+data RaiseReport { carrier: Text, unit: Unit, per: Per, from: Int, to: Int }
 
 Report is Json
 CampaignReport is Json { writes_null = true }
@@ -147,6 +150,17 @@ fn describe_remedy(plan: Plan, remedy: Remedy) -> RemedyReport {
       makes_late,
     }
     :shorten(parts) => RemedyReport { kind: "shorten", parts, makes_late }
+    :raise_limits(raises) => RemedyReport {
+      kind: "raise_limits",
+      limits: raises.map(raise => RaiseReport {
+        carrier: plan.carriers[raise.carrier].name,
+        unit: raise.limit.unit,
+        per: raise.limit.per,
+        from: raise.limit.max,
+        to: raise.to,
+      }),
+      makes_late,
+    }
   }
 }
 

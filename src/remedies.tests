@@ -15,7 +15,14 @@ data Remedy {
   priority: Int? = none,
   start: Text? = none,
   parts: Int? = none,
+  limits: List<Raise> = [],
   makes_late: List<Text> = [],
+}
+
+data Raise { carrier: Text, unit: Text, per: Text, from: Int, to: Int }
+
+fn Raise.is_of(self, carrier: Str, unit: Str, per: Str) -> Bool {
+  @carrier == carrier and @unit == unit and @per == per
 }
 
 fn PlanJson.statuses(self) -> List<Status> {
@@ -30,6 +37,14 @@ fn PlanJson.after(self, owner: Int, remedy: Remedy) -> PlanJson {
   if remedy.priority is some(priority) { campaign.priority = priority }
   if remedy.start is some(start) { campaign.start = start }
   if remedy.parts is some(parts) { campaign.parts = parts }
+  for raise in remedy.limits {
+    for edit carrier in edited.carriers {
+      for edit limit in carrier.limits {
+        if raise.is_of(carrier.name, limit.unit, limit.per) { limit.max = raise.to }
+      }
+    }
+  }
+
   edited
 }
 
@@ -39,6 +54,49 @@ fn PlanJson.is_enough(self, owner: Int, remedy: Remedy) -> Bool {
 
 fn starting(second: Int) -> Remedy { Remedy { kind: "start_sooner", start: in_utc(second) } }
 fn shortened(parts: Int) -> Remedy { Remedy { kind: "shorten", parts } }
+fn raising(take limits: List<Raise>) -> Remedy { Remedy { kind: "raise_limits", limits } }
+
+// Puts every limit at a trillion, on each carrier where the campaign is late.
+fn PlanJson.highest_limits(self, owner: Int) -> List<Raise> {
+  var raises = List<Raise>()
+  for carrier in @carriers {
+    var only_here = copy self
+    only_here.campaigns[owner].recipients.retain(group => group.carrier == carrier.name)
+    if only_here.statuses()[owner] == :on_time { continue }
+    for per in ["second", "hour", "day"] {
+      for unit in ["parts", "messages"] {
+        own = carrier.limits.first_where(limit => limit.unit == unit and limit.per == per)
+          else continue
+        raises.push(Raise {
+          carrier: carrier.name,
+          unit,
+          per,
+          from: own.max,
+          to: 1_000_000_000_000,
+        })
+      }
+    }
+  }
+
+  raises
+}
+
+// Brings each limit down in turn to the figure that's offered, which has to be only just enough.
+fn PlanJson.settle(self, owner: Int, take raises: List<Raise>, offered: [Raise]) -> List<Raise> {
+  for index, raise in copy raises {
+    raises[index].to = raise.from
+    if @is_enough(owner, raising(raises)) { continue }
+
+    to = offered.first_where(other => other.is_of(raise.carrier, raise.unit, raise.per))?.to
+      else panic("that limit is raised")
+    raises[index].to = to - 1
+    expect to > raise.from and not @is_enough(owner, raising(raises))
+    raises[index].to = to
+    expect @is_enough(owner, raising(raises))
+  }
+
+  raises.filter(raise => raise.to > raise.from)
+}
 
 // Returns the remedies that a late campaign should have, apart from whom they make late. Where
 // several figures might do, it checks the one that's offered and uses that.
@@ -58,6 +116,11 @@ fn PlanJson.remedies_for(self, owner: Int, offered: [Remedy]) -> List<Remedy> {
     parts = offered.filter_map(remedy => remedy.parts).first() else panic("parts are offered")
     expect parts < campaign.parts and not @is_enough(owner, shortened(parts + 1))
     tried.push(shortened(parts))
+  }
+
+  raises = @highest_limits(owner)
+  if @is_enough(owner, raising(raises)) {
+    tried.push(raising(@settle(owner, raises, offered.flat_map(remedy => remedy.limits))))
   }
 
   tried.filter(remedy => @is_enough(owner, remedy))

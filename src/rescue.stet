@@ -1,11 +1,12 @@
 // Finds what would get a late campaign on time. Each edit that's proposed is made to the plan, and
 // the forecast of that plan decides whether it's offered.
-import ./carrier { Parts }
-import ./edits { Edit }
+import parallel
+import ./carrier { Carrier, Parts, PositiveCount, max_count }
+import ./edits { Edit, Raise }
 import ./forecast { Forecast, Status }
 import ./plan { Plan }
 import ./search
-import ./trial { trials_of }
+import ./trial { Trial, trials_of }
 
 // Campaigns are given by their positions in the plan.
 pub data Rescue { campaign: Size, remedies: List<Remedy> }
@@ -70,7 +71,13 @@ fn as_remedy(plan: Plan, now: [Status], owner: Size, change: Edit) -> Remedy? {
 fn propose(plan: Plan, owner: Size) -> List<Edit> {
   proved require plan.is_consistent()
 
-  [go_first(plan), start_sooner(plan, owner), shorten(plan, owner)].filter_map(change => change)
+  trials = trials_of(plan, owner)
+  [
+    go_first(plan),
+    start_sooner(plan, owner),
+    shorten(plan, owner),
+    raise_limits(plan, trials),
+  ].filter_map(change => change)
 }
 
 // A plan with a priority that doesn't fit in an Int would be refused.
@@ -102,4 +109,36 @@ fn is_enough(plan: Plan, owner: Size, change: Edit) -> Bool {
 
   edited = edits.apply(plan, owner, change)
   trials_of(edited, owner).all(trial => trial.is_on_time(edited.carriers[trial.carrier]))
+}
+
+fn raise_limits(plan: Plan, trials: [Trial]) -> Edit? {
+  var raises = List<Raise>()
+  for needed in parallel.map(trials, trial => raises_needed(trial, plan.carriers[trial.carrier])) {
+    raises.extend(try needed)
+  }
+
+  :raise_limits(raises)
+}
+
+// Returns none if even the highest limits on this carrier aren't enough.
+fn raises_needed(trial: Trial, given: Carrier) -> List<Raise>? {
+  var raises = List<Raise>()
+  if trial.is_on_time(given) { return raises }
+
+  var raised = given
+  for limit in given.limits() { raised.set_max(limit, max_count) }
+  if not trial.is_on_time(raised) { return none }
+
+  for limit in given.limits() {
+    lowest = search.lowest(limit.max, max_count, max => {
+      raised.set_max(limit, PositiveCount(max))
+      trial.is_on_time(raised)
+    })
+
+    to = PositiveCount(lowest)
+    raised.set_max(limit, to)
+    if to > limit.max { raises.push(Raise { carrier: trial.carrier, limit, to }) }
+  }
+
+  raises
 }

@@ -62,3 +62,16 @@ test "a text is shortened to the most parts that are enough" {
   expect advice(plan_from("10:00", [limit(10, "parts", "second")], [essay]), "Essay")
     .contains("  Shorten       to 100 parts each\n")
 }
+
+test "what's used of a raised limit stays spent" {
+  daily = `{"max": 1000, "unit": "messages", "per": "day", "used": 900}`
+  source = plan_from("10:00", [one_message, daily], [campaign("A", [500], due("08 12:00"))])
+  expect advice(source, "A").contains("  Raise limits  Safaricom's 1,000 messages a day to 1,400\n")
+}
+
+test "a limit may be raised to a trillion, but no further" {
+  huge = campaign("Huge", [1_000_000_000_000], due("08 10:00:01"))
+  source = plan_from("10:00", [limit(1, "parts", "second")], [huge])
+  expect advice(source, "Huge").contains("Safaricom's 1 part a second to 1,000,000,000,000\n")
+  expect not advice(source.replace(`"parts": 1`, `"parts": 2`), "Huge").contains("Raise limits")
+}

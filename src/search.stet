@@ -12,3 +12,17 @@ pub fn bisect(enough: Int, short: Int, is_enough: fn(Int) -> Bool) -> Int {
 
   good
 }
+
+// Returns `own` if that's enough, or else a higher figure that's enough while one less isn't.
+// `ceiling` has to be enough. Doubling takes fewer tries than bisecting from so far away.
+pub fn lowest(own: Int, ceiling: Int, is_enough: fn(Int) -> Bool) -> Int {
+  require 1 <= own <= ceiling
+
+  var short = own, figure = own
+  while figure < ceiling and not is_enough(figure) {
+    short = figure
+    figure = min(2 * figure, ceiling)
+  }
+
+  bisect(figure, short, is_enough)
+}

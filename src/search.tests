@@ -8,3 +8,11 @@ test "bisecting ends just where enough turns to not enough, in either direction"
   down = bisect(answers.size - 1, 0, index => not answers[index])
   expect not answers[down] and answers[down - 1]
 }
+
+test "the lowest figure is found, from a limit's own up to the ceiling" {
+  for own in 1..=20 {
+    for needed in 1..=20 {
+      expect lowest(own, 20, figure => figure >= needed) == max(own, needed)
+    }
+  }
+}

@@ -3,7 +3,7 @@ import printf
 import unicode
 import ./carrier { Limit }
 import ./delays { Cause }
-import ./edits { Edit }
+import ./edits { Edit, Raise }
 import ./forecast { Forecast, Holdup, Outcome, Sending }
 import ./plan { Campaign, Plan }
 import ./rescue { Rescue }
@@ -47,7 +47,7 @@ fn describe(plan: Plan, campaign: Campaign, outcome: Outcome) -> Text {
 }
 
 fn describe_holdup(plan: Plan, holdup: Holdup) -> Text {
-  name = printf.replace_control_chars(plan.carriers[holdup.carrier].name)
+  name = carrier_name(plan, holdup.carrier)
   (_, longest) = holdup.delays[0]
   var rows = row("Held back by", match holdup.held_back_by() {
     :quiet_hours => "quiet hours, for recipients on {name}"
@@ -121,7 +121,16 @@ fn describe_edit(plan: Plan, change: Edit) -> (Text, List<Text>) {
     :go_first(priority) => ("Go first", ["with priority {priority}"])
     :start_sooner(start) => ("Start sooner", ["at {show_time(plan, start)}"])
     :shorten(parts) => ("Shorten", ["to {parts.with_noun("part", "parts")} each"])
+    :raise_limits(raises) => ("Raise limits", raises.map(raise => describe_raise(plan, raise)))
   }
+}
+
+fn describe_raise(plan: Plan, raise: Raise) -> Text {
+  "{carrier_name(plan, raise.carrier)}'s {show_limit(raise.limit)} to {raise.to.with_commas()}"
+}
+
+fn carrier_name(plan: Plan, carrier: Size) -> Text {
+  printf.replace_control_chars(plan.carriers[carrier].name)
 }
 
 fn row(label: Str, value: Str) -> Text { "  {label.pad_end(14)}{value}\n" }
