@@ -1,5 +1,5 @@
 // The edits to a plan that might get one of its campaigns on time.
-import ./carrier { Limit, Parts, PositiveCount }
+import ./carrier { Count, Limit, Parts, PositiveCount }
 import ./plan { Plan }
 
 pub type Edit =
@@ -7,6 +7,7 @@ pub type Edit =
   | start_sooner(start: Int)
   | shorten(parts: Parts)
   | raise_limits(List<Raise>)
+  | send_fewer(counts: List<Count>)  // There's one for each of the campaign's groups.
 
 // `limit` is as the plan gives it, and `carrier` is a position in the plan.
 pub data Raise { carrier: Size, limit: Limit, to: PositiveCount } where to > limit.max
@@ -30,6 +31,9 @@ pub fn apply(take plan: Plan, owner: Size, change: Edit) -> Plan {
     }
     :raise_limits(raises) => for raise in raises {
       plan.carriers[raise.carrier].set_max(raise.limit, raise.to)
+    }
+    :send_fewer(counts) => for index, edit group in campaign.groups {
+      group.batch.messages = counts[index]
     }
   }
 

@@ -1,7 +1,7 @@
 // Writes a forecast for a program to read. Times have the plan's zone's offset.
 import json { Json }
 import zone
-import ./carrier { Limit, Per, Unit }
+import ./carrier { Count, Limit, Per, Unit }
 import ./delays { Cause }
 import ./forecast { Forecast, Outcome, Sending, Status }
 import ./plan { Campaign, Plan }
@@ -49,6 +49,7 @@ data RemedyReport {
   start: Text? = none,
   parts: Int? = none,
   limits: List<RaiseReport>? = none,
+  counts: List<Count>? = none,
   makes_late: List<Text>,
 }
 
@@ -161,6 +162,7 @@ fn describe_remedy(plan: Plan, remedy: Remedy) -> RemedyReport {
       }),
       makes_late,
     }
+    :send_fewer(counts) => RemedyReport { kind: "send_fewer", counts, makes_late }
   }
 }
 

@@ -1,7 +1,7 @@
 // Checks the remedies for generated plans, by writing each into the plan's JSON and forecasting it
 // again.
 import json { Json }
-import ./drawn_plan { DrawnPlan, PlanJson, in_utc }
+import ./drawn_plan { CampaignJson, DrawnPlan, PlanJson, in_utc }
 import ./forecast { Status }
 import ./helpers { at }
 import ./json_report
@@ -16,6 +16,7 @@ data Remedy {
   start: Text? = none,
   parts: Int? = none,
   limits: List<Raise> = [],
+  counts: List<Int> = [],
   makes_late: List<Text> = [],
 }
 
@@ -37,6 +38,7 @@ fn PlanJson.after(self, owner: Int, remedy: Remedy) -> PlanJson {
   if remedy.priority is some(priority) { campaign.priority = priority }
   if remedy.start is some(start) { campaign.start = start }
   if remedy.parts is some(parts) { campaign.parts = parts }
+  for index, count in remedy.counts { campaign.recipients[index].count = count }
   for raise in remedy.limits {
     for edit carrier in edited.carriers {
       for edit limit in carrier.limits {
@@ -98,6 +100,21 @@ fn PlanJson.settle(self, owner: Int, take raises: List<Raise>, offered: [Raise])
   raises.filter(raise => raise.to > raise.from)
 }
 
+// To see what each group sends, this makes it a campaign of its own, in the same place in the
+// queue.
+fn PlanJson.sent_in_time(self, owner: Int) -> List<Int> {
+  whole = @campaigns[owner]
+  pieces = List.filled_by(whole.recipients.size, index => CampaignJson {
+    ..whole,
+    name: "Group {index}",
+    recipients: [whole.recipients[index]],
+  })
+
+  split = PlanJson { ..self, campaigns: @campaigns[..owner] + pieces + @campaigns[owner + 1..] }
+  outcomes = forecast.predict(plan.read(json.encode(split))).outcomes
+  outcomes[owner..owner + pieces.size].map(outcome => outcome.tally.in_time)
+}
+
 // Returns the remedies that a late campaign should have, apart from whom they make late. Where
 // several figures might do, it checks the one that's offered and uses that.
 fn PlanJson.remedies_for(self, owner: Int, offered: [Remedy]) -> List<Remedy> {
@@ -122,6 +139,9 @@ fn PlanJson.remedies_for(self, owner: Int, offered: [Remedy]) -> List<Remedy> {
   if @is_enough(owner, raising(raises)) {
     tried.push(raising(@settle(owner, raises, offered.flat_map(remedy => remedy.limits))))
   }
+
+  counts = @sent_in_time(owner)
+  if counts.sum() > 0 { tried.push(Remedy { kind: "send_fewer", counts }) }
 
   tried.filter(remedy => @is_enough(owner, remedy))
 }

@@ -1,7 +1,7 @@
 // Finds what would get a late campaign on time. Each edit that's proposed is made to the plan, and
 // the forecast of that plan decides whether it's offered.
 import parallel
-import ./carrier { Carrier, Parts, PositiveCount, max_count }
+import ./carrier { Carrier, Count, Parts, PositiveCount, max_count }
 import ./edits { Edit, Raise }
 import ./forecast { Forecast, Status }
 import ./plan { Plan }
@@ -77,6 +77,7 @@ fn propose(plan: Plan, owner: Size) -> List<Edit> {
     start_sooner(plan, owner),
     shorten(plan, owner),
     raise_limits(plan, trials),
+    send_fewer(plan, owner, trials),
   ].filter_map(change => change)
 }
 
@@ -141,4 +142,18 @@ fn raises_needed(trial: Trial, given: Carrier) -> List<Raise>? {
   }
 
   raises
+}
+
+fn send_fewer(plan: Plan, owner: Size, trials: [Trial]) -> Edit? {
+  // Each carrier's counts are reversed, so that they pop in the order of its groups.
+  var sent = Map.of(
+    trials,
+    trial => (trial.carrier, trial.sent_in_time(plan.carriers[trial.carrier]).reversed()),
+  )
+  var counts = List<Count>()
+  for group in plan.campaigns[owner].groups {
+    counts.push(sent[group.carrier].pop() else panic("each group is in its carrier's queue"))
+  }
+
+  if counts.all(count => count == 0) { none } else { :send_fewer(counts) }
 }

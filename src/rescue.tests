@@ -75,3 +75,23 @@ test "a limit may be raised to a trillion, but no further" {
   expect advice(source, "Huge").contains("Safaricom's 1 part a second to 1,000,000,000,000\n")
   expect not advice(source.replace(`"parts": 1`, `"parts": 2`), "Huge").contains("Raise limits")
 }
+
+// As it is, A leaves 3 parts of the hour, which is too few for B and enough for C. Cut, it leaves B
+// just enough to use up the hour.
+test "even sending fewer can make another campaign late" {
+  limits = [one_message, limit(10, "parts", "hour")]
+  long = campaign("B", [1]).replace(`"parts": 1`, `"parts": 5`)
+  campaigns = [
+    campaign("A", [4, 0, 2, 1], due("08 10:00:05")),
+    long,
+    campaign("C", [3], due("08 10:30")),
+  ]
+  expect advice(plan_from("10:00", limits, campaigns), "A") == """
+    To get A on time, any one of these is enough:
+      Raise limits  Safaricom's 1 message a second to 2
+      Send fewer    group 3, on Safaricom, from 2 to 1
+                    group 4, on Safaricom, from 1 to 0
+                    but then C is late
+
+    """
+}

@@ -1,7 +1,7 @@
 // Writes a forecast for a person to read. Times are in the plan's zone.
 import printf
 import unicode
-import ./carrier { Limit }
+import ./carrier { Count, Limit }
 import ./delays { Cause }
 import ./edits { Edit, Raise }
 import ./forecast { Forecast, Holdup, Outcome, Sending }
@@ -99,7 +99,7 @@ fn describe_rescue(plan: Plan, forecast: Forecast, rescue: Rescue) -> Text {
 
   var block = "To get {name} on time, any one of these is enough:\n"
   for remedy in rescue.remedies {
-    (label, lines) = describe_edit(plan, remedy.change)
+    (label, lines) = describe_edit(plan, campaign, remedy.change)
     for index, line in lines {
       block += row(if index == 0 { label } else { "" }, line)
     }
@@ -116,17 +116,29 @@ fn describe_rescue(plan: Plan, forecast: Forecast, rescue: Rescue) -> Text {
 }
 
 // Returns a label, and the lines that go beside it.
-fn describe_edit(plan: Plan, change: Edit) -> (Text, List<Text>) {
+fn describe_edit(plan: Plan, campaign: Campaign, change: Edit) -> (Text, List<Text>) {
   match change {
     :go_first(priority) => ("Go first", ["with priority {priority}"])
     :start_sooner(start) => ("Start sooner", ["at {show_time(plan, start)}"])
     :shorten(parts) => ("Shorten", ["to {parts.with_noun("part", "parts")} each"])
     :raise_limits(raises) => ("Raise limits", raises.map(raise => describe_raise(plan, raise)))
+    :send_fewer(counts) => ("Send fewer", describe_cuts(plan, campaign, counts))
   }
 }
 
 fn describe_raise(plan: Plan, raise: Raise) -> Text {
   "{carrier_name(plan, raise.carrier)}'s {show_limit(raise.limit)} to {raise.to.with_commas()}"
+}
+
+fn describe_cuts(plan: Plan, campaign: Campaign, counts: [Count]) -> List<Text> {
+  var lines = List<Text>()
+  for index, group in campaign.groups {
+    if counts[index] == group.batch.messages { continue }
+    cut = "from {group.batch.messages.with_commas()} to {counts[index].with_commas()}"
+    lines.push("group {index + 1}, on {carrier_name(plan, group.carrier)}, {cut}")
+  }
+
+  lines
 }
 
 fn carrier_name(plan: Plan, carrier: Size) -> Text {

@@ -1,6 +1,6 @@
 // Answers quickly whether a campaign meets its deadline, for searches that ask hundreds of times.
 // Carriers don't affect each other, and nothing after the deadline matters.
-import ./carrier { Carrier }
+import ./carrier { Carrier, Count }
 import ./forecast { Lineup }
 import ./plan { Plan }
 import ./queue
@@ -64,4 +64,10 @@ fn Trial.run(self, limits: Carrier) -> List<Tally> {
 
 pub fn Trial.is_on_time(self, limits: Carrier) -> Bool {
   @run(limits).all(counted => counted.left_at_deadline() == 0)
+}
+
+// Returns what each of the campaign's groups here sends by the deadline, in the order they're
+// listed.
+pub fn Trial.sent_in_time(self, limits: Carrier) -> List<Count> {
+  @run(limits).map(counted => Count(counted.in_time))
 }
