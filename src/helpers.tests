@@ -47,5 +47,6 @@ pub fn campaign(name: Str, counts: [Int], more: Str = "") -> Text {
 pub fn due(time: Str) -> Text { "\"deadline\": \"2027-01-{time}\"," }
 
 pub fn plan_from(start: Str, limits: [Text], campaigns: [Text]) -> Text {
-  plan_json(limits.join(","), campaigns.join(",")).replace("08 17:00", "08 {start}")
+  plan_json(limits.join(","), campaigns.join(","))
+    .replace(`17:00", "sending_hours"`, start + `", "sending_hours"`)
 }

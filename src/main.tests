@@ -87,6 +87,35 @@ test "the example's schedule" with scenarios {
   })
 }
 
+test "the example's remedies come after the usual report" with scenarios {
+  expected = """
+    To get School fees on time, any one of these is enough:
+      Go first      with priority 1
+                    but then Clinic visits is late
+      Shorten       to 2 parts each
+      Raise limits  Safaricom's 300,000 parts an hour to 340,002
+      Send fewer    group 1, on Safaricom, from 300,000 to 260,000
+
+    """
+  with_tool(() => {
+    usual = each("plan.json", "--schedule plan.json")
+    report = run_command(usual).stdout + "\n"
+    expect run_command("--rescue 'School fees' {usual}")
+      == CommandResult { stdout: report + expected }
+    expect run_command("--rescue 'Clinic visits' {usual}").stdout
+      == report + "Clinic visits is on time, and needs no remedy.\n"
+  })
+}
+
+test "in JSON, the rescue is the last field" with scenarios {
+  with_tool(() => {
+    usual = each("--json plan.json", "--json --schedule plan.json")
+    expect run_command("--rescue 'Clinic visits' {usual}").stdout
+      == run_command(usual).stdout.trim_suffix("\n}\n")
+        + ",\n  \"rescue\": \{\n    \"campaign\": \"Clinic visits\",\n    \"remedies\": []\n  }\n}\n"
+  })
+}
+
 test "a plan with no campaigns" with scenarios {
   with_tool(() => {
     expect run_command("", input: plan_json(ten_parts, ""))

@@ -1,5 +1,6 @@
 // Examples of remedies, from a plan's JSON to what's added to its report.
 import ./helpers { campaign, due, limit, plan_from }
+import ./json_report
 import ./plan
 import ./text_report
 
@@ -92,6 +93,84 @@ test "even sending fewer can make another campaign late" {
       Send fewer    group 3, on Safaricom, from 2 to 1
                     group 4, on Safaricom, from 1 to 0
                     but then C is late
+
+    """
+}
+
+const on_two_carriers: Text = plan_from(
+  "08:00",
+  [limit(10, "parts", "second"), limit(50_000, "parts", "day")],
+  [
+    campaign("Promo", [30_000], `"start": "2027-01-08 10:00",` + due("08 19:00")),
+    `{"name": "Clinic", "start": "2027-01-08 16:00", "deadline": "2027-01-08 17:00", `
+      + `"text": "Habari Wanjirũ. Your clinic visit is tomorrow at 9:00. Please bring your card.", `
+      + `"recipients": [{"carrier": "Airtel", "count": 9000}, `
+      + `{"carrier": "Safaricom", "count": 5000}, {"carrier": "Safaricom", "count": 10000}]}`,
+  ],
+).replace(`"max": 1, "unit": "messages"`, `"max": 4, "unit": "parts"`)
+
+test "remedies cover all of a campaign's carriers" {
+  expect advice(on_two_carriers, "Clinic") == """
+    To get Clinic on time, any one of these is enough:
+      Start sooner  at Fri 2027-01-08 09:59:59 EAT
+                    but then Promo is late
+      Shorten       to 1 part each
+      Raise limits  Safaricom's 50,000 parts a day to 60,000
+                    Airtel's 4 parts a second to 5
+      Send fewer    group 1, on Airtel, from 9,000 to 7,200
+                    group 3, on Safaricom, from 10,000 to 5,000
+
+    """
+}
+
+test "remedies in JSON" {
+  given = plan.read(on_two_carriers)
+  predicted = forecast.predict(given)
+  report = json_report.write(given, predicted, false, find(given, predicted, 1))
+  expect report.words()
+    .list()
+    .join("")
+    .ends_with(
+      `"rescue":{"campaign":"Clinic","remedies":[`
+        + `{"kind":"start_sooner","start":"2027-01-08T09:59:59+03:00","makes_late":["Promo"]},`
+        + `{"kind":"shorten","parts":1,"makes_late":[]},`
+        + `{"kind":"raise_limits","limits":[`
+        + `{"carrier":"Safaricom","unit":"parts","per":"day","from":50000,"to":60000},`
+        + `{"carrier":"Airtel","unit":"parts","per":"second","from":4,"to":5}],"makes_late":[]},`
+        + `{"kind":"send_fewer","counts":[7200,5000,5000],"makes_late":[]}]}}`
+    )
+}
+
+test "a limit per second is settled before an hourly one, however they're listed" {
+  limits = [
+    limit(500_000, "parts", "day"),
+    limit(20_000, "messages", "hour"),
+    limit(10, "parts", "second"),
+  ]
+  bills = campaign("Water bills", [81_000], due("08 19:00"))
+  expect advice(plan_from("17:30", limits, [bills]), "Water bills") == """
+    To get Water bills on time, any one of these is enough:
+      Raise limits  Safaricom's 10 parts a second to 15
+                    Safaricom's 20,000 messages an hour to 54,000
+      Send fewer    group 1, on Safaricom, from 81,000 to 38,000
+
+    """
+}
+
+test "only campaigns that are on time now are made late, and nobody is told to send nothing" {
+  campaigns = [
+    campaign("Bank", [600], due("08 10:10")),
+    campaign("Sacco", [600], due("08 10:21") + `"priority": -1,`),
+    campaign("Overdue", [60], due("08 10:00") + `"priority": -1,`),
+    campaign("Exams", [300], due("08 10:15") + `"priority": -2,`),
+    campaign("News", [10], `"start": "2027-01-08 12:00", "priority": 4,`),
+  ]
+  expect advice(plan_from("10:00", [one_message], campaigns), "Exams") == """
+    To get Exams on time, any one of these is enough:
+      Go first      with priority 5
+                    but then Bank is late
+                    but then Sacco is late
+      Raise limits  Safaricom's 1 message a second to 2
 
     """
 }
