@@ -107,11 +107,17 @@ pub fn WallClock.period_at(self, from: Int, length: PeriodLength) -> Period {
   claim every second in from..result.end { @period_number(second, length) == result.number }
   claim @period_number(result.end, length) != result.number
 
-  number = @steady_from(from, from + 1).reading.floor_div(length)
+  number = periods_in(@steady_from(from, from + 1).reading, length)
   var end = from
   loop {
     steady = @steady_from(end, end + length)
-    if steady.reading.floor_div(length) != number { return Period { number, end } }
-    end = min(steady.end, end + length - steady.reading.floor_mod(length))
+    elapsed = steady.reading - number * length
+    if not (0 <= elapsed < length) { return Period { number, end } }
+    end = min(steady.end, end + length - elapsed)
   }
+}
+
+// Dividing by a constant is much faster, and a forecast spends a lot of its time here.
+fn periods_in(reading: Int, length: PeriodLength) -> Int {
+  if length == hour { reading.floor_div(hour) } else { reading.floor_div(day) }
 }
