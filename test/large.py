@@ -1,6 +1,7 @@
 #!/usr/bin/env python3
 """Runs large and extreme plans through the built program, and checks the three rules in SPEC.md
 against what it prints."""
+import copy
 import json
 import os
 import random
@@ -11,7 +12,7 @@ from datetime import datetime, timedelta
 TRILLION = 10**12
 
 
-def forecast(carriers, campaigns, hours="07:00-19:00", seconds=60):
+def forecast(carriers, campaigns, hours="07:00-19:00", seconds=60, options=()):
     plan = {
         "time_zone": "Africa/Nairobi",
         "start": "2027-01-08 17:00",
@@ -19,7 +20,7 @@ def forecast(carriers, campaigns, hours="07:00-19:00", seconds=60):
         "carriers": carriers,
         "campaigns": campaigns,
     }
-    command = [os.environ["PROGRAM"], "--json", "--schedule"]
+    command = [os.environ["PROGRAM"], "--json", "--schedule", *options]
     printed = subprocess.run(
         command,
         input=json.dumps(plan).encode(),
@@ -32,6 +33,16 @@ def forecast(carriers, campaigns, hours="07:00-19:00", seconds=60):
 
 def limit(most, unit, per):
     return {"max": most, "unit": unit, "per": per}
+
+
+SIX_LIMITS = [
+    limit(997, "parts", "second"),
+    limit(401, "messages", "second"),
+    limit(2_000_000, "parts", "hour"),
+    limit(900_000, "messages", "hour"),
+    limit(10_000_000, "parts", "day"),
+    limit(7_000_000, "messages", "day"),
+]
 
 
 def twenty_thousand_campaigns():
@@ -85,14 +96,6 @@ def twenty_thousand_campaigns():
 def fifty_thousand_campaigns_with_the_same_hours():
     """There are seven things to lift, and messages of every size. It takes about 5 seconds."""
     draw = random.Random(2)
-    limits = [
-        limit(997, "parts", "second"),
-        limit(401, "messages", "second"),
-        limit(2_000_000, "parts", "hour"),
-        limit(900_000, "messages", "hour"),
-        limit(10_000_000, "parts", "day"),
-        limit(7_000_000, "messages", "day"),
-    ]
     campaigns = [
         {
             "name": f"Campaign {number}",
@@ -102,12 +105,53 @@ def fifty_thousand_campaigns_with_the_same_hours():
         }
         for number in range(50_000)
     ]
-    report = forecast([{"name": "Safaricom", "limits": limits}], campaigns, seconds=30)
+    report = forecast([{"name": "Safaricom", "limits": SIX_LIMITS}], campaigns, seconds=30)
 
     # Without the daily limit on parts, more than twice as many would go each day.
     assert all(outcome["waiting"] == 0 for outcome in report["campaigns"])
     for outcome in report["campaigns"][1000:]:
         assert outcome["held_back_by"]["limit"] == limit(10_000_000, "parts", "day"), outcome
+
+
+def with_remedy(carriers, campaigns, remedy):
+    """Writes a remedy for the last campaign into a copy of the plan."""
+    carriers, last = copy.deepcopy((carriers, campaigns[-1]))
+    last.update({key: remedy[key] for key in ["priority", "start", "parts"] if key in remedy})
+    for group, count in zip(last["recipients"], remedy.get("counts", [])):
+        group["count"] = count
+    for raised in remedy.get("limits", []):
+        limits = next(each["limits"] for each in carriers if each["name"] == raised["carrier"])
+        index = limits.index(limit(raised["from"], raised["unit"], raised["per"]))
+        limits[index]["max"] = raised["to"]
+    return carriers, campaigns[:-1] + [last]
+
+
+def a_rescue_among(size, seconds):
+    """Each campaign is due just as it finishes, but the last in the queue is due a second sooner."""
+    draw = random.Random(3)
+    names = ["Safaricom", "Airtel"]
+    carriers = [{"name": name, "limits": copy.deepcopy(SIX_LIMITS)} for name in names]
+    campaigns = [
+        {
+            "name": f"Campaign {number}",
+            "parts": number % 4 + 1,
+            "start": str(datetime(2027, 1, 8, 17) + timedelta(seconds=number)),
+            "recipients": [{"carrier": name, "count": draw.randint(1000, 9000)} for name in names],
+        }
+        for number in range(size)
+    ]
+    for campaign, outcome in zip(campaigns, forecast(carriers, campaigns)["campaigns"]):
+        campaign["deadline"] = outcome["finishes"]
+    last = campaigns[-1]
+    last["deadline"] = str(datetime.fromisoformat(last["deadline"]) - timedelta(seconds=1))
+
+    report = forecast(carriers, campaigns, seconds=seconds, options=["--rescue", last["name"]])
+    remedies = report["rescue"]["remedies"]
+    assert len(remedies) == 5, [remedy["kind"] for remedy in remedies]
+    for remedy in remedies:
+        outcomes = forecast(*with_remedy(carriers, campaigns, remedy))["campaigns"]
+        late = [outcome["name"] for outcome in outcomes if outcome["status"] == "late"]
+        assert outcomes[-1]["status"] == "on_time" and remedy["makes_late"] == late, remedy["kind"]
 
 
 def largest_numbers_at_the_end_of_the_calendar():
@@ -151,6 +195,8 @@ def hours_listed_a_minute_at_a_time():
 
 twenty_thousand_campaigns()
 fifty_thousand_campaigns_with_the_same_hours()
+a_rescue_among(1000, seconds=2)
+a_rescue_among(50_000, seconds=60)
 largest_numbers_at_the_end_of_the_calendar()
 a_century_of_hours()
 hours_listed_a_minute_at_a_time()
