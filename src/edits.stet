@@ -23,11 +23,21 @@ pub fn apply(take plan: Plan, owner: Size, change: Edit) -> Plan {
     :go_first(priority) => campaign.priority = priority
     :start_sooner(start) => {
       campaign.start = start
-      for edit group in campaign.groups { group.batch.ready = max(start, plan.start) }
+      for at, edit group in campaign.groups {
+        invariant every done in 0..at {
+          campaign.groups[done].batch.ready == max(start, plan.start)
+        }
+
+        group.batch.ready = max(start, plan.start)
+      }
     }
     :shorten(parts) => {
       campaign.parts = parts
-      for edit group in campaign.groups { group.batch.parts = parts }
+      for at, edit group in campaign.groups {
+        invariant every done in 0..at { campaign.groups[done].batch.parts == parts }
+
+        group.batch.parts = parts
+      }
     }
     :raise_limits(raises) => for raise in raises {
       plan.carriers[raise.carrier].set_max(raise.limit, raise.to)

@@ -27,42 +27,69 @@ pub fn choose(plan: Plan, name: Str) -> Size {
 // `predicted` is the forecast of the plan as it's given.
 pub fn find(plan: Plan, predicted: Forecast, owner: Size) -> Rescue {
   proved require plan.is_consistent()
+  claim result.campaign == owner
+  claim every remedy in result.remedies { remedy.is_right(plan, predicted, owner) }
 
-  now = statuses(plan, predicted)
   var remedies = List<Remedy>()
-  if now[owner] == :late {
+  if status_of(plan, predicted, owner) == :late {
     for change in propose(plan, owner) {
-      if as_remedy(plan, now, owner, change) is some(remedy) { remedies.push(remedy) }
+      if as_remedy(plan, predicted, owner, change) is some(remedy) { remedies.push(remedy) }
     }
   }
 
   Rescue { campaign: owner, remedies }
 }
 
-fn statuses(plan: Plan, predicted: Forecast) -> List<Status> {
-  List.filled_by(
-    plan.campaigns.size,
-    index => predicted.outcomes[index].status(plan.campaigns[index]),
-  )
+// In the edited plan's forecast the campaign is on time, and `makes_late` has just the campaigns
+// that have turned from on time to late, in the plan's order.
+pub spec fn Remedy.is_right(self, plan: Plan, now: Forecast, owner: Size) -> Bool {
+  opaque
+  if not (edits.apply(plan, owner, @change) returns _) { return false }
+  edited = edits.apply(plan, owner, @change)
+  if not (edited.is_consistent() and forecast.predict(edited, false) returns _) { return false }
+  then = forecast.predict(edited, false)
+
+  has_status(edited, then, owner, :on_time)
+    and (every other: Size {
+      @makes_late.has(other)
+        == (has_status(plan, now, other, :on_time) and has_status(edited, then, other, :late))
+    })
+    and every i in 1..@makes_late.size { @makes_late[i - 1] < @makes_late[i] }
 }
 
-fn statuses_after(plan: Plan, owner: Size, change: Edit) -> List<Status> {
-  proved require plan.is_consistent()
+spec fn has_status(plan: Plan, predicted: Forecast, owner: Int, status: Status) -> Bool {
+  plan.campaigns.get(owner) is some(campaign)
+    and predicted.outcomes.get(owner) is some(outcome)
+    and outcome.status(campaign) == status
+}
 
-  edited = edits.apply(plan, owner, change)
-  statuses(edited, forecast.predict(edited, finds_holdups: false))
+fn status_of(plan: Plan, predicted: Forecast, owner: Size) -> Status {
+  predicted.outcomes[owner].status(plan.campaigns[owner])
 }
 
 // Returns none if the edit isn't enough.
-fn as_remedy(plan: Plan, now: [Status], owner: Size, change: Edit) -> Remedy? {
+fn as_remedy(plan: Plan, now: Forecast, owner: Size, change: Edit) -> Remedy? {
   proved require plan.is_consistent()
+  claim if result is some(remedy) { remedy.is_right(plan, now, owner) }
 
-  then = statuses_after(plan, owner, change)
-  if then[owner] != :on_time { return none }
+  edited = edits.apply(plan, owner, change)
+  then = forecast.predict(edited, finds_holdups: false)
+  if status_of(edited, then, owner) != :on_time { return none }
 
   var makes_late = List<Size>()
-  for other, status in now {
-    if status == :on_time and then[other] == :late { makes_late.push(other) }
+  for other in 0..plan.campaigns.size {
+    invariant every done: Size {
+      makes_late.has(done)
+        == (done < other
+          and has_status(plan, now, done, :on_time)
+          and has_status(edited, then, done, :late))
+    }
+
+    invariant every i in 1..makes_late.size { makes_late[i - 1] < makes_late[i] }
+
+    if status_of(plan, now, other) == :on_time and status_of(edited, then, other) == :late {
+      makes_late.push(other)
+    }
   }
 
   Remedy { change, makes_late }
