@@ -1,7 +1,8 @@
 # Notes
 
 ## Open questions
-None.
+- **Should "Start sooner" be tried for a campaign that starts before the forecast begins?** Starting
+  with the forecast would be a later start, and only move it back in the queue. So it isn't tried.
 
 ## Rules that must always hold
 1. No carrier's limit for a second, an hour or a day is exceeded, with all campaigns added together.

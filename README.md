@@ -28,6 +28,36 @@ file, the plan is read from standard input. The exit code is 0 for a forecast, e
 for a mistake in the plan, 2 for a wrong option or an unreadable file, and 3 if output was lost. If
 its reader goes away, as with `| head`, it ends quietly with 141.
 
+## Getting a late campaign on time
+`--rescue NAME` adds that campaign's remedies after the report. For `--rescue "School fees"`:
+
+    To get School fees on time, any one of these is enough:
+      Go first      with priority 1
+                    but then Clinic visits is late
+      Shorten       to 2 parts each
+      Raise limits  Safaricom's 300,000 parts an hour to 340,002
+      Send fewer    group 1, on Safaricom, from 300,000 to 260,000
+
+Each is a separate edit to the plan, and is offered if it gets the whole campaign on time. Under it
+are the campaigns that it would turn from on time to late.
+
+| Remedy | The edit | In JSON |
+|-|-|-|
+| Go first | A priority one more than the highest in the plan. | `go_first`, with `priority` |
+| Start sooner | The latest start that's enough, if starting when the forecast begins is. | `start_sooner`, with `start` |
+| Shorten | The most parts that are enough, if one is. They replace its `text` or `parts`. | `shorten`, with `parts` |
+| Raise limits | On each carrier where it's late, every limit goes to a trillion. If that's enough, each in turn comes back to its own figure, or else the lowest that's enough: second, hour, then day, with parts before messages. | `raise_limits`, with `limits`. Each has `carrier`, `unit`, `per`, `from` and `to`. |
+| Send fewer | Each group is cut to what it now sends by the deadline, unless nothing would be sent. | `send_fewer`, with `counts` for every group |
+
+"Latest", "most" and "lowest" mean that the figure is enough, and one second later, one part more or
+a limit one lower isn't. A limit is judged in its turn, with those after it still at a trillion.
+Several figures between the plan's own and the first one tried may pass that test, since a change
+can let another campaign get in the way. Then any of them may be given.
+
+With `--json`, the report's last field is `rescue`, with `campaign` and `remedies`. A remedy has its
+`kind`, its edit and `makes_late`. The list is empty if no remedy is needed or found. If no campaign
+has exactly that name, or it has no deadline, there's no report and the exit code is 2.
+
 ## The plan
 A plan is a JSON file, like [examples/reminders.json](examples/reminders.json). Fields with a `?`
 may be left out, and unknown ones are refused. Times look like `2027-01-08 17:00`, and are in the
@@ -87,6 +117,10 @@ These are proved of every plan that's accepted, from its decoded JSON to its for
 - An entry in the JSON report has its outcome's counts. It says `on_time` just when none are left at
   the deadline, and has a finishing time just when none are waiting.
 
+**A remedy is checked on every call,** by forecasting the plan again with that edit made. It's proved
+that a remedy is only offered if the campaign is on time in that forecast, and that it lists exactly
+the campaigns that have turned from on time to late there, in the plan's order.
+
 The proofs take Stet's libraries and its time zone data as right. These are only tested:
 - Decoding the JSON, reading a range of hours, and counting a text's parts. The proofs start from
   whatever those give.
@@ -94,13 +128,17 @@ The proofs take Stet's libraries and its time zone data as right. These are only
 - That a good plan is accepted, that a bad one is refused, and that the program comes to an end.
 - What held a campaign back, and where its time went. That includes that the lifting that's named
   helps most, and that a campaign with a carrier to itself never queues there.
+- That the program makes a remedy's edit just as writing it into the JSON would, and that the edited
+  JSON is accepted.
+- That no remedy is missed, that its figures follow the rules above, and how remedies are printed.
 - The periods that `--schedule` lists, the text report, the times in the JSON report, and printing
   each outcome under the right campaign.
 
 A model that sends one message at a time is compared with the program on generated plans, from their
 JSON to both reports. Those plans are small, last for days and give `parts`, so texts, local times
 and large or long plans are tested by examples. "Held back by" is checked on the same plans, by
-lifting each thing in their JSON and forecasting them again.
+lifting each thing in their JSON and forecasting them again. So are the remedies, by writing each into
+the JSON, and then the figure that should just fall short.
 
 Overflow, indexes, and that a zone's clocks change on a whole second are checked at run time.
 
@@ -113,5 +151,12 @@ campaigns with the same hours took under a second, or 4 seconds with messages of
 - Each period takes time for every different mix of parts, zone and hours that's waiting. So with
   nearly every campaign different, and all waiting at once, 2,000 took 0.3 seconds and 20,000 took
   20, with two limits. With six, they took 1 and 70.
+
+A rescue forecasts a carrier with all six limits some 150 more times, as far as the deadline. It
+settles different carriers' limits on different cores, and these times are for four. With the same
+hours and one to four parts, a rescue among 1,000 campaigns took 0.2 seconds. Among 50,000 it took 5
+seconds and 150 MB with each on three carriers, and 26 seconds with each on 20. It's slower when many
+different campaigns wait for months. Among 1,000, that took 2 seconds with all 255 sizes. With
+different hours and three carriers it took 7, of which the usual report took 4.
 
 Those times are from the quicker runs. Others on the same machine took up to twice as long.
