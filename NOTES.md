@@ -1,14 +1,15 @@
 # Notes
 
 ## Open questions
-- **Should "Start sooner" be tried for a campaign that starts before the forecast begins?** Starting
-  with the forecast would be a later start, and only move it back in the queue. So it isn't tried.
+- **What should "Time spent" call the last moment of an expiring campaign, when its turn has come but
+  there's no time for a whole message?** It counts as sending, as it would without `expires`, even
+  if the next campaign has taken over. It's always shorter than one message takes.
 
 ## Rules that must always hold
 1. No carrier's limit for a second, an hour or a day is exceeded, with all campaigns added together.
 2. Nobody is sent a message in their quiet hours, by their own clock.
 3. A message's parts never straddle a pause.
-4. Sent and waiting messages always add up to the number submitted.
+4. Sent and waiting messages always add up to the number submitted. Expired ones count as waiting.
 5. A carrier is never left idle while a waiting message could go, and nobody jumps the queue.
 6. A campaign is called on time only if every message is sent by its deadline.
 7. Nothing is sent before its campaign starts, or after the forecast ends.
@@ -19,13 +20,18 @@
     on time.
 11. A remedy names exactly the campaigns that it would turn from on time to late.
 12. `--rescue` only adds to the report, and costs nothing unless it's asked for.
+13. Nothing of an expiring campaign goes out after its deadline.
+14. `expires` changes no answer, and costs no time, in a plan where no campaign has it.
 
 ## Other rules
 - Campaigns queue for a carrier by priority, then start, then their order in the plan.
 - A carrier's hour is a clock hour, as its day is a calendar day. So two allowances can be spent
   close together, on either side of the hour.
-- A campaign goes on sending past its deadline, and keeps its place in the queue.
-- A plan has no size limit. 50,000 campaigns with the same sending hours take only a few seconds.
+- A campaign goes on sending past its deadline, and keeps its place in the queue, unless it expires.
+- An expiring campaign's message doesn't start unless it can end by the deadline. The next in the
+  queue takes over at once, which may be just before that. Expired messages use none of any limit.
+- A plan has no size limit. 50,000 campaigns with the same sending hours take only a few seconds,
+  even if they expire at different times.
 - A carrier sends one message at a time, evenly paced. A message may run on into the next second, so
   10 parts a second carries 3⅓ three-part messages a second.
 - A message doesn't start unless it can end before quiet hours, before the forecast ends, and within
@@ -54,6 +60,9 @@
 - "Time spent" is that of the group with the most left when the forecast ends, or else the one that
   finishes last, with the longest first. "Held back by" is about that group's carrier. A campaign
   with no messages has neither.
+- An expiring campaign's "Time spent" stops at its deadline. If that's no later than its start or the
+  forecast's, all of its messages expire, and it has neither "Time spent" nor "Held back by".
+- Campaigns also expire in every lifting and remedy that's tried.
 - "Held back by" keeps to that one carrier, even if the campaign has more left at its deadline on
   another. The remedies cover all of its carriers.
 - To find what held a campaign back, each of that carrier's limits, and quiet hours, is lifted alone,
