@@ -7,8 +7,14 @@ import ./delays { Cause }
 import ./sending_hours { SendingHours }
 
 // Messages that are alike in size and sending hours, and go through the same carrier. They join
-// its queue at the second `ready`.
-pub data Batch { messages: Count, parts: Parts, hours: SendingHours, ready: Int }
+// its queue at the second `ready`. Any that haven't ended by the second `expiry` are never sent.
+pub data Batch {
+  messages: Count,
+  parts: Parts,
+  hours: SendingHours,
+  ready: Int,
+  expiry: Int? = none,
+}
 
 // A period of constant rate, in which messages of one batch leave back to back. Each takes `slot`
 // ticks.
@@ -46,6 +52,11 @@ pub type Schedule {
   // Nothing is sent before its batch is ready, or after the forecast ends.
   claim every run in @runs { tick_of(@carrier, @batches[run.batch].ready) <= run.from }
   claim every run in @runs { end_of(run) <= tick_of(@carrier, @horizon) }
+
+  // No part of a message goes out after its batch expires.
+  claim every run in @runs {
+    if @batches[run.batch].expiry is some(second) { end_of(run) <= tick_of(@carrier, second) }
+  }
 
   // No run touches a second of its recipients' quiet hours.
   claim every run in @runs { is_in_hours(@carrier, run, @batches[run.batch].hours) }
@@ -182,11 +193,19 @@ pub spec fn Schedule.is_blocked(self, batch: Int, until: Int) -> Bool {
   0 <= batch < @batches.size and every tick in @now..until { not @has_room(batch, 1, tick) }
 }
 
+// Whether a message that started now, or later, would end after its batch expires.
+pub spec fn Schedule.is_out_of_time(self, batch: Int) -> Bool {
+  0 <= batch < @batches.size
+    and @batches[batch].expiry is some(second)
+    and @now + @carrier.pace.slot(@batches[batch].parts) > tick_of(@carrier, second)
+}
+
 // Whether a batch has nothing that could start from now to just before `until`.
 pub spec fn Schedule.is_stopped(self, batch: Int, until: Int) -> Bool {
   0 <= batch < @batches.size
     and (@waiting[batch] == 0
       or tick_of(@carrier, @batches[batch].ready) >= until
+      or @is_out_of_time(batch)
       or @is_blocked(batch, until))
 }
 
@@ -236,8 +255,27 @@ pub fn Schedule.quota_left(self, index: Size, period: Int) -> Int {
   @carrier.quotas[index].allowance(period) - (@spent[index].get(period) else 0)
 }
 
+// Returns the ticks from now until a batch expires, which are negative once that's past.
+pub fn Schedule.time_left(self, batch: Size) -> Tick? {
+  @tick_at(try @batches[batch].expiry) - @now
+}
+
+// Returns how many of these messages, sent back to back from now, would end before they expire.
+pub fn Schedule.unexpired(self, batch: Size, messages: Count) -> Count {
+  claim result <= messages
+  claim (result > 0) == (messages > 0 and not @is_out_of_time(batch))
+  claim if result > 0 and @batches[batch].expiry is some(second) {
+    @now + result * @carrier.pace.slot(@batches[batch].parts) <= tick_of(@carrier, second)
+  }
+
+  ticks = @time_left(batch) else return messages
+  if ticks < 0 { return 0 }
+  Count(min(i128(messages), ticks / @carrier.pace.slot(@batches[batch].parts)))
+}
+
 // Returns how many of a batch's messages could leave back to back, starting now. A message only
 // starts if all of it fits before the sending hours close, and inside one period of each quota.
+// Expiry is left to `send`, so that batches which expire at different times can share an outlook.
 pub fn Schedule.outlook(self, batch: Size) -> Outlook {
   require batch < @batches.size
   claim result.room <= @waiting[batch]
@@ -307,14 +345,17 @@ fn Schedule.held(self, cause: Cause, until_second: Int) -> Outlook {
   Outlook { room: 0, obstacle: cause, until: @tick_at(until_second) }
 }
 
-// Sends as many of a batch's messages as there's room for, but starts none at or after `until`.
+// Sends as many of a batch's messages as there's room and time for, but starts none from `until`
+// on.
 pub fn Schedule.send(edit self, batch: Size, until: Tick) {
   require until > @now
   proved require @is_ready(batch)
 
-  // It sends something just when a waiting message has room.
+  // It sends something just when a waiting message has room, and would end before it expires.
   claim (@runs.size > old @runs.size)
-    == ((old @waiting)[batch] > 0 and (old self).has_room(batch, 1, old @now))
+    == ((old @waiting)[batch] > 0
+      and (old self).has_room(batch, 1, old @now)
+      and not (old self).is_out_of_time(batch))
 
   // It adds at most one run, which starts now, and time only moves to the end of that.
   claim if @runs.size == old @runs.size {
@@ -333,7 +374,7 @@ pub fn Schedule.send(edit self, batch: Size, until: Tick) {
   parts = @batches[batch].parts
   slot = @carrier.pace.slot(parts)
   room = @outlook(batch).room
-  messages = Count(min(i128(room), (until - @now - 1) / slot + 1))
+  messages = @unexpired(batch, Count(min(i128(room), (until - @now - 1) / slot + 1)))
   if messages == 0 { return }
 
   prove second_of(@carrier, @now + messages * slot - 1)

@@ -9,14 +9,14 @@ fn quota(max: Int, unit: Unit, per: Per) -> Quota {
   Quota { limit: Limit { max, unit, per }, used: 0, first_period: 0 }
 }
 
-// Starts a schedule with 1,000 three-part messages and 1,000 one-part messages.
-fn starting_at(time: Str, quotas: List<Quota> = []) -> Schedule {
+// Starts a schedule with 1,000 three-part messages, which may expire, and 1,000 one-part messages.
+fn starting_at(time: Str, quotas: List<Quota> = [], expiry: Int? = none) -> Schedule {
   clock = Frozen.of(clock_in("Africa/Nairobi"))
   hours = hours_in("Africa/Nairobi", "07:00-19:00")
   Schedule(
     Carrier { name: "Safaricom", clock, pace: ten_parts, quotas },
     [
-      Batch { messages: 1000, parts: 3, hours, ready: 0 },
+      Batch { messages: 1000, parts: 3, hours, ready: 0, expiry },
       Batch { messages: 1000, parts: 1, hours, ready: 0 },
     ],
     on_day(time),
@@ -68,4 +68,13 @@ test "a message that has started is finished" {
   var schedule = starting_at("08:00:00")
   schedule.send(0, schedule.tick_at(on_day("08:00:01")))
   expect schedule.waiting[0] == 996
+}
+
+test "a message is only sent if all of it ends by its expiry, and the rest use no quota" {
+  (expiry, count) = each(("07:00:00", 0), ("08:00:00", 0), ("08:00:01", 3), ("08:00:03", 10))
+  var schedule = starting_at("08:00:00", [quota(200, :parts, :day)], on_day(expiry))
+  schedule.send_all(0)
+  schedule.send_all(0)
+  expect schedule.waiting[0] == 1000 - count
+  expect schedule.outlook(1).room == 200 - 3 * count
 }
