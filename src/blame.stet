@@ -30,14 +30,14 @@ pub fn Blame.for_last_run(schedule: Schedule) -> Blame {
   Blame { schedule, run, speed: carrier.pace.tighter_limit(run.parts), remainders }
 }
 
-// A batch waits from the tick `from` to the end of a run. Before `until` it's held by `obstacle`,
-// or if that's none, its sending hours are known to be open.
-pub data Wait { batch: Size, from: Tick, obstacle: Cause?, until: Tick }
+// A batch waits during a run, between the ticks `from` and `to`. Before `until` it's held by
+// `obstacle`, or if that's none, its sending hours are known to be open.
+pub data Wait { batch: Size, from: Tick, to: Tick, obstacle: Cause?, until: Tick }
 
 // Returns how much of the wait was put down to the queue.
 pub fn Blame.add_wait(self, edit delays: Delays, wait: Wait) -> Tick {
   batch = @schedule.batches[wait.batch]
-  var end = @run.end()
+  var end = wait.to
   for remainder in @remainders {
     since = max(wait.from, @used_up_at(remainder, batch.parts))
     if since < end {

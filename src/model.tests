@@ -11,6 +11,7 @@ pub data Group {
   messages: Int,
   parts: Int,
   ready: Int,
+  expiry: Int? = none,
   zone_name: Text,
   open_minutes: List<Bool>,
 }
@@ -94,6 +95,11 @@ fn Model.is_waiting(self, index: Int) -> Bool {
   @left[index] > 0 and @world.groups[index].ready * beats_per_second <= @now
 }
 
+// Returns this beat, or the one at which the group expires if that's sooner.
+fn Model.cut_short(self, index: Int, beat: Int) -> Int {
+  @world.groups[index].expiry.map(second => min(beat, second * beats_per_second)) else beat
+}
+
 fn Model.sending(self, index: Int) -> Reason {
   (rate, by_parts) = @world.speed_limit(index)
   :limit(rate, by_parts, 1)
@@ -172,7 +178,7 @@ fn Model.reason_at(self, second: Int, index: Int, sender: Int) -> Reason {
 
 fn Model.account_for_turn(edit self, index: Int, sender: Int) {
   var beat = max(@now, @world.groups[index].ready * beats_per_second)
-  end = @now + @world.beats_for(@world.groups[sender])
+  end = @cut_short(index, @now + @world.beats_for(@world.groups[sender]))
   while beat < end {
     second = beat / beats_per_second
     next = min(end, (second + 1) * beats_per_second)
@@ -183,9 +189,21 @@ fn Model.account_for_turn(edit self, index: Int, sender: Int) {
 }
 
 fn Model.step(edit self) {
+  for index, group in @world.groups {
+    if group.expiry is some(second) and second * beats_per_second <= @now { @left[index] = 0 }
+  }
+
   unfinished = List.filled_by(@world.groups.size, index => index).filter(index => @left[index] > 0)
   waiting = unfinished.filter(index => @is_waiting(index)).map(index => (index, @obstacle(index)))
   if waiting.first_where(((_, obstacle)) => obstacle is none)?.0 is some(sender) {
+    // A message that would be cut off isn't sent, and leaves the carrier free.
+    end = @now + @world.beats_for(@world.groups[sender])
+    if @cut_short(sender, end) < end {
+      @account_for_turn(sender, sender)
+      @left[sender] = 0
+      return
+    }
+
     for index in unfinished { @account_for_turn(index, sender) }
     return @send(sender)
   }
@@ -193,7 +211,9 @@ fn Model.step(edit self) {
   from = @now
   @idle()
   for (index, obstacle) in waiting {
-    @delays[index].get_or_insert(obstacle else panic("nobody could send"), 0) += @now - from
+    @delays[index].get_or_insert(obstacle else panic("nobody could send"), 0) += @cut_short(
+      index, @now,
+    ) - from
   }
 }
 

@@ -7,9 +7,9 @@ import ./delays { Cause, Delays }
 import ./schedule { Batch, Schedule, blocks_alike, stays_blocked, tick_of }
 import ./sending_hours { same_hours }
 
-// Waiting batches whose messages have the same size and sending hours. Whatever stops one stops
+// Waiting batches whose messages have the same size and sending hours. Whatever holds one holds
 // them all, so each step only has to look at the first of each lane, and add to the lane's delays.
-// A lane is never empty.
+// An expired batch stays in its lane until it comes to the front. A lane is never empty.
 type Lane {
   batches: Heap<Size>,
   delays: Delays = Delays.zero(),
@@ -22,7 +22,7 @@ type Lane {
 
 fn Lane.first(self) -> Size { @batches.peek() else panic("an empty lane is removed") }
 
-// Adds the lane's delays to those of a batch that's leaving it. While the lane queued behind the
+// Adds the lane's delays to those of a batch that's being settled. While the lane queued behind the
 // batch's own campaign, that batch was sending at `speed`.
 fn Lane.settle(self, edit delays: Delays, owner: Size, speed: Limit) {
   sending = @queued_behind[owner]
@@ -36,6 +36,10 @@ fn Lane.settle(self, edit delays: Delays, owner: Size, speed: Limit) {
 
 fn is_ahead(a: Size, b: Size) -> Bool { a < b }
 
+data Expiry { tick: Tick, batch: Size }
+
+fn is_sooner(a: Expiry, b: Expiry) -> Bool { a.tick < b.tick }
+
 fn share_a_lane(a: Batch, b: Batch) -> Bool {
   a.parts == b.parts
     and a.hours.clock.name == b.hours.clock.name
@@ -43,12 +47,14 @@ fn share_a_lane(a: Batch, b: Batch) -> Bool {
 }
 
 // A batch's delays are what its lane's grow by while it's in it. So the lane's are subtracted from
-// the batch's when it joins, and added when it leaves.
+// the batch's when it joins, and added when it's settled, which is when it leaves or expires.
 type Queue {
   schedule: Schedule,
   owners: [Size],
   keeps_delays: Bool,
   delays: List<Delays>,
+  is_settled: List<Bool>,
+  expiries: Heap<Expiry> = Heap(),  // For batches that have joined a lane, if delays are kept.
   arrivals: List<Size>,  // The batches that aren't ready yet. The last one is ready first.
   lanes: List<Lane> = [],
   start: ProofOnly<Int>,
@@ -64,7 +70,10 @@ type Queue {
 
   // No batch is forgotten.
   claim every batch, waiting in @schedule.waiting {
-    waiting == 0 or @arrivals.has(batch) or any lane in @lanes { lane.batches.items().has(batch) }
+    waiting == 0
+      or @schedule.is_out_of_time(batch)
+      or @arrivals.has(batch)
+      or any lane in @lanes { lane.batches.items().has(batch) }
   }
   claim every method {
     identical(@schedule.carrier, old @schedule.carrier)
@@ -105,9 +114,12 @@ pub fn serve(
     every ahead in 0..batch { schedule.is_stopped(ahead, until) }
   }
 
-  // It goes on until everything is sent, or the forecast ends, unless it's told to stop sooner.
+  // It goes on until everything is sent or out of time, or the forecast ends, unless it's told to
+  // stop sooner.
   claim result.schedule.now >= tick_of(carrier, stop else horizon)
-    or every waiting in result.schedule.waiting { waiting == 0 }
+    or every batch, waiting in result.schedule.waiting {
+      waiting == 0 or result.schedule.is_out_of_time(batch)
+    }
 
   var arrivals = List.filled_by(batches.size, index => Size(index))
   arrivals.retain(index => batches[index].messages > 0)
@@ -115,6 +127,7 @@ pub fn serve(
 
   var queue = Queue {
     delays: List.filled(batches.size, Delays.zero()),
+    is_settled: List.filled(batches.size, false),
     schedule: Schedule(carrier, batches, start, horizon),
     owners,
     keeps_delays,
@@ -130,7 +143,8 @@ pub fn serve(
 
   for lane in queue.lanes {
     for batch in lane.batches.unordered() {
-      speed = queue.schedule.carrier.pace.tighter_limit(queue.schedule.batches[batch].parts)
+      if queue.is_settled[batch] { continue }
+      speed = queue.speed_of(batch)
       lane.settle(edit queue.delays[batch], owners[batch], speed)
     }
   }
@@ -144,16 +158,33 @@ fn Queue.next_arrival(self) -> Tick? {
   @arrivals.last().map(batch => @schedule.tick_at(@schedule.batches[batch].ready))
 }
 
+fn Queue.speed_of(self, batch: Size) -> Limit {
+  @schedule.carrier.pace.tighter_limit(@schedule.batches[batch].parts)
+}
+
+fn Queue.has_expired(self, batch: Size) -> Bool {
+  @schedule.time_left(batch) is some(ticks) and ticks <= 0
+}
+
+fn Queue.find_lane(self, batch: Size) -> Size? {
+  batches = @schedule.batches[..]
+  @lanes.find_where(lane => share_a_lane(batches[lane.first()], batches[batch]))
+}
+
 fn Queue.admit_arrivals(edit self) {
   while @next_arrival() is some(tick) and tick <= @schedule.now {
     batch = @arrivals.last() else panic("there's a next arrival")
     if @keeps_delays and tick < @schedule.now {
-      // Only another campaign's message that's under way delays an arrival.
-      wait = Wait { batch, from: tick, obstacle: none, until: tick }
-      _ = Blame.for_last_run(@schedule).add_wait(edit @delays[batch], wait)
+      // Only another campaign's message that's under way delays an arrival, which may expire before
+      // that ends.
+      to = @schedule.now + min(@schedule.time_left(batch) else 0, 0)
+      wait = Wait { batch, from: tick, to, obstacle: none, until: tick }
+      if tick < to {
+        _ = Blame.for_last_run(@schedule).add_wait(edit @delays[batch], wait)
+      }
     }
 
-    @join_lane(batch)
+    if not @has_expired(batch) { @join_lane(batch) }
     @arrivals.pop()
   }
 }
@@ -163,12 +194,14 @@ fn Queue.join_lane(edit self, batch: Size) {
   claim any lane in @lanes { lane.batches.items().has(batch) }
   claim @arrivals == old @arrivals
 
-  batches = @schedule.batches[..]
-  index = @lanes.find_where(lane => share_a_lane(batches[lane.first()], batches[batch]))
-    else return @lanes.push(Lane {
-      batches: Heap.of([batch], is_ahead),
-      queued_behind: Map.of_pairs([(@owners[batch], 0)]),
-    })
+  if @keeps_delays and @schedule.batches[batch].expiry is some(second) {
+    @expiries.push(Expiry { tick: @schedule.tick_at(second), batch }, is_sooner)
+  }
+
+  index = @find_lane(batch) else return @lanes.push(Lane {
+    batches: Heap.of([batch], is_ahead),
+    queued_behind: Map.of_pairs([(@owners[batch], 0)]),
+  })
 
   @lanes[index].batches.push(batch, is_ahead)
   @lanes[index].queued_behind[@owners[batch]] = 0
@@ -176,7 +209,8 @@ fn Queue.join_lane(edit self, batch: Size) {
   @delays[batch].subtract_all(@lanes[index].delays)
 }
 
-// Moves through one period of constant rate, in which one batch sends or the carrier is idle.
+// Moves through one period of constant rate, in which one batch sends or the carrier is idle. Or,
+// if the batch that's next is out of time, it only drops that.
 fn Queue.advance(edit self) {
   // These are serve's claims. Its proof is many times slower without them.
   claim before Schedule.wait(schedule, end) {
@@ -190,10 +224,14 @@ fn Queue.advance(edit self) {
   from = @schedule.now
   until = @update_outlooks()
   chosen = @lanes.find_min_by(lane => (lane.obstacle is not none, lane.first()))
-  if chosen is some(index) and @lanes[index].obstacle is none { return @send(index, until) }
+  if chosen is some(index) {
+    if @is_cut_off(@lanes[index]) { return @drop_first(index) }
+    if @lanes[index].obstacle is none { return @send(index, until) }
+  }
 
   @schedule.wait(until)
   if not @keeps_delays { return }
+  @settle_expired(from, was_idle: true)
   for edit lane in @lanes {
     lane.delays.add(lane.obstacle else panic("no lane is able to send"), until - from)
   }
@@ -262,8 +300,9 @@ fn Queue.send(edit self, index: Size, until: Tick) {
     }
   }
 
-  blame = Blame.for_last_run(@schedule)
   if @keeps_delays {
+    @settle_expired(from, was_idle: false)
+    blame = Blame.for_last_run(@schedule)
     for edit lane in @lanes {
       invariant @lanes.size == (old @lanes).size
       invariant every i in 0..@lanes.size {
@@ -272,15 +311,74 @@ fn Queue.send(edit self, index: Size, until: Tick) {
           and @lanes[i].until == (old @lanes)[i].until
       }
 
-      wait = Wait { batch: lane.first(), from, obstacle: lane.obstacle, until: lane.until }
+      wait = Wait {
+        batch: lane.first(),
+        from,
+        to: @schedule.now,
+        obstacle: lane.obstacle,
+        until: lane.until,
+      }
+
       queued = blame.add_wait(edit lane.delays, wait)
       if edit lane.queued_behind.get(@owners[batch]) is some(ticks) { ticks += queued }
     }
   }
 
-  if @schedule.waiting[batch] == 0 {
-    @lanes[index].settle(edit @delays[batch], @owners[batch], blame.speed)
-    @lanes[index].batches.pop(is_ahead)
-    if @lanes[index].batches.is_empty() { _ = @lanes.swap_remove(index) }
+  if @schedule.waiting[batch] == 0 { @leave_lane(index) }
+}
+
+// Whether a lane's first batch has expired, or would send now if there were time for a message.
+fn Queue.is_cut_off(self, lane: Lane) -> Bool {
+  if lane.obstacle is none {
+    @schedule.unexpired(lane.first(), 1) == 0
+  } else {
+    @has_expired(lane.first())
+  }
+}
+
+// The batch would have spent any time that it has left on a message, so that counts as sending.
+fn Queue.drop_first(edit self, index: Size) {
+  proved require index < @lanes.size and @schedule.is_out_of_time(@lanes[index].first())
+
+  batch = @lanes[index].first()
+  @leave_lane(index)
+  if @keeps_delays and @schedule.time_left(batch) is some(ticks) and ticks > 0 {
+    @delays[batch].add(:limit(@speed_of(batch)), ticks)
+  }
+}
+
+fn Queue.leave_lane(edit self, index: Size) {
+  proved require index < @lanes.size
+  proved require @schedule.waiting[@lanes[index].first()] == 0
+    or @schedule.is_out_of_time(@lanes[index].first())
+
+  batch = @lanes[index].first()
+  if not @is_settled[batch] { @settle(index, batch) }
+  @lanes[index].batches.pop(is_ahead)
+  if @lanes[index].batches.is_empty() { _ = @lanes.swap_remove(index) }
+}
+
+fn Queue.settle(edit self, index: Size, batch: Size) {
+  speed = @speed_of(batch)
+  @lanes[index].settle(edit @delays[batch], @owners[batch], speed)
+  @is_settled[batch] = true
+}
+
+// Settles the batches that expired during the period since `from`, each with its own share of that
+// period. The lanes' delays mustn't include the period yet.
+fn Queue.settle_expired(edit self, from: Tick, was_idle: Bool) {
+  while @expiries.peek() is some(Expiry { tick, batch }) and tick < @schedule.now {
+    @expiries.pop(is_sooner)
+    if @is_settled[batch] { continue }
+
+    index = @find_lane(batch) else panic("a batch is in its lane until it's settled")
+    @settle(index, batch)
+    lane = @lanes[index]
+    if was_idle {
+      @delays[batch].add(lane.obstacle else panic("no lane was able to send"), tick - from)
+    } else {
+      wait = Wait { batch, from, to: tick, obstacle: lane.obstacle, until: lane.until }
+      _ = Blame.for_last_run(@schedule).add_wait(edit @delays[batch], wait)
+    }
   }
 }

@@ -5,7 +5,11 @@ import ./samples { Few, Hours, Place, Rate, Start }
 
 type Delay = Int where -5 <= it <= 40
 
-// A group that `continues` the campaign before it has that campaign's parts and delay.
+// How long after the start of the forecast a group expires.
+type WholeHours = Int where 0 <= it <= 26
+data Lifetime { hours: WholeHours?, seconds: Delay }
+
+// A group that `continues` the campaign before it has that campaign's parts, delay and lifetime.
 data DrawnGroup {
   messages: u8,
   parts: Rate,
@@ -13,6 +17,7 @@ data DrawnGroup {
   place: Place,
   hours: Hours,
   continues: Bool = false,
+  lifetime: Lifetime? = none,
 }
 
 data DrawnQuota { max: Few, used: u8, unit: Unit, is_daily: Bool }
@@ -55,6 +60,9 @@ fn Drawn.world(self, scale: Int) -> model.World {
         messages: Int(group.messages) * scale,
         parts: @groups[campaign].parts,
         ready: start + max(@groups[campaign].delay, 0),
+        expiry: @groups[campaign].lifetime.map(
+          life => start + (life.hours else 0) * 3600 + life.seconds
+        ),
         zone_name: group.place.zone_name,
         open_minutes: group.hours.open_minutes(),
       }
@@ -79,7 +87,13 @@ fn Drawn.serve(self, world: model.World, keeps_delays: Bool) -> Served {
   var batches = List<Batch>()
   for index, group in world.groups {
     hours = hours_in(group.zone_name, @groups[index].hours.text)
-    batches.push(Batch { messages: group.messages, parts: group.parts, hours, ready: group.ready })
+    batches.push(Batch {
+      messages: group.messages,
+      parts: group.parts,
+      hours,
+      ready: group.ready,
+      expiry: group.expiry,
+    })
   }
 
   pace = Pace { parts: @parts_rate, messages: @messages_rate }
@@ -163,6 +177,28 @@ test "the model also agrees about a used-up limit at each turn of each clock" {
       messages_rate: none,
       quotas: [DrawnQuota { max: 1, used: 1, unit: :messages, is_daily: each(false, true) }],
       groups: [DrawnGroup { messages: 2, parts: 1, delay: 0, place: :nairobi, hours: :brief }],
+    },
+    1,
+  )
+}
+
+test "the model also agrees about a group that expires before, during or after another's message" {
+  ahead = DrawnGroup { messages: 2, parts: 5, delay: 0, place: :nairobi, hours: :always }
+  expiring = DrawnGroup {
+    ..ahead,
+    parts: each(1, 5),
+    delay: each(0, 1),
+    lifetime: Lifetime { hours: none, seconds: each(0..=10) },
+  }
+
+  expect_agreement(
+    Drawn {
+      start: :midday,
+      place: :nairobi,
+      parts_rate: 2,
+      messages_rate: none,
+      quotas: [],
+      groups: [ahead, expiring, DrawnGroup { ..expiring, continues: true }, ahead],
     },
     1,
   )
