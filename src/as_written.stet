@@ -94,7 +94,7 @@ spec fn is_campaign(
 
   is_deadline_right = match given.deadline {
     some(text) => campaign.deadline is some(due) and is_time(due, text, home)
-    none => campaign.deadline is none
+    none => campaign.deadline is none and not given.expires
   }
 
   are_parts_right = match given.text {
@@ -104,6 +104,7 @@ spec fn is_campaign(
 
   campaign.name == given.name
     and campaign.priority == given.priority
+    and campaign.expires == given.expires
     and is_start_right
     and is_deadline_right
     and are_parts_right

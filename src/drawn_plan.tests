@@ -32,6 +32,7 @@ pub data DrawnCampaign {
   priority: Priority?,
   start: Offset?,
   time_allowed: Offset?,
+  expires: Bool?,  // This is only written if there's a deadline.
   hours: Hours?,
   groups: List<DrawnGroup>,
 } where groups.size <= 3
@@ -104,6 +105,7 @@ pub fn DrawnPlan.world_of(self, number: Int) -> model.World {
         messages: group.count,
         parts: campaign.parts,
         ready: max(@start_of(campaign), @begins()),
+        expiry: if campaign.expires == true { @deadline_of(campaign) } else { none },
         zone_name: (group.place else @place).zone_name,
         open_minutes: (group.hours else campaign.hours else @hours).open_minutes(),
       })
@@ -141,6 +143,7 @@ pub data CampaignJson {
   priority: Int?,
   start: Text?,
   deadline: Text?,
+  expires: Bool?,
   sending_hours: List<Text>?,
   recipients: List<GroupJson>,
 }
@@ -188,6 +191,7 @@ fn DrawnPlan.campaign_json(self, number: Int) -> CampaignJson {
     priority: campaign.priority,
     start: campaign.start.map(_ => in_utc(@start_of(campaign))),
     deadline: @deadline_of(campaign).map(in_utc),
+    expires: if campaign.time_allowed is none { none } else { campaign.expires },
     sending_hours: campaign.hours.map(ranges),
     recipients: campaign.groups.map(group => GroupJson {
       carrier: carrier_name(group.carrier),

@@ -27,6 +27,7 @@ pub data Campaign {
   name: Text,
   start: Int,
   deadline: Int?,
+  expires: Bool,
   priority: Int,
   parts: Parts,
   groups: List<Group>,
@@ -50,10 +51,15 @@ pub spec fn Campaign.is_within(self, last: Int) -> Bool {
   @start <= last and (@deadline else last) <= last
 }
 
+pub spec fn Campaign.expiry(self) -> Int? {
+  if @expires { @deadline } else { none }
+}
+
 pub spec fn Group.agrees_with(self, campaign: Campaign, plan_start: Int, carriers: Int) -> Bool {
   @carrier < carriers
     and @batch.parts == campaign.parts
     and @batch.ready == max(campaign.start, plan_start)
+    and @batch.expiry == campaign.expiry()
 }
 
 // `path` says where in the JSON the mistake is.
@@ -81,6 +87,7 @@ data CampaignInput {
   parts: Parts?,
   start: Text?,
   deadline: Text?,
+  expires: Bool = false,
   priority: Int = 0,
   sending_hours: Windows?,
   recipients: List<GroupInput>,
@@ -227,6 +234,8 @@ fn read_campaign(
     refuse("{path}.deadline", "is before the campaign's start")
   }
 
+  if given.expires and deadline is none { refuse("{path}.expires", "needs a deadline") }
+
   parts: Parts = match (given.text, given.parts) {
     (some(text), none) => Parts.of(count_parts(text, sizes))
       else refuse("{path}.text", "needs more than the {max_parts} parts that a message can have")
@@ -234,7 +243,15 @@ fn read_campaign(
     else => refuse(path, "needs either text or parts, but not both")
   }
 
-  Campaign { name: given.name, start, deadline, priority: given.priority, parts, groups: [] }
+  Campaign {
+    name: given.name,
+    start,
+    deadline,
+    expires: given.expires,
+    priority: given.priority,
+    parts,
+    groups: [],
+  }
 }
 
 // Reads the parts of a plan that need clocks. Each zone's clock is made once, and shared.
@@ -345,6 +362,7 @@ fn Reader.read_groups(
       parts: campaign.parts,
       hours,
       ready: max(campaign.start, @start),
+      expiry: if campaign.expires { campaign.deadline } else { none },
     }
 
     groups.push(Group { carrier, batch })

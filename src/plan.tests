@@ -118,3 +118,13 @@ test "refuses a misspelled field, and broken JSON" {
   expect mistake(`"carriers":`, "\n\"carriers\"")
     == "the plan: must be JSON, but has a syntax error at line 2, column 12"
 }
+
+test "only a campaign with a deadline can expire" {
+  deadline = `"deadline": "2027-01-09 08:00"`
+  expect mistake(deadline, `"expires": true`) == "campaigns[0].expires: needs a deadline"
+  expect mistake(deadline, `"expires": false`) == "accepted"
+  expect mistake(deadline, deadline + `, "expires": ` + each("1", `"true"`, "null"))
+    .starts_with("campaigns[0].expires: ")
+  expect changed(deadline, deadline + `, "expires": true`).campaigns[0].expires
+  expect not read(sample).campaigns[0].expires
+}

@@ -183,10 +183,12 @@ test "remedies are right when one campaign is a little late, and the rest only j
 ) {
   set_time_limit(120s)
   var written = drawn.written()
-  for index, outcome in forecast.predict(plan.read(drawn.json())).outcomes {
+  for edit campaign in written.campaigns { campaign.expires = none }
+  for index, outcome in forecast.predict(plan.read(json.encode(written))).outcomes {
     lateness = if index == Int(chosen) % drawn.campaigns.size { 1 + Int(seconds_late) } else { 0 }
     deadline = max(outcome.last_sent - lateness, drawn.start_of(drawn.campaigns[index]))
     written.campaigns[index].deadline = in_utc(deadline)
+    written.campaigns[index].expires = drawn.campaigns[index].expires
   }
 
   expect_remedies(written)

@@ -32,6 +32,8 @@ fn describe(plan: Plan, campaign: Campaign, outcome: Outcome) -> Text {
   )
   block += row("Finishes", match outcome.finish() {
     some(second) => show_time(plan, second)
+    none if campaign.expires =>
+      "never, with {tally.sent().with_commas()} sent and {tally.waiting.with_commas()} expired"
     none => "not by {show_time(plan, plan.horizon)}, with {progress(tally.sent(), tally.waiting)}"
   })
 

@@ -130,10 +130,19 @@ fn expect_outcome(drawn: DrawnPlan, number: Int, groups: [Fate], reported: Campa
   }
 }
 
+fn expires_unstarted(drawn: DrawnPlan, number: Int) -> Bool {
+  campaign = drawn.campaigns[number]
+  campaign.expires == true
+    and drawn.deadline_of(campaign) is some(due)
+    and due <= max(drawn.start_of(campaign), drawn.begins())
+}
+
 fn expect_causes(drawn: DrawnPlan, groups: [Fate], reported: Campaign) {
   time_spent = reported.time_spent
   with_messages = groups.filter(group => group.waiting + group.ends.size > 0)
-  slowest = with_messages.max_by(group => (group.waiting, group.last_second())) else {
+  slowest = with_messages
+      .filter(group => not expires_unstarted(drawn, group.campaign))
+      .max_by(group => (group.waiting, group.last_second())) else {
     expect time_spent.is_empty() and reported.held_back_by is none
     return
   }
@@ -215,11 +224,12 @@ fn Delay.wording(self) -> (Text, Text) {
   )
 }
 
-fn Campaign.wording(self, drawn: DrawnPlan) -> Text {
+fn Campaign.wording(self, drawn: DrawnPlan, expires: Bool) -> Text {
   var text = "{@name}: {@status.replace("_", " ")} "
   text += "Messages {@submitted} of {@parts_each} part{if @parts_each == 1 { "" } else { "s" }} each "
   text += match @finishes {
     some(time) => "Finishes {readable(drawn, time)} "
+    none if expires => "Finishes never, with {@sent} sent and {@waiting} expired "
     none => "Finishes not by {readable(drawn, iso(drawn, drawn.horizon()))}, "
       + "with {@sent} sent and {@waiting} left "
   }
@@ -242,7 +252,11 @@ fn Campaign.wording(self, drawn: DrawnPlan) -> Text {
 // examples in main.tests.
 fn Report.wording(self, drawn: DrawnPlan) -> Text {
   if @campaigns.is_empty() { return "There are no campaigns." }
-  var text = @campaigns.map(campaign => campaign.wording(drawn)).join("")
+  var text = ""
+  for number, written in drawn.written().campaigns {
+    text += @campaigns[number].wording(drawn, written.expires == true)
+  }
+
   if not @schedule.is_empty() { text += "From To Carrier Campaign Messages Rate " }
   for period in @schedule {
     text += "{readable(drawn, period.from)} {readable(drawn, period.to)} {period.carrier} "
@@ -288,6 +302,30 @@ test "a campaign that has a carrier to itself never queues there" (drawn: DrawnP
   for campaign in drawn.campaigns {
     given = plan.read(DrawnPlan { ..drawn, campaigns: [campaign] }.json())
     expect not json_report.write(given, forecast.predict(given), false).contains("queue")
+  }
+}
+
+test "expiring changes nothing for a campaign up to its deadline, and leaves nothing after" (
+  drawn: DrawnPlan,
+) {
+  for number, campaign in drawn.campaigns {
+    due = drawn.deadline_of(campaign) else continue
+    [usual, expiring] = [false, true].map(expires => {
+      var written = drawn.written()
+      written.campaigns[number].expires = expires
+      forecast.predict(plan.read(json.encode(written)))
+    }) else panic("there are two")
+
+    outcome = expiring.outcomes[number]
+    expect outcome.tally.sent() == usual.outcomes[number].tally.in_time
+    expect expiring.schedule.all(period => period.campaign != number or period.to <= due)
+    if outcome.tally.waiting == 0 {
+      expect expiring.schedule == usual.schedule
+    } else if outcome.holdup is some(holdup) {
+      // Each entry is rounded up by less than a second.
+      allowed = due - max(drawn.start_of(campaign), drawn.begins())
+      expect allowed <= holdup.delays.sum(entry => entry.1) < allowed + holdup.delays.size
+    }
   }
 }
 
