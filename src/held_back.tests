@@ -1,16 +1,8 @@
 // Examples of "Held back by" and "Time spent", from a plan's JSON to its report.
-import ./forecast { predict }
 import ./helpers { campaign, due, limit, plan_from }
-import ./json_report
-import ./plan
-import ./text_report
+import ./reports { compact_json, delay_json, report }
 
 const ten_parts = limit(10, "parts", "second")
-
-fn report(source: Str) -> Text {
-  given = plan.read(source)
-  text_report.write(given, predict(given), false)
-}
 
 test "a lone campaign's groups don't queue behind each other" {
   reminders = campaign("Reminders", [6000, 3000], due("08 12:00"))
@@ -115,16 +107,6 @@ test "if no lifting helps, what took longest is named" {
       Time spent    0:10:00 sending at 10 parts a second
 
     """
-}
-
-// Returns the JSON report without its spaces and line breaks.
-fn compact_json(source: Str) -> Text {
-  given = plan.read(source)
-  json_report.write(given, predict(given), false).words().list().join("")
-}
-
-fn delay_json(cause: Str, reached: Str, seconds: Int) -> Text {
-  "\{\"cause\":\"{cause}\",\"carrier\":\"Safaricom\",\"limit\":{reached},\"seconds\":{seconds}}"
 }
 
 test "in JSON, what's named has the seconds that were spent on it" {
