@@ -57,6 +57,7 @@ type Queue {
   expiries: Heap<Expiry> = Heap(),  // For batches that have joined a lane, if delays are kept.
   arrivals: List<Size>,  // The batches that aren't ready yet. The last one is ready first.
   lanes: List<Lane> = [],
+  looked_at: Tick? = none,  // When the lanes' outlooks were last updated.
   start: ProofOnly<Int>,
 }
   claim tick_of(@schedule.carrier, @start) <= @schedule.now
@@ -245,6 +246,11 @@ fn Queue.update_outlooks(edit self) -> Tick {
       or any lane in @lanes { lane.obstacle is none and lane.batches.items()[0] <= batch }
   }
 
+  // Only the delays depend on the lanes behind the leader, or on why a lane is still held. Neither
+  // changes when a batch is dropped, which is the only step that takes no time.
+  updates_all = @keeps_delays and @looked_at != @schedule.now
+  @looked_at = @schedule.now
+
   var until = @next_arrival() else @schedule.tick_at(@schedule.horizon)
   var leader = @schedule.batches.size  // The foremost batch that's been found able to send.
   for at, edit lane in @lanes {
@@ -264,9 +270,8 @@ fn Queue.update_outlooks(edit self) -> Tick {
         or (@lanes[i].obstacle is not none and until <= @lanes[i].until)
     }
 
-    // Only the delays depend on the lanes behind the leader, or on why a lane is still held.
-    if not @keeps_delays and lane.first() > leader { continue }
-    if @keeps_delays or lane.obstacle is none or lane.until <= @schedule.now {
+    if not updates_all and lane.first() > leader { continue }
+    if updates_all or lane.obstacle is none or lane.until <= @schedule.now {
       outlook = @schedule.outlook(lane.first())
       lane.obstacle = outlook.obstacle
       lane.until = outlook.until

@@ -113,6 +113,34 @@ def fifty_thousand_campaigns_with_the_same_hours():
         assert outcome["held_back_by"]["limit"] == limit(10_000_000, "parts", "day"), outcome
 
 
+def fifty_thousand_campaigns_that_expire(most_parts):
+    """Each has a deadline of its own, and most expire far back in the queue."""
+    draw = random.Random(4)
+    campaigns = [
+        {
+            "name": f"Campaign {number}",
+            "parts": draw.randint(1, most_parts),
+            "deadline": (datetime(2027, 1, 8, 17) + timedelta(seconds=seconds)).isoformat(),
+            "expires": True,
+            "recipients": [{"carrier": "Safaricom", "count": draw.randint(1, 100_000)}],
+        }
+        for number, seconds in enumerate(draw.sample(range(30 * 86400), 50_000))
+    ]
+    report = forecast([{"name": "Safaricom", "limits": SIX_LIMITS}], campaigns, seconds=30)
+
+    deadlines = {campaign["name"]: campaign["deadline"] for campaign in campaigns}
+    sent = Counter()
+    for period in report["schedule"]:
+        assert period["to"][:19] <= deadlines[period["campaign"]], period
+        sent[period["campaign"]] += period["messages"]
+    for outcome in report["campaigns"]:
+        assert outcome["sent"] == outcome["deadline"]["sent"] == sent[outcome["name"]], outcome
+
+    # Some send everything, some are cut off partway, and some never get a turn.
+    fates = {(outcome["sent"] > 0, outcome["waiting"] > 0) for outcome in report["campaigns"]}
+    assert fates == {(True, False), (True, True), (False, True)}
+
+
 def with_remedy(carriers, campaigns, remedy):
     """Writes a remedy for the last campaign into a copy of the plan."""
     carriers, last = copy.deepcopy((carriers, campaigns[-1]))
@@ -195,6 +223,8 @@ def hours_listed_a_minute_at_a_time():
 
 twenty_thousand_campaigns()
 fifty_thousand_campaigns_with_the_same_hours()
+fifty_thousand_campaigns_that_expire(most_parts=4)
+fifty_thousand_campaigns_that_expire(most_parts=255)
 a_rescue_among(1000, seconds=2)
 a_rescue_among(50_000, seconds=60)
 largest_numbers_at_the_end_of_the_calendar()
