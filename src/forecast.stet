@@ -80,7 +80,7 @@ pub fn predict(plan: Plan, finds_holdups: Bool = true) -> Forecast {
   // No time is lost before a carrier's queue is served, and it's served to the end.
   claim before queue.serve(_, _, _, start, _, _, stop) { start == plan.start and stop is none }
 
-  // Nothing is sent before its campaign starts, or outside the forecast.
+  // Nothing is sent before its campaign starts, after it expires, or outside the forecast.
   claim every timetable in result.timetables { timetable.is_inside(plan) }
 
   // Each campaign's outcome is what those schedules do with its groups.

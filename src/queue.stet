@@ -359,6 +359,13 @@ fn Queue.leave_lane(edit self, index: Size) {
 
   batch = @lanes[index].first()
   if not @is_settled[batch] { @settle(index, batch) }
+  spec lane = @lanes[index]
+  prove if lane.obstacle is not none {
+    every member in lane.batches.items() { @schedule.is_blocked(member, lane.until) }
+  } by {
+    blocks_lane(@schedule, lane.batches.items(), @start, lane.until)
+  }
+
   @lanes[index].batches.pop(is_ahead)
   if @lanes[index].batches.is_empty() { _ = @lanes.swap_remove(index) }
 }

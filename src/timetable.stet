@@ -54,12 +54,16 @@ pub spec fn Timetable.follows(self, plan: Plan, carrier: Int) -> Bool {
 }
 
 // Whether every run lies after the starts of its campaign and of the plan, and before the horizon.
+// If its campaign expires, it also has to end by the deadline.
 pub spec fn Timetable.is_inside(self, plan: Plan) -> Bool {
   every run in @schedule.runs {
     @owners.get(run.batch) is some(owner)
       and plan.campaigns.get(owner) is some(campaign)
       and run.from >= tick_of(@schedule.carrier, max(campaign.start, plan.start))
       and end_of(run) <= tick_of(@schedule.carrier, plan.horizon)
+      and if campaign.expires and campaign.deadline is some(due) {
+        end_of(run) <= tick_of(@schedule.carrier, due)
+      }
   }
 }
 
@@ -69,6 +73,7 @@ pub proof fn stays_inside(plan: Plan, timetable: Timetable, carrier: Int) {
 
   prove every batch, owner in timetable.owners {
     timetable.schedule.batches[batch].ready == max(plan.campaigns[owner].start, plan.start)
+      and timetable.schedule.batches[batch].expiry == plan.campaigns[owner].expiry()
   } by {
     is_owned(timetable.schedule.batches, timetable.owners, batch)
   }
