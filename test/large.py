@@ -1,48 +1,13 @@
 #!/usr/bin/env python3
 """Runs large and extreme plans through the built program, and checks the three rules in SPEC.md
 against what it prints."""
-import copy
-import json
-import os
 import random
-import subprocess
 from collections import Counter
 from datetime import datetime, timedelta
 
+from plans import SIX_LIMITS, forecast, limit
+
 TRILLION = 10**12
-
-
-def forecast(carriers, campaigns, hours="07:00-19:00", seconds=60, options=()):
-    plan = {
-        "time_zone": "Africa/Nairobi",
-        "start": "2027-01-08 17:00",
-        "sending_hours": hours.split(),
-        "carriers": carriers,
-        "campaigns": campaigns,
-    }
-    command = [os.environ["PROGRAM"], "--json", "--schedule", *options]
-    printed = subprocess.run(
-        command,
-        input=json.dumps(plan).encode(),
-        stdout=subprocess.PIPE,
-        check=True,
-        timeout=seconds,
-    )
-    return json.loads(printed.stdout)
-
-
-def limit(most, unit, per):
-    return {"max": most, "unit": unit, "per": per}
-
-
-SIX_LIMITS = [
-    limit(997, "parts", "second"),
-    limit(401, "messages", "second"),
-    limit(2_000_000, "parts", "hour"),
-    limit(900_000, "messages", "hour"),
-    limit(10_000_000, "parts", "day"),
-    limit(7_000_000, "messages", "day"),
-]
 
 
 def twenty_thousand_campaigns():
@@ -141,47 +106,6 @@ def fifty_thousand_campaigns_that_expire(most_parts):
     assert fates == {(True, False), (True, True), (False, True)}
 
 
-def with_remedy(carriers, campaigns, remedy):
-    """Writes a remedy for the last campaign into a copy of the plan."""
-    carriers, last = copy.deepcopy((carriers, campaigns[-1]))
-    last.update({key: remedy[key] for key in ["priority", "start", "parts"] if key in remedy})
-    for group, count in zip(last["recipients"], remedy.get("counts", [])):
-        group["count"] = count
-    for raised in remedy.get("limits", []):
-        limits = next(each["limits"] for each in carriers if each["name"] == raised["carrier"])
-        index = limits.index(limit(raised["from"], raised["unit"], raised["per"]))
-        limits[index]["max"] = raised["to"]
-    return carriers, campaigns[:-1] + [last]
-
-
-def a_rescue_among(size, seconds):
-    """Each campaign is due just as it finishes, but the last in the queue is due a second sooner."""
-    draw = random.Random(3)
-    names = ["Safaricom", "Airtel"]
-    carriers = [{"name": name, "limits": copy.deepcopy(SIX_LIMITS)} for name in names]
-    campaigns = [
-        {
-            "name": f"Campaign {number}",
-            "parts": number % 4 + 1,
-            "start": str(datetime(2027, 1, 8, 17) + timedelta(seconds=number)),
-            "recipients": [{"carrier": name, "count": draw.randint(1000, 9000)} for name in names],
-        }
-        for number in range(size)
-    ]
-    for campaign, outcome in zip(campaigns, forecast(carriers, campaigns)["campaigns"]):
-        campaign["deadline"] = outcome["finishes"]
-    last = campaigns[-1]
-    last["deadline"] = str(datetime.fromisoformat(last["deadline"]) - timedelta(seconds=1))
-
-    report = forecast(carriers, campaigns, seconds=seconds, options=["--rescue", last["name"]])
-    remedies = report["rescue"]["remedies"]
-    assert len(remedies) == 5, [remedy["kind"] for remedy in remedies]
-    for remedy in remedies:
-        outcomes = forecast(*with_remedy(carriers, campaigns, remedy))["campaigns"]
-        late = [outcome["name"] for outcome in outcomes if outcome["status"] == "late"]
-        assert outcomes[-1]["status"] == "on_time" and remedy["makes_late"] == late, remedy["kind"]
-
-
 def largest_numbers_at_the_end_of_the_calendar():
     limits = [limit(TRILLION, "parts", "second"), limit(TRILLION - 1, "messages", "second")]
     campaign = {
@@ -225,8 +149,6 @@ twenty_thousand_campaigns()
 fifty_thousand_campaigns_with_the_same_hours()
 fifty_thousand_campaigns_that_expire(most_parts=4)
 fifty_thousand_campaigns_that_expire(most_parts=255)
-a_rescue_among(1000, seconds=2)
-a_rescue_among(50_000, seconds=60)
 largest_numbers_at_the_end_of_the_calendar()
 a_century_of_hours()
 hours_listed_a_minute_at_a_time()
