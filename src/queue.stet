@@ -309,6 +309,7 @@ fn Queue.send(edit self, index: Size, until: Tick) {
     @settle_expired(from, was_idle: false)
     blame = Blame.for_last_run(@schedule)
     for edit lane in @lanes {
+      // Only the lanes' delays change.
       invariant @lanes.size == (old @lanes).size
       invariant every i in 0..@lanes.size {
         identical(@lanes[i].batches, (old @lanes)[i].batches)
@@ -359,6 +360,8 @@ fn Queue.leave_lane(edit self, index: Size) {
 
   batch = @lanes[index].first()
   if not @is_settled[batch] { @settle(index, batch) }
+
+  // Whatever held the first batch also holds the one that takes its place.
   spec lane = @lanes[index]
   prove if lane.obstacle is not none {
     every member in lane.batches.items() { @schedule.is_blocked(member, lane.until) }

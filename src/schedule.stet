@@ -380,7 +380,7 @@ pub fn Schedule.send(edit self, batch: Size, until: Tick) {
   prove second_of(@carrier, @now + messages * slot - 1)
     <= second_of(@carrier, @now + room * slot - 1)
   prove @has_room(batch, messages, @now)  // Fewer messages than there's room for end no later.
-  proof has_room_for_one(self, batch, messages)
+  proof has_room_for_one(self, batch, messages)  // The first claim asks about a single message.
   run = Run { batch, messages, parts, from: @now, slot }
   prove is_in_hours(@carrier, run, @batches[batch].hours)
   prove every quota in @carrier.quotas { is_in_one_period(@carrier, run, quota) }
