@@ -34,16 +34,17 @@ def a_rescue_among(size, seconds):
         }
         for number in range(size)
     ]
-    for campaign, outcome in zip(campaigns, forecast(carriers, campaigns)["campaigns"]):
+    for campaign, outcome in zip(campaigns, forecast(carriers, campaigns, options=())["campaigns"]):
         campaign["deadline"] = outcome["finishes"]
     last = campaigns[-1]
     last["deadline"] = str(datetime.fromisoformat(last["deadline"]) - timedelta(seconds=1))
 
-    report = forecast(carriers, campaigns, seconds=seconds, options=["--rescue", last["name"]])
+    options = ["--schedule", "--rescue", last["name"]]
+    report = forecast(carriers, campaigns, seconds=seconds, options=options)
     remedies = report["rescue"]["remedies"]
     assert len(remedies) == 5, [remedy["kind"] for remedy in remedies]
     for remedy in remedies:
-        outcomes = forecast(*with_remedy(carriers, campaigns, remedy))["campaigns"]
+        outcomes = forecast(*with_remedy(carriers, campaigns, remedy), options=())["campaigns"]
         late = [outcome["name"] for outcome in outcomes if outcome["status"] == "late"]
         assert outcomes[-1]["status"] == "on_time" and remedy["makes_late"] == late, remedy["kind"]
 

@@ -4,7 +4,7 @@ import os
 import subprocess
 
 
-def forecast(carriers, campaigns, hours="07:00-19:00", seconds=60, options=()):
+def forecast(carriers, campaigns, hours="07:00-19:00", seconds=60, options=("--schedule",)):
     plan = {
         "time_zone": "Africa/Nairobi",
         "start": "2027-01-08 17:00",
@@ -12,7 +12,7 @@ def forecast(carriers, campaigns, hours="07:00-19:00", seconds=60, options=()):
         "carriers": carriers,
         "campaigns": campaigns,
     }
-    command = [os.environ["PROGRAM"], "--json", "--schedule", *options]
+    command = [os.environ["PROGRAM"], "--json", *options]
     printed = subprocess.run(
         command,
         input=json.dumps(plan).encode(),
