@@ -28,6 +28,17 @@ file, the plan is read from standard input. The exit code is 0 for a forecast, e
 for a mistake in the plan, 2 for a wrong option or an unreadable file, and 3 if output was lost. If
 its reader goes away, as with `| head`, it ends quietly with 141.
 
+## Campaigns that expire
+A campaign usually goes on sending past its deadline. With `"expires": true` it's cut off there, on
+all of its carriers, and the next in the queue takes over. A message that couldn't end by the deadline
+isn't started. Those that are left have expired: they're never sent, and use none of any limit. If
+there are any, the campaign is late, and its report says:
+
+      Finishes      never, with 6,000 sent and 9,000 expired
+
+In JSON, `finishes` is then null, and `waiting` counts the expired messages. "Time spent" stops at the
+deadline. Campaigns also expire in whatever "Held back by" and `--rescue` try.
+
 ## Getting a late campaign on time
 `--rescue NAME` adds that campaign's remedies after the report. For `--rescue "School fees"`:
 
@@ -78,6 +89,7 @@ plan's zone unless they have an offset. Counts and limits go up to a trillion.
 | a campaign | `name`, `recipients` | `recipients` is a list of groups. |
 | | `text` or `parts` | The message, or its number of parts, up to 255. |
 | | `start`?, `deadline`? | It starts with the plan by default. |
+| | `expires`? | If it's `true`, what's left at the deadline is never sent, so it needs a `deadline`. The default is `false`. |
 | | `priority`? | Higher goes first, and the default is 0. Among equals, the earlier start does. |
 | | `sending_hours`? | In place of the plan's. |
 | a group | `carrier`, `count` | The messages that are still to be sent through that carrier. |
@@ -89,8 +101,8 @@ plan's zone unless they have an offset. Counts and limits go up to a trillion.
 These are proved of every plan that's accepted, from its decoded JSON to its forecast.
 
 **The plan is used as it's written.**
-- Each campaign has its own start, deadline, priority and parts. Times are read in the plan's zone,
-  and texts are measured with the plan's part sizes.
+- Each campaign has its own start, deadline, `expires`, priority and parts, and one that expires has
+  a deadline. Times are read in the plan's zone, and texts are measured with the plan's part sizes.
 - The forecast runs for at least `look_ahead_days` past every start and deadline, or to the end of
   the year 9999.
 - Each carrier has one schedule, with all of its limits and no others. What's `used` is charged to
@@ -103,14 +115,17 @@ These are proved of every plan that's accepted, from its decoded JSON to its for
   messages than its limit. For seconds that holds wherever the second starts.
 - No message is being sent at any second of its recipient's quiet hours, before its campaign starts,
   or outside the forecast.
+- Every message that an expiring campaign sends has ended by its deadline.
 - Each message has one unbroken turn, inside the sending hours and inside one period of each hourly
   or daily limit. The turn is as long as the per-second limits need, and no longer.
-- A carrier is never idle while a waiting message could start such a turn. No message starts while
-  one that's ahead of it could, by priority, then start, then the order in the plan.
+- A carrier is never idle while a waiting message could start such a turn, and end it before any
+  expiry. No message starts while one that's ahead of it could, by priority, then start, then the
+  order in the plan. Expired messages use none of any limit.
 
 **Each campaign's outcome is what those schedules do.**
 - Its counts of messages submitted, sent, and sent by the deadline are exact. Sent and waiting
   messages add up to the number submitted, and so do those sent by the deadline and those left.
+  Expired messages count as waiting.
 - It's on time if every message of every group is sent by its deadline, and not otherwise.
 - It has a finishing time if every message is sent before the forecast ends, and not otherwise.
   That's the first second, from its start on, by which they all are.
@@ -145,7 +160,8 @@ Overflow, indexes, and that a zone's clocks change on a whole second are checked
 Time and memory grow with the number of sending periods, and not of messages. Each carrier is also
 forecast again for each of its limits, and once without quiet hours. With all six limits, 50,000
 campaigns with the same hours took under a second, or 4 seconds with messages of all 255 sizes.
-200,000 took 3 seconds and 400 MB. Two shapes of plan are slow:
+200,000 took 3 seconds and 400 MB. 50,000 that expire at different times took 1.5 seconds on three
+carriers, or up to 5 on one with all 255 sizes. Two shapes of plan are slow:
 - A campaign that was still sending 12 times a day in the year 9999 took a minute and 9 GB, with two
   limits.
 - Each period takes time for every different mix of parts, zone and hours that's waiting. So with
