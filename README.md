@@ -115,12 +115,13 @@ These are proved of every plan that's accepted, from its decoded JSON to its for
   messages than its limit. For seconds that holds wherever the second starts.
 - No message is being sent at any second of its recipient's quiet hours, before its campaign starts,
   or outside the forecast.
-- Every message that an expiring campaign sends has ended by its deadline.
-- Each message has one unbroken turn, inside the sending hours and inside one period of each hourly
-  or daily limit. The turn is as long as the per-second limits need, and no longer.
-- A carrier is never idle while a waiting message could start such a turn, and end it before any
-  expiry. No message starts while one that's ahead of it could, by priority, then start, then the
-  order in the plan. Expired messages use none of any limit.
+- Every message that an expiring campaign sends has ended by its deadline. Those that expire use none
+  of any limit.
+- A message's parts go out with no pause between them, and within one hour or day of each such limit.
+  It takes as long as the per-second limits need, and no longer.
+- A carrier is never idle while these rules would let a waiting message start.
+- No message starts while one that's ahead of it in the queue could. The queue goes by priority, then
+  start, then the order in the plan.
 
 **Each campaign's outcome is what those schedules do.**
 - Its counts of messages submitted, sent, and sent by the deadline are exact. Sent and waiting
@@ -129,15 +130,16 @@ These are proved of every plan that's accepted, from its decoded JSON to its for
 - It's on time if every message of every group is sent by its deadline, and not otherwise.
 - It has a finishing time if every message is sent before the forecast ends, and not otherwise.
   That's the first second, from its start on, by which they all are.
-- An entry in the JSON report has its outcome's counts. It says `on_time` just when none are left at
-  the deadline, and has a finishing time just when none are waiting.
+- Its entry in the JSON report gives those counts. The entry says `on_time` if none are left at the
+  deadline, has a finishing time if none are waiting, and does neither otherwise.
 
 **A remedy is checked on every call,** by forecasting the plan again with that edit made. It's proved
 that a remedy is only offered if the campaign is on time in that forecast, and that it lists exactly
 the campaigns that have turned from on time to late there, in the plan's order.
 
 The proofs take Stet's libraries and its time zone data as right. These are only tested:
-- Decoding the JSON, reading a range of hours, and counting a text's parts. The proofs start from
+- Decoding the JSON, with its defaults for `expires`, `priority`, `used`, `part_sizes` and
+  `look_ahead_days`, reading a range of hours, and counting a text's parts. The proofs start from
   whatever those give.
 - That the forecast goes no further than it's asked to, and just where the year 9999 ends.
 - That a good plan is accepted, that a bad one is refused, and that the program comes to an end.
@@ -155,7 +157,8 @@ and large or long plans are tested by examples. "Held back by" is checked on the
 lifting each thing in their JSON and forecasting them again. So are the remedies, by writing each into
 the JSON, and then the figure that should just fall short.
 
-Overflow, indexes, and that a zone's clocks change on a whole second are checked at run time.
+It isn't proved that the program never crashes. It checks for overflow, bad indexes and its own
+assumptions as it runs, and stops without a report if a check fails.
 
 Time and memory grow with the number of sending periods, and not of messages. Each carrier is also
 forecast again for each of its limits, and once without quiet hours. With all six limits, 50,000
