@@ -1,14 +1,12 @@
 // Examples of campaigns that expire, from a plan's JSON to its report.
 import ./forecast { predict }
-import ./helpers { campaign, due, limit, plan_from }
+import ./helpers { campaign, due, expiring, limit, plan_from }
 import ./plan
 import ./reports { compact_json, delay_json, report }
 import ./rescue
 import ./text_report
 
 const ten_parts = limit(10, "parts", "second")
-
-fn expiring(time: Str) -> Text { due(time) + `"expires": true,` }
 
 fn match_tonight(expires: Bool) -> Text {
   plan_from(
@@ -206,6 +204,7 @@ test "campaigns expire in what a rescue tries" {
 
     To get Water bills on time, any one of these is enough:
       Go first      with priority 1
+                    but then Flash sale loses 3,000 more messages
       Raise limits  Safaricom's 10 parts a second to 14
       Send fewer    group 1, on Safaricom, from 3,000 to 1,800
 

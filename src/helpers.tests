@@ -46,6 +46,8 @@ pub fn campaign(name: Str, counts: [Int], more: Str = "") -> Text {
 
 pub fn due(time: Str) -> Text { "\"deadline\": \"2027-01-{time}\"," }
 
+pub fn expiring(time: Str) -> Text { due(time) + `"expires": true,` }
+
 pub fn plan_from(start: Str, limits: [Text], campaigns: [Text]) -> Text {
   plan_json(limits.join(","), campaigns.join(","))
     .replace(`17:00", "sending_hours"`, start + `", "sending_hours"`)

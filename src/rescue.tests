@@ -1,5 +1,5 @@
 // Examples of remedies, from a plan's JSON to what's added to its report.
-import ./helpers { campaign, due, limit, plan_from }
+import ./helpers { campaign, due, expiring, limit, plan_from }
 import ./json_report
 import ./plan
 import ./text_report
@@ -123,22 +123,24 @@ test "remedies cover all of a campaign's carriers" {
     """
 }
 
-test "remedies in JSON" {
-  given = plan.read(on_two_carriers)
+// Returns the JSON report without its spaces and line breaks.
+fn advice_in_json(source: Str, name: Str) -> Text {
+  given = plan.read(source)
   predicted = forecast.predict(given)
-  report = json_report.write(given, predicted, false, find(given, predicted, 1))
-  expect report.words()
-    .list()
-    .join("")
-    .ends_with(
-      `"rescue":{"campaign":"Clinic","remedies":[`
-        + `{"kind":"start_sooner","start":"2027-01-08T09:59:59+03:00","makes_late":["Promo"]},`
-        + `{"kind":"shorten","parts":1,"makes_late":[]},`
-        + `{"kind":"raise_limits","limits":[`
-        + `{"carrier":"Safaricom","unit":"parts","per":"day","from":50000,"to":60000},`
-        + `{"carrier":"Airtel","unit":"parts","per":"second","from":4,"to":5}],"makes_late":[]},`
-        + `{"kind":"send_fewer","counts":[7200,5000,5000],"makes_late":[]}]}}`
-    )
+  report = json_report.write(given, predicted, false, find(given, predicted, choose(given, name)))
+  report.words().list().join("")
+}
+
+test "remedies in JSON" {
+  expect advice_in_json(on_two_carriers, "Clinic").ends_with(
+    `"rescue":{"campaign":"Clinic","remedies":[`
+      + `{"kind":"start_sooner","start":"2027-01-08T09:59:59+03:00","makes_late":["Promo"]},`
+      + `{"kind":"shorten","parts":1,"makes_late":[]},`
+      + `{"kind":"raise_limits","limits":[`
+      + `{"carrier":"Safaricom","unit":"parts","per":"day","from":50000,"to":60000},`
+      + `{"carrier":"Airtel","unit":"parts","per":"second","from":4,"to":5}],"makes_late":[]},`
+      + `{"kind":"send_fewer","counts":[7200,5000,5000],"makes_late":[]}]}}`
+  )
 }
 
 test "a limit per second is settled before an hourly one, however they're listed" {
@@ -173,4 +175,67 @@ test "only campaigns that are on time now are made late, and nobody is told to s
       Raise limits  Safaricom's 1 message a second to 2
 
     """
+}
+
+test "a remedy warns that a campaign which is already late would lose more messages" {
+  campaigns = [
+    campaign("Match", [15_000], expiring("08 17:10")),
+    campaign("Fees", [4000], due("08 17:10")),
+  ]
+  expect advice(plan_from("17:00", [limit(10, "parts", "second")], campaigns), "Fees") == """
+    To get Fees on time, any one of these is enough:
+      Go first      with priority 1
+                    but then Match loses 4,000 more messages
+      Raise limits  Safaricom's 10 parts a second to 32
+
+    """
+}
+
+// Airtel takes five messages a second.
+fn with_faster_airtel(campaigns: [Text]) -> Text {
+  plan_from("17:00", [limit(10, "parts", "second")], campaigns).replace(`"max": 1,`, `"max": 5,`)
+}
+
+fn also_on_airtel(written: Str, count: Int) -> Text {
+  written.replace("}]", "}, \{\"carrier\": \"Airtel\", \"count\": {count}}]")
+}
+
+test "losses come after those made late, and only a campaign that expires has any" {
+  source = with_faster_airtel([
+    campaign("Flash sale", [7000], expiring("08 17:10")),
+    campaign("Old bills", [600], due("08 17:05")),
+    campaign("Clinic visits", [600], expiring("08 17:02")).replace("Safaricom", "Airtel"),
+    also_on_airtel(campaign("Fees", [1200], due("08 17:10")), 1),
+  ])
+  expect advice(source, "Fees") == """
+    To get Fees on time, any one of these is enough:
+      Go first      with priority 1
+                    but then Clinic visits is late
+                    but then Flash sale loses 1,200 more messages
+                    but then Clinic visits loses 1 more message
+      Raise limits  Safaricom's 10 parts a second to 15
+      Send fewer    group 1, on Safaricom, from 1,200 to 0
+
+    """
+}
+
+test "in JSON, losses are added up over the carriers, and left out if there are none" {
+  source = with_faster_airtel([
+    also_on_airtel(campaign("Sale", [7000], expiring("08 17:10")), 3500),
+    also_on_airtel(campaign("Fees", [1200], due("08 17:10")), 400),
+  ])
+  expect advice_in_json(source, "Fees").ends_with(
+    `"rescue":{"campaign":"Fees","remedies":[`
+      + `{"kind":"go_first","priority":1,"makes_late":[],`
+      + `"more_expired":[{"campaign":"Sale","messages":1600}]},`
+      + `{"kind":"raise_limits","limits":[`
+      + `{"carrier":"Safaricom","unit":"parts","per":"second","from":10,"to":14},`
+      + `{"carrier":"Airtel","unit":"messages","per":"second","from":5,"to":7}],"makes_late":[]}]}}`
+  )
+}
+
+test "control characters are replaced in the name of a campaign that loses messages" {
+  campaigns = [campaign(`A\n`, [61], expiring("08 10:01")), campaign("B", [2], due("08 10:01"))]
+  expect advice(plan_from("10:00", [one_message], campaigns), "B")
+    .contains("but then A\u{fffd} loses 2 more messages\n")
 }
