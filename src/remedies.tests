@@ -18,8 +18,10 @@ data Remedy {
   limits: List<Raise> = [],
   counts: List<Int> = [],
   makes_late: List<Text> = [],
+  more_expired: List<Loss>? = none,
 }
 
+data Loss { campaign: Text, messages: Int }
 data Raise { carrier: Text, unit: Text, per: Text, from: Int, to: Int }
 
 fn Raise.is_of(self, carrier: Str, unit: Str, per: Str) -> Bool {
@@ -30,6 +32,32 @@ fn PlanJson.statuses(self) -> List<Status> {
   given = plan.read(json.encode(self))
   outcomes = forecast.predict(given, finds_holdups: false).outcomes
   List.filled_by(outcomes.size, index => outcomes[index].status(given.campaigns[index]))
+}
+
+// Returns how many of each campaign's messages expire, going by what's missing from the schedule.
+fn PlanJson.expired(self) -> List<Int> {
+  var left = @campaigns.map(campaign => campaign.recipients.sum(group => group.count))
+  for period in forecast.predict(plan.read(json.encode(self)), finds_holdups: false).schedule {
+    left[period.campaign] -= period.messages
+  }
+
+  List.filled_by(left.size, index => if @campaigns[index].expires == true {
+    left[index]
+  } else {
+    0
+  })
+}
+
+fn PlanJson.losses_in(self, edited: PlanJson) -> List<Loss>? {
+  now = @expired()
+  var losses = List<Loss>()
+  for index, count in edited.expired() {
+    if count > now[index] {
+      losses.push(Loss { campaign: @campaigns[index].name, messages: count - now[index] })
+    }
+  }
+
+  if losses.is_empty() { none } else { losses }
 }
 
 fn PlanJson.after(self, owner: Int, remedy: Remedy) -> PlanJson {
@@ -115,7 +143,7 @@ fn PlanJson.sent_in_time(self, owner: Int) -> List<Int> {
   outcomes[owner..owner + pieces.size].map(outcome => outcome.tally.in_time)
 }
 
-// Returns the remedies that a late campaign should have, apart from whom they make late. Where
+// Returns the remedies that a late campaign should have, apart from whom they harm. Where
 // several figures might do, it checks the one that's offered and uses that.
 fn PlanJson.remedies_for(self, owner: Int, offered: [Remedy]) -> List<Remedy> {
   campaign = @campaigns[owner]
@@ -159,7 +187,9 @@ fn expect_remedies(written: PlanJson) {
     var remedies = List<Remedy>()
     if now[owner] == :late { remedies = written.remedies_for(owner, offered.remedies) }
     for edit remedy in remedies {
-      for other, status in written.after(owner, remedy).statuses() {
+      edited = written.after(owner, remedy)
+      remedy.more_expired = written.losses_in(edited)
+      for other, status in edited.statuses() {
         if (now[other], status) == (:on_time, :late) {
           remedy.makes_late.push(written.campaigns[other].name)
         }
@@ -170,7 +200,7 @@ fn expect_remedies(written: PlanJson) {
   }
 }
 
-test "a remedy is offered just when it's enough, and names whom it makes late" (drawn: DrawnPlan) {
+test "a remedy is offered just when it's enough, and names whom it harms" (drawn: DrawnPlan) {
   set_time_limit(120s)
   expect_remedies(drawn.written())
 }
@@ -189,6 +219,30 @@ test "remedies are right when one campaign is a little late, and the rest only j
     deadline = max(outcome.last_sent - lateness, drawn.start_of(drawn.campaigns[index]))
     written.campaigns[index].deadline = in_utc(deadline)
     written.campaigns[index].expires = drawn.campaigns[index].expires
+  }
+
+  expect_remedies(written)
+}
+
+// Drawn campaigns seldom compete for the time before they expire. These are all due together, a
+// little before the chosen one would finish.
+test "remedies are right when campaigns that expire are short of time together" (
+  drawn: DrawnPlan,
+  chosen: u8,
+  seconds_late: u8,
+) {
+  set_time_limit(120s)
+  if drawn.campaigns.is_empty() { return }
+  var written = drawn.written()
+  for edit campaign in written.campaigns {
+    campaign = CampaignJson { ..campaign, start: none, deadline: none, expires: none }
+  }
+
+  outcomes = forecast.predict(plan.read(json.encode(written))).outcomes
+  deadline = outcomes[Int(chosen) % outcomes.size].last_sent - 1 - Int(seconds_late)
+  for index, edit campaign in written.campaigns {
+    campaign.deadline = in_utc(deadline)
+    campaign.expires = drawn.campaigns[index].expires else true
   }
 
   expect_remedies(written)
