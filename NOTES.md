@@ -18,7 +18,8 @@
    lift the one that's named helps it there at least as much as lifting any other.
 10. Writing any one remedy into the plan gives a plan that's accepted, and in which the campaign is
     on time.
-11. A remedy names exactly the campaigns that it would turn from on time to late.
+11. A remedy names exactly the campaigns that it would turn from on time to late. It also names exactly
+    those that would have more messages expire, and how many more.
 12. `--rescue` only adds to the report, and costs nothing unless it's asked for.
 13. Nothing of an expiring campaign goes out after its deadline.
 14. `expires` changes no answer, and costs no time, in a plan where no campaign has it.

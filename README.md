@@ -50,7 +50,10 @@ deadline. Campaigns also expire in whatever "Held back by" and `--rescue` try.
       Send fewer    group 1, on Safaricom, from 300,000 to 260,000
 
 Each is a separate edit to the plan, and is offered if it gets the whole campaign on time. Under it
-are the campaigns that it would turn from on time to late.
+are the campaigns that it would turn from on time to late. Then come those that would have more
+messages expire, over all of their carriers, even if they're late already:
+
+                    but then Match loses 4,000 more messages
 
 | Remedy | The edit | In JSON |
 |-|-|-|
@@ -66,8 +69,9 @@ Several figures between the plan's own and the first one tried may pass that tes
 can let another campaign get in the way. Then any of them may be given.
 
 With `--json`, the report's last field is `rescue`, with `campaign` and `remedies`. A remedy has its
-`kind`, its edit and `makes_late`. The list is empty if no remedy is needed or found. If no campaign
-has exactly that name, or it has no deadline, there's no report and the exit code is 2.
+`kind`, its edit and `makes_late`. If more messages would expire, `more_expired` follows, and lists
+each `campaign` with its extra `messages`. `remedies` is empty if none is needed or found. If no
+campaign has exactly that name, or it has no deadline, there's no report and the exit code is 2.
 
 ## The plan
 A plan is a JSON file, like [examples/reminders.json](examples/reminders.json). Fields with a `?`
@@ -135,7 +139,8 @@ These are proved of every plan that's accepted, from its decoded JSON to its for
 
 **A remedy is checked on every call,** by forecasting the plan again with that edit made. It's proved
 that a remedy is only offered if the campaign is on time in that forecast, and that it lists exactly
-the campaigns that have turned from on time to late there, in the plan's order.
+the campaigns that have turned from on time to late there, in the plan's order. So it does those that
+have more messages expire there, each with how many more.
 
 The proofs take Stet's libraries and its time zone data as right. These are only tested:
 - Decoding the JSON, with its defaults for `expires`, `priority`, `used`, `part_sizes` and

@@ -3,6 +3,7 @@ import json { Json }
 import zone
 import ./carrier { Count, Limit, Per, Unit }
 import ./delays { Cause }
+import ./edits { Edit }
 import ./forecast { Forecast, Outcome, Sending, Status }
 import ./plan { Campaign, Plan }
 import ./rescue { Remedy, Rescue }
@@ -42,7 +43,7 @@ data SendingReport {
 
 data RescueReport { campaign: Text, remedies: List<RemedyReport> }
 
-// Each kind has one of the optional fields, and the others are left out.
+// Each kind has one of the fields from `priority` to `counts`. A field that's none is left out.
 data RemedyReport {
   kind: Text,
   priority: Int? = none,
@@ -50,9 +51,11 @@ data RemedyReport {
   parts: Int? = none,
   limits: List<RaiseReport>? = none,
   counts: List<Count>? = none,
-  makes_late: List<Text>,
+  makes_late: List<Text> = [],
+  more_expired: List<LossReport>? = none,
 }
 
+data LossReport { campaign: Text, messages: Int }
 data RaiseReport { carrier: Text, unit: Unit, per: Per, from: Int, to: Int }
 
 Report is Json
@@ -142,15 +145,23 @@ fn describe_sending(plan: Plan, sending: Sending) -> SendingReport {
 }
 
 fn describe_remedy(plan: Plan, remedy: Remedy) -> RemedyReport {
-  makes_late = remedy.makes_late.map(other => plan.campaigns[other].name)
-  match remedy.change {
-    :go_first(priority) => RemedyReport { kind: "go_first", priority, makes_late }
-    :start_sooner(start) => RemedyReport {
-      kind: "start_sooner",
-      start: show_time(plan, start),
-      makes_late,
-    }
-    :shorten(parts) => RemedyReport { kind: "shorten", parts, makes_late }
+  losses = remedy.more_expired.map(loss => LossReport {
+    campaign: plan.campaigns[loss.campaign].name,
+    messages: loss.messages,
+  })
+
+  RemedyReport {
+    ..describe_edit(plan, remedy.change),
+    makes_late: remedy.makes_late.map(other => plan.campaigns[other].name),
+    more_expired: if losses.is_empty() { none } else { losses },
+  }
+}
+
+fn describe_edit(plan: Plan, change: Edit) -> RemedyReport {
+  match change {
+    :go_first(priority) => RemedyReport { kind: "go_first", priority }
+    :start_sooner(start) => RemedyReport { kind: "start_sooner", start: show_time(plan, start) }
+    :shorten(parts) => RemedyReport { kind: "shorten", parts }
     :raise_limits(raises) => RemedyReport {
       kind: "raise_limits",
       limits: raises.map(raise => RaiseReport {
@@ -160,9 +171,8 @@ fn describe_remedy(plan: Plan, remedy: Remedy) -> RemedyReport {
         from: raise.limit.max,
         to: raise.to,
       }),
-      makes_late,
     }
-    :send_fewer(counts) => RemedyReport { kind: "send_fewer", counts, makes_late }
+    :send_fewer(counts) => RemedyReport { kind: "send_fewer", counts }
   }
 }
 

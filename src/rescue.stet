@@ -10,7 +10,10 @@ import ./trial { Trial, trials_of }
 
 // Campaigns are given by their positions in the plan.
 pub data Rescue { campaign: Size, remedies: List<Remedy> }
-pub data Remedy { change: Edit, makes_late: List<Size> }
+pub data Remedy { change: Edit, makes_late: List<Size>, more_expired: List<Loss> }
+
+// This many more of a campaign's messages would expire, over all of its carriers.
+pub data Loss { campaign: Size, messages: Int }
 
 pub table Refusal | reason: Str {
   unknown         | "isn't one of the campaigns"
@@ -41,7 +44,7 @@ pub fn find(plan: Plan, predicted: Forecast, owner: Size) -> Rescue {
 }
 
 // In the edited plan's forecast the campaign is on time, and `makes_late` has just the campaigns
-// that have turned from on time to late, in the plan's order.
+// that have turned from on time to late, in the plan's order. `more_expired` has just the losses.
 pub spec fn Remedy.is_right(self, plan: Plan, now: Forecast, owner: Size) -> Bool {
   opaque
   if not (edits.apply(plan, owner, @change) returns _) { return false }
@@ -50,11 +53,34 @@ pub spec fn Remedy.is_right(self, plan: Plan, now: Forecast, owner: Size) -> Boo
   then = forecast.predict(edited, false)
 
   has_status(edited, then, owner, :on_time)
+    and are_losses(@more_expired, plan, now, then, plan.campaigns.size)
     and (every other: Size {
       @makes_late.has(other)
         == (has_status(plan, now, other, :on_time) and has_status(edited, then, other, :late))
     })
     and every i in 1..@makes_late.size { @makes_late[i - 1] < @makes_late[i] }
+}
+
+// Each of the first `count` campaigns is listed just if more of its messages expire in `then`, with
+// how many more, in the plan's order.
+spec fn are_losses(losses: [Loss], plan: Plan, now: Forecast, then: Forecast, count: Int) -> Bool {
+  (every loss in losses {
+    loss.campaign < count
+      and loss.messages > 0
+      and loss.messages == expired(plan, then, loss.campaign) - expired(plan, now, loss.campaign)
+  })
+    and (every other in 0..count {
+      expired(plan, then, other) <= expired(plan, now, other)
+        or any loss in losses { loss.campaign == other }
+    })
+    and every i in 1..losses.size { losses[i - 1].campaign < losses[i].campaign }
+}
+
+// An expiring campaign's messages expire unless they're sent.
+spec fn expired(plan: Plan, predicted: Forecast, owner: Int) -> Int {
+  if plan.campaigns.get(owner)?.expires != true { return 0 }
+  tally = predicted.outcomes.get(owner)?.tally else return 0
+  tally.submitted - tally.in_time - tally.late
 }
 
 spec fn has_status(plan: Plan, predicted: Forecast, owner: Int, status: Status) -> Bool {
@@ -92,7 +118,21 @@ fn as_remedy(plan: Plan, now: Forecast, owner: Size, change: Edit) -> Remedy? {
     }
   }
 
-  Remedy { change, makes_late }
+  Remedy { change, makes_late, more_expired: find_losses(plan, now, then) }
+}
+
+fn find_losses(plan: Plan, now: Forecast, then: Forecast) -> List<Loss> {
+  claim are_losses(result, plan, now, then, plan.campaigns.size)
+
+  var losses = List<Loss>()
+  for other, campaign in plan.campaigns {
+    invariant are_losses(losses, plan, now, then, other)
+
+    messages = then.outcomes[other].tally.waiting - now.outcomes[other].tally.waiting
+    if campaign.expires and messages > 0 { losses.push(Loss { campaign: other, messages }) }
+  }
+
+  losses
 }
 
 fn propose(plan: Plan, owner: Size) -> List<Edit> {

@@ -92,7 +92,7 @@ fn schedule_table(plan: Plan, schedule: [Sending]) -> Text {
 
 fn describe_rescue(plan: Plan, forecast: Forecast, rescue: Rescue) -> Text {
   campaign = plan.campaigns[rescue.campaign]
-  name = printf.replace_control_chars(campaign.name)
+  name = campaign_name(plan, rescue.campaign)
   if forecast.outcomes[rescue.campaign].status(campaign) == :on_time {
     return "{name} is on time, and needs no remedy.\n"
   }
@@ -107,10 +107,12 @@ fn describe_rescue(plan: Plan, forecast: Forecast, rescue: Rescue) -> Text {
     }
 
     for other in remedy.makes_late {
-      block += row(
-        "",
-        "but then {printf.replace_control_chars(plan.campaigns[other].name)} is late",
-      )
+      block += row("", "but then {campaign_name(plan, other)} is late")
+    }
+
+    for loss in remedy.more_expired {
+      lost = loss.messages.with_noun("more message")
+      block += row("", "but then {campaign_name(plan, loss.campaign)} loses {lost}")
     }
   }
 
@@ -141,6 +143,10 @@ fn describe_cuts(plan: Plan, campaign: Campaign, counts: [Count]) -> List<Text> 
   }
 
   lines
+}
+
+fn campaign_name(plan: Plan, campaign: Size) -> Text {
+  printf.replace_control_chars(plan.campaigns[campaign].name)
 }
 
 fn carrier_name(plan: Plan, carrier: Size) -> Text {
