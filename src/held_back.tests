@@ -190,3 +190,65 @@ test "a tie goes to parts before messages" {
   expect named(plan_from("10:00", limits, [campaign("Short", [100]), long]))
     == "Safaricom's limit of 10 parts a second"
 }
+
+test "two equally tight daily limits are blamed, and not the quiet hours" {
+  limits = [ten_parts, limit(1000, "parts", "day"), limit(1000, "messages", "day")]
+  source = plan_from("14:00", limits, [campaign("Survey", [100_000])])
+  expect report(source.replace("07:00-19:00", "14:00-18:00")) == """
+    Survey: no deadline
+      Messages      100,000 of 1 part each
+      Finishes      Sat 2027-04-17 14:01:40 EAT
+      Held back by  Safaricom's limit of 1,000 parts a day
+      Time spent    1386:00:00 waiting for quiet hours to end
+                     987:15:00 waiting on the limit of 1,000 parts a day
+                       2:46:40 sending at 10 parts a second
+
+    """
+}
+
+test "two equally tight limits per second are blamed for a deadline before quiet hours" {
+  limits = [ten_parts, limit(10, "messages", "second")]
+  fees = campaign("Fees", [100_000], due("08 18:00"))
+  expect report(plan_from("17:00", limits, [fees])) == """
+    Fees: late
+      Messages      100,000 of 1 part each
+      Finishes      Sat 2027-01-09 07:46:40 EAT
+      Deadline      Fri 2027-01-08 18:00:00 EAT, with 36,000 sent and 64,000 left
+      Held back by  Safaricom's limit of 10 parts a second
+      Time spent    12:00:00 waiting for quiet hours to end
+                     2:46:40 sending at 10 parts a second
+
+    """
+}
+
+test "of a pair that wins, the limit that does better alone is named" {
+  limits = [ten_parts, limit(2020, "parts", "day"), limit(1000, "messages", "day")]
+  survey = campaign("Survey", [10_000]).replace(`"parts": 1`, `"parts": 2`)
+  source = plan_from("14:00", limits, [survey])
+  expect report(source.replace("07:00-19:00", "14:00-18:00")) == """
+    Survey: no deadline
+      Messages      10,000 of 2 parts each
+      Finishes      Sun 2027-01-17 14:03:20 EAT
+      Held back by  Safaricom's limit of 1,000 messages a day
+      Time spent    126:00:00 waiting for quiet hours to end
+                     89:30:00 waiting on the limit of 1,000 messages a day
+                      0:33:20 sending at 10 parts a second
+
+    """
+}
+
+// With either lifted, Second still ends in the same second. The limit on parts is never used up.
+test "if they do equally well alone, the one that time was put down to is named" {
+  limits = [ten_parts, limit(2001, "parts", "day"), limit(1000, "messages", "day")]
+  first = campaign("First", [1000]).replace(`"parts": 1`, `"parts": 2`)
+  expect named(plan_from("10:00", limits, [first, campaign("Second", [1000])]))
+    == "Safaricom's limit of 1,000 messages a day"
+}
+
+// But for the hourly limits, the first campaign would be done before the second starts.
+test "if no time was put down to either of the pair, parts are named" {
+  limits = [ten_parts, limit(6000, "messages", "hour"), limit(6000, "parts", "hour")]
+  second = campaign("Second", [10], `"start": "2027-01-08 11:00",`)
+  expect named(plan_from("10:00", limits, [campaign("First", [9000]), second]))
+    == "Safaricom's limit of 6,000 parts an hour"
+}
