@@ -219,10 +219,10 @@ pub fn DrawnPlan.written(self) -> PlanJson {
 
 pub fn DrawnPlan.json(self) -> Text { json.encode(@written()) }
 
-// What someone might lift by editing the plan.
-pub type Lifted = nothing | quiet_hours | limit(unit: Text, per: Text)
+// What someone might lift by editing the plan. A pair is both of the limits for one period.
+pub type Lifted = nothing | quiet_hours | limit(unit: Text, per: Text) | pair(per: Text)
 
-// Returns the plan with only one carrier's recipients, and one thing lifted for them.
+// Returns the plan with only one carrier's recipients, and something lifted for them.
 pub fn DrawnPlan.json_with(self, carrier: Int, lifted: Lifted) -> Text {
   var edited = @written()
   for edit campaign in edited.campaigns {
@@ -233,8 +233,9 @@ pub fn DrawnPlan.json_with(self, carrier: Int, lifted: Lifted) -> Text {
   }
 
   edit limits = edited.carriers[carrier].limits
-  if lifted is :limit(unit, per)
-      and limits.find_where(limit => limit.unit == unit and limit.per == per) is some(index) {
+  for index in reverse 0..limits.size {
+    LimitJson { unit, per, .. } = limits[index]
+    if lifted != :limit(unit, per) and lifted != :pair(per) { continue }
     if per == "second" { limits[index].max = 1_000_000_000_000 } else { _ = limits.remove(index) }
   }
 

@@ -1,12 +1,15 @@
 // Compares the program with the model on whole plans, from their JSON to both of their reports.
 import json { Json }
 import tzdata
-import ./drawn_plan { DrawnPlan, Lifted, campaign_name, carrier_name, period_name, unit_name }
+import ./drawn_plan {
+  DrawnCarrier, DrawnPlan, DrawnQuota, Lifted, campaign_name, carrier_name, period_name, unit_name,
+}
 import ./forecast
 import ./helpers { at }
 import ./json_report
 import ./model { beats_per_second }
 import ./plan
+import ./samples { Few, Rate }
 import ./text_report
 
 data Report is Json { forecast_until: Text, campaigns: List<Campaign>, schedule: List<Period> }
@@ -157,7 +160,8 @@ fn expect_causes(drawn: DrawnPlan, groups: [Fate], reported: Campaign) {
 // can't count in trillionths of a second, so this uses the program's counts and times, which are
 // proved.
 fn fares(drawn: DrawnPlan, carrier: Int, campaign: Int, lifted: Lifted) -> (Int, Int, Int) {
-  outcome = forecast.predict(plan.read(drawn.json_with(carrier, lifted))).outcomes[campaign]
+  edited = plan.read(drawn.json_with(carrier, lifted))
+  outcome = forecast.predict(edited, finds_holdups: false).outcomes[campaign]
   has_deadline = drawn.campaigns[campaign].time_allowed is not none
   (
     if has_deadline { outcome.tally.left_at_deadline() } else { 0 },
@@ -166,7 +170,8 @@ fn fares(drawn: DrawnPlan, carrier: Int, campaign: Int, lifted: Lifted) -> (Int,
   )
 }
 
-// The first of these wins a tie. Lifting a limit that the carrier doesn't have changes nothing.
+// The first of these wins a tie. Lifting a limit that the carrier doesn't have changes nothing, so
+// half a pair never wins.
 const edits: List<Lifted> = [
   :nothing,
   :limit("parts", "day"),
@@ -176,22 +181,32 @@ const edits: List<Lifted> = [
   :quiet_hours,
   :limit("parts", "second"),
   :limit("messages", "second"),
+  :pair("day"),
+  :pair("hour"),
+  :pair("second"),
 ]
 
 fn held_back_by(drawn: DrawnPlan, carrier: Int, campaign: Int, time_spent: [Delay]) -> Delay {
   results = edits.map(lifted => fares(drawn, carrier, campaign, lifted))
   best =
     results.find_where(result => results.all(other => result <= other)) else panic("one is best")
-  match edits[best] {
-    :nothing => time_spent[0]
-    :quiet_hours => spent_on(time_spent, "quiet_hours", carrier, none)
-    :limit(unit, per) => {
-      max = drawn.max_of(carrier, unit, per) else panic("only a real limit can help")
-      own = spent_on(time_spent, "limit", carrier, Limit { max, unit, per })
-      queue = spent_on(time_spent, "queue", carrier, Limit { max, unit, per })
-      if queue.seconds > own.seconds { queue } else { own }
+  (unit, per): (Text, Text) = match edits[best] {
+    :nothing => return time_spent[0]
+    :quiet_hours => return spent_on(time_spent, "quiet_hours", carrier, none)
+    :limit(only, period) => (only, period)
+    :pair(period) => {
+      by_parts = fares(drawn, carrier, campaign, :limit("parts", period))
+      by_messages = fares(drawn, carrier, campaign, :limit("messages", period))
+      shown = time_spent.filter_map(entry => entry.limit).filter(each => each.per == period)
+      on_a_tie = shown.first()?.unit else "parts"
+      (if by_parts == by_messages { on_a_tie } else { unit_name(by_parts < by_messages) }, period)
     }
   }
+
+  max = drawn.max_of(carrier, unit, per) else panic("only a real limit can help")
+  own = spent_on(time_spent, "limit", carrier, Limit { max, unit, per })
+  queue = spent_on(time_spent, "queue", carrier, Limit { max, unit, per })
+  if queue.seconds > own.seconds { queue } else { own }
 }
 
 fn spent_on(time_spent: [Delay], cause: Str, carrier: Int, reached: Limit?) -> Delay {
@@ -296,6 +311,64 @@ test "a plan's report says what the model did, and names the edit that would hel
 ) {
   set_time_limit(120s)
   expect_agreement(drawn)
+}
+
+// Two drawn limits are seldom equally tight. Here every message has the same number of parts, and
+// each limit on messages has a twin on parts that allows just as many, if one can be drawn.
+fn with_twin_limits(take drawn: DrawnPlan, parts: Rate) -> DrawnPlan {
+  for edit campaign in drawn.campaigns { campaign.parts = parts }
+  for index, carrier in copy drawn.carriers {
+    drawn.carriers[index] = DrawnCarrier {
+      ..carrier,
+      parts_rate: carrier.messages_rate.map(rate => Rate(min(rate * parts, 6)))
+        else carrier.parts_rate,
+      hourly_parts: carrier.hourly_messages.map(quota => twin_of(quota, parts)),
+      daily_parts: carrier.daily_messages.map(quota => twin_of(quota, parts)),
+    }
+  }
+
+  drawn
+}
+
+fn twin_of(quota: DrawnQuota, parts: Rate) -> DrawnQuota {
+  DrawnQuota { ..quota, max: Few(min(quota.max * parts, 120)) }
+}
+
+test "the edit that would help most is named when limits are equally tight" (drawn: DrawnPlan) {
+  set_time_limit(120s)
+  expect_agreement(with_twin_limits(drawn, each(1, 2)))
+}
+
+// With one part to a message, twins are one limit written twice. So whatever is named has to be the
+// best thing to lift in the plan that only has it once.
+test "writing a limit in both units never moves the blame to something that helps less" (
+  drawn: DrawnPlan,
+) {
+  set_time_limit(120s)
+  twice = with_twin_limits(drawn, 1)
+  var once = copy twice
+  for edit carrier in once.carriers {
+    carrier = DrawnCarrier {
+      ..carrier,
+      parts_rate: if carrier.messages_rate is none { carrier.parts_rate } else { none },
+      hourly_parts: none,
+      daily_parts: none,
+    }
+  }
+
+  for campaign, outcome in forecast.predict(plan.read(twice.json())).outcomes {
+    holdup = outcome.holdup else continue
+    named: Lifted = match holdup.held_back_by() {
+      :quiet_hours => :quiet_hours
+      :limit(reached) | :queue(reached) => :pair(reached.per.name)
+    }
+
+    real = fares(once, holdup.carrier, campaign, :nothing)
+    helped = fares(once, holdup.carrier, campaign, named)
+    for other in edits.map(lifted => fares(once, holdup.carrier, campaign, lifted)) {
+      expect other >= real or helped <= other
+    }
+  }
 }
 
 test "a campaign that has a carrier to itself never queues there" (drawn: DrawnPlan) {
