@@ -14,8 +14,8 @@
 6. A campaign is called on time only if every message is sent by its deadline.
 7. Nothing is sent before its campaign starts, or after the forecast ends.
 8. A campaign that has a carrier to itself is never said to queue there.
-9. When lifting a single thing would help a campaign on the carrier that's named, editing the plan to
-   lift the one that's named helps it there at least as much as lifting any other.
+9. Editing the plan to lift what "Held back by" names, alone or with its pair, helps the campaign on
+   that carrier at least as much as any single lifting that helps.
 10. Writing any one remedy into the plan gives a plan that's accepted, and in which the campaign is
     on time.
 11. A remedy names exactly the campaigns that it would turn from on time to late. It also names exactly
@@ -75,6 +75,10 @@
 - A tie goes to a daily limit, then an hourly one, then quiet hours, then a limit per second, and to
   parts before messages. If no lifting beats the real forecast, the first entry of "Time spent" is
   named.
+- A pair of limits only wins if it beats the real forecast and every single lifting. A tie between
+  pairs goes to the day, then the hour, then the second.
+- Of the winning pair, the limit that does better when lifted alone is named. If they tie, it's the
+  one that comes first under "Time spent", where queuing at a limit counts too, or else parts.
 - A limit per second that wins is shown as "the queue for" it if "Time spent" shows longer queuing at
   it than sending. In JSON, `held_back_by` has the `seconds` that `time_spent` gives for the same
   cause and limit, or 0.

@@ -23,6 +23,10 @@ That prints two campaigns. The second is:
 needn't be what took longest: without the hourly limit, School fees would be done on Safaricom
 before the night began.
 
+Each of those is lifted alone, with one exception. Where a carrier limits both parts and messages for
+the same period, that pair is also lifted together. If that helps more than any single lifting, one of
+the pair is named, though lifting it alone may not help. No other combinations are tried.
+
 `--schedule` also lists each period of sending, and `--json` prints the report as JSON. With no
 file, the plan is read from standard input. The exit code is 0 for a forecast, even a late one, 1
 for a mistake in the plan, 2 for a wrong option or an unreadable file, and 3 if output was lost. If
@@ -149,7 +153,7 @@ The proofs take Stet's libraries and its time zone data as right. These are only
 - That the forecast goes no further than it's asked to, and just where the year 9999 ends.
 - That a good plan is accepted, that a bad one is refused, and that the program comes to an end.
 - What held a campaign back, and where its time went. That includes that the lifting that's named
-  helps most, and that a campaign with a carrier to itself never queues there.
+  helps most, alone or with its pair, and that a campaign with a carrier to itself never queues there.
 - That the program makes a remedy's edit just as writing it into the JSON would, and that the edited
   JSON is accepted.
 - That no remedy is missed, that its figures follow the rules above, and how remedies are printed.
@@ -159,14 +163,14 @@ The proofs take Stet's libraries and its time zone data as right. These are only
 A model that sends one message at a time is compared with the program on generated plans, from their
 JSON to both reports. Those plans are small, last for days and give `parts`, so texts, local times
 and large or long plans are tested by examples. "Held back by" is checked on the same plans, by
-lifting each thing in their JSON and forecasting them again. So are the remedies, by writing each into
-the JSON, and then the figure that should just fall short.
+lifting each thing and each pair in their JSON and forecasting them again. So are the remedies, by
+writing each into the JSON, and then the figure that should just fall short.
 
 It isn't proved that the program never crashes. It checks for overflow, bad indexes and its own
 assumptions as it runs, and stops without a report if a check fails.
 
 Time and memory grow with the number of sending periods, and not of messages. Each carrier is also
-forecast again for each of its limits, and once without quiet hours. With all six limits, 50,000
+forecast again for each limit, each pair, and once without quiet hours. With all six limits, 50,000
 campaigns with the same hours took under a second, or 4 seconds with messages of all 255 sizes.
 200,000 took 3 seconds and 400 MB. 50,000 that expire at different times took 1.5 seconds on three
 carriers, or up to 5 on one with all 255 sizes. Two shapes of plan are slow:

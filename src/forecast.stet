@@ -3,7 +3,7 @@ part forecast_proof
 
 import ./carrier { Limit }
 import ./delays { Cause }
-import ./lifting { Restriction }
+import ./lifting { Culprit, Restriction }
 import ./plan { Campaign, Group, Plan }
 import ./queue { Served }
 import ./schedule { Batch, Run, Schedule, end_of, ended, sent, tick_of }
@@ -15,7 +15,7 @@ import ./timetable {
 
 // Where the time went for one batch, longest first, in seconds that are each rounded up. `carrier`
 // is a position in the plan. `worth_lifting` is what would help its campaign most on that carrier,
-// and is none if nothing would.
+// alone or with its pair, and is none if nothing would.
 pub data Holdup { carrier: Size, delays: List<(Cause, Int)>, worth_lifting: Restriction? }
 
 pub fn Holdup.held_back_by(self) -> Cause {
@@ -117,12 +117,12 @@ pub fn predict(plan: Plan, finds_holdups: Bool = true) -> Forecast {
     helpful = if finds_holdups {
       lifting.most_helpful(served.schedule, lineup.owners, deadlines, plan.start)
     } else {
-      Map<Size, Restriction>()
+      Map<Size, Culprit>()
     }
 
     schedule.append(list_sending(served.schedule, index, lineup.owners))
-    worth_lifting = lineup.owners.map(owner => helpful.get(owner))
-    for batch, outcome in batch_outcomes(served, index, deadlines, worth_lifting) {
+    culprits = lineup.owners.map(owner => helpful.get(owner))
+    for batch, outcome in batch_outcomes(served, index, deadlines, culprits) {
       invariant by_campaign.size == plan.campaigns.size
       invariant every owner, campaign in plan.campaigns {
         describe_each(
@@ -192,7 +192,7 @@ fn batch_outcomes(
   served: Served,
   carrier: Size,
   deadlines: [Int],
-  worth_lifting: [Restriction?],
+  culprits: [Culprit?],
 ) -> List<Outcome> {
   claim result.size == deadlines.size and deadlines.size == served.schedule.batches.size
   claim every batch, outcome in result {
@@ -216,7 +216,11 @@ fn batch_outcomes(
       holdup: if delays.is_empty() {
         none
       } else {
-        Holdup { carrier, delays, worth_lifting: worth_lifting[batch] }
+        Holdup {
+          carrier,
+          delays,
+          worth_lifting: culprits[batch].map(found => found.to_name(delays)),
+        }
       },
     })
   }

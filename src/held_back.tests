@@ -97,7 +97,7 @@ test "a limit per second is shown as its queue if more time was spent queuing" {
     """
 }
 
-test "if no lifting helps, what took longest is named" {
+test "limits per second that only help together are named" {
   limits = [ten_parts, limit(10, "messages", "second"), limit(100_000, "parts", "day")]
   expect report(plan_from("10:00", limits, [campaign("Clinic", [6000])])) == """
     Clinic: no deadline
@@ -170,6 +170,11 @@ test "a campaign that still wouldn't finish isn't helped by sending the same mes
   limits = [ten_parts, limit(10, "parts", "day"), limit(10, "messages", "day")]
   source = plan_from("10:00", limits, [campaign("A", [100_000])])
   expect named(source) == "Safaricom's limit of 10 parts a day"
+
+  // These two aren't a pair, so no lifting helps, and what took longest is named.
+  unpaired = [ten_parts, limit(10, "parts", "hour"), limit(10, "messages", "day")]
+  one_hour = plan_from("07:30", unpaired, [campaign("A", [100_000])]).replace("19:00", "08:00")
+  expect named(one_hour) == "Safaricom's limit of 10 messages a day"
 }
 
 // With either lifted, the last 50 go at the turn of the hour, and not an hour after that.
@@ -188,6 +193,12 @@ test "a tie goes to parts before messages" {
   limits = [limit(5, "messages", "second"), ten_parts]
   long = campaign("Long", [50]).replace(`"parts": 1`, `"parts": 4`)
   expect named(plan_from("10:00", limits, [campaign("Short", [100]), long]))
+    == "Safaricom's limit of 10 parts a second"
+
+  // With either lifted this ends within a second, so the pair does no better, and "Time spent"
+  // doesn't settle the tie.
+  one = campaign("One", [1]).replace(`"parts": 1`, `"parts": 5`)
+  expect named(plan_from("10:00", limits, [campaign("Short", [3]), one]))
     == "Safaricom's limit of 10 parts a second"
 }
 
@@ -245,9 +256,11 @@ test "if they do equally well alone, the one that time was put down to is named"
     == "Safaricom's limit of 1,000 messages a day"
 }
 
-// But for the hourly limits, the first campaign would be done before the second starts.
+// But for the hourly limits, the first campaign would be done before the second starts. Lifting
+// both limits per second helps just as much, and loses the tie.
 test "if no time was put down to either of the pair, parts are named" {
-  limits = [ten_parts, limit(6000, "messages", "hour"), limit(6000, "parts", "hour")]
+  hourly = [limit(6000, "messages", "hour"), limit(6000, "parts", "hour")]
+  limits = hourly[..] + [ten_parts, limit(10, "messages", "second")]
   second = campaign("Second", [10], `"start": "2027-01-08 11:00",`)
   expect named(plan_from("10:00", limits, [campaign("First", [9000]), second]))
     == "Safaricom's limit of 6,000 parts an hour"

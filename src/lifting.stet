@@ -1,6 +1,7 @@
 // Finds what really held each campaign back on a carrier, by serving its queue again with one
-// restriction lifted at a time.
-import ./carrier { Carrier, Limit, Pace, Unit, max_count }
+// restriction lifted at a time, and then with each pair of limits for the same period.
+import ./carrier { Carrier, Limit, Per, Unit, max_count }
+import ./delays { Cause }
 import ./queue
 import ./schedule { Batch, Schedule }
 import ./sending_hours { SendingHours, all_day }
@@ -8,35 +9,76 @@ import ./tally
 
 pub type Restriction = quiet_hours | limit(Limit)
 
+// A carrier's two limits for the same period.
+pub data Pair { parts: Limit, messages: Limit }
+
+// What would help a campaign most. It's `either` limit of a pair if they do equally well alone.
+pub type Culprit = one(Restriction) | either(Pair)
+
+// Settles a tie by which limit comes first in the campaign's time spent, or else for parts.
+pub fn Culprit.to_name(self, time_spent: [(Cause, Int)]) -> Restriction {
+  match self {
+    :one(restriction) => restriction
+    :either(pair) => {
+      for (cause, _) in time_spent {
+        if cause is :limit(limit) | :queue(limit) and limit.per == pair.parts.per {
+          return :limit(limit)
+        }
+      }
+
+      :limit(pair.parts)
+    }
+  }
+}
+
 // How all of a campaign's messages on one carrier fare, where less is better. `finish` is a second,
 // and is 0 if any are left at the end, so that two such standings tie.
 data Standing { left_at_deadline: Int = 0, left_at_end: Int = 0, finish: Int = 0 }
 
 Standing is Ordered
 
-// Returns the restriction whose lifting helps most, for each campaign that any lifting helps.
-// `real` began at the second `start`. Each of its batches has an owner and a deadline, which is the
-// horizon for a campaign that has none.
+// Returns the culprit for each campaign that any lifting helps. `real` began at the second `start`.
+// Each of its batches has an owner and a deadline, which is the horizon for a campaign that has
+// none.
 pub fn most_helpful(
   real: Schedule,
   owners: [Size],
   deadlines: [Int],
   start: Int,
-) -> Map<Size, Restriction> {
+) -> Map<Size, Culprit> {
   proved require every batch in real.batches { batch.hours.keep_time(start, real.horizon) }
 
-  var best = standings(real, owners, deadlines), found = Map<Size, Restriction>()
+  var best = standings(real, owners, deadlines), found = Map<Size, Culprit>()
+  var alone = Map<Restriction, Map<Size, Standing>>()
   for restriction in restrictions(real.carrier) {
-    lifted = schedule_without(restriction, real, owners, start)
+    lifted = schedule_without([restriction], real, owners, start)
+    alone[restriction] = standings(lifted, owners, deadlines)
+    for owner, standing in alone[restriction] {
+      if standing < best[owner] {
+        best[owner] = standing
+        found[owner] = :one(restriction)
+      }
+    }
+  }
+
+  for pair in pairs(real.carrier) {
+    lifted = schedule_without([:limit(pair.parts), :limit(pair.messages)], real, owners, start)
+    by_parts = alone[:limit(pair.parts)]
+    by_messages = alone[:limit(pair.messages)]
     for owner, standing in standings(lifted, owners, deadlines) {
       if standing < best[owner] {
         best[owner] = standing
-        found[owner] = restriction
+        found[owner] = pair.better_alone(by_parts[owner], by_messages[owner])
       }
     }
   }
 
   found
+}
+
+fn Pair.better_alone(self, by_parts: Standing, by_messages: Standing) -> Culprit {
+  if by_parts == by_messages { return :either(self) }
+  :one(:limit(if by_parts < by_messages { @parts } else { @messages }))
 }
 
 // They're in the order that wins a tie. A carrier's quotas are already in that order.
@@ -52,19 +94,23 @@ fn restrictions(carrier: Carrier) -> List<Restriction> {
   listed
 }
 
-fn schedule_without(
-  restriction: Restriction,
-  real: Schedule,
-  owners: [Size],
-  start: Int,
-) -> Schedule {
+// They're in the order that wins a tie.
+fn pairs(carrier: Carrier) -> List<Pair> {
+  [Per.day, Per.hour, Per.second].filter_map(per => {
+    [parts, messages] = carrier.limits().filter(limit => limit.per == per) else return none
+    Pair { parts, messages }
+  })
+}
+
+fn schedule_without(lifted: [Restriction], real: Schedule, owners: [Size], start: Int) -> Schedule {
   proved require every batch in real.batches { batch.hours.keep_time(start, real.horizon) }
 
-  (carrier, batches) = match restriction {
-    :quiet_hours => (real.carrier, real.batches.map(at_any_hour))
-    :limit(limit) => (without(real.carrier, limit), real.batches)
+  var carrier = real.carrier
+  for restriction in lifted {
+    if restriction is :limit(limit) { lift(edit carrier, limit) }
   }
 
+  batches = if lifted.has(:quiet_hours) { real.batches.map(at_any_hour) } else { real.batches }
   queue.serve(carrier, batches, owners, start, real.horizon, keeps_delays: false).schedule
 }
 
@@ -73,17 +119,12 @@ fn at_any_hour(batch: Batch) -> Batch {
 }
 
 // A carrier has to have a limit per second, so that's raised as far as it goes.
-fn without(carrier: Carrier, limit: Limit) -> Carrier {
-  if limit.per != :second {
-    return Carrier { ..carrier, quotas: carrier.quotas.filter(quota => quota.limit != limit) }
+fn lift(edit carrier: Carrier, limit: Limit) {
+  if limit.per == :second {
+    carrier.set_max(limit, max_count)
+  } else {
+    carrier.quotas.retain(quota => quota.limit != limit)
   }
-
-  pace = match limit.unit {
-    :parts => Pace { ..carrier.pace, parts: max_count }
-    :messages => Pace { ..carrier.pace, messages: max_count }
-  }
-
-  Carrier { ..carrier, pace }
 }
 
 fn standings(schedule: Schedule, owners: [Size], deadlines: [Int]) -> Map<Size, Standing> {
