@@ -2,7 +2,7 @@
 import json
 import tasks
 import server/scenarios { CommandResult, run_command, start_command }
-import ./helpers { campaign, plan_json }
+import ./helpers { campaign, due, expiring, plan_json }
 
 const example: [u8] = embed "../examples/reminders.json"
 
@@ -133,6 +133,17 @@ test "each exit code" with scenarios {
     expect run_command("x")
       == CommandResult { exit_code: 2, stderr: "finish-times: \"x\": no such file or folder\n" }
     expect run_command("--help").stdout.contains("usage")
+  })
+}
+
+test "a campaign that expires today is refused, and not dropped" with scenarios {
+  campaigns = [campaign("Fees", [6000], due("09")), campaign("Match", [15_000], expiring("08"))]
+  with_tool(() => {
+    expect run_command("", input: plan_json(ten_parts, campaigns.join(","))) == CommandResult {
+      exit_code: 1,
+      stderr: "finish-times: campaigns[1].deadline: "
+        + "needs a time of day, such as 2027-01-08 17:00, since the campaign expires\n",
+    }
   })
 }
 
