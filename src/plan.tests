@@ -128,3 +128,45 @@ test "only a campaign with a deadline can expire" {
   expect changed(deadline, deadline + `, "expires": true`).campaigns[0].expires
   expect not read(sample).campaigns[0].expires
 }
+
+type DayNumber = Int where 0 <= it <= 3000
+
+// These are all of ISO 8601's ways to write a date, each with a way to add the midnight at its
+// start.
+const date_forms: List<(Text, Text)> = [
+  ("%Y-%m-%d", " 00:00"),
+  ("%Y%m%d", "T0000"),
+  ("%G-W%V-%u", " 00"),
+  ("%GW%V%u", "t00"),
+  ("%Y-%j", "T00:00:00+03:00"),
+  ("%Y%j", "T00"),
+]
+
+test "however a date is written, it means its first midnight, and can't be when a campaign expires" (
+  days: DayNumber,
+) {
+  midnight = at("2027-01-01T00:00:00+03:00") + days * day
+  (form, time_of_day) = date_forms[each(0..date_forms.size)]
+  date = read(sample).zone.format(form, Moment.from_seconds(midnight))
+  usual = `"2027-01-09 08:00"`
+
+  // Its own start may be later than that midnight, which isn't the mistake to report.
+  start = each("", `, "start": "2027-01-08 18:00"`)
+  expect mistake(usual, "\"{date}\", \"expires\": true{start}")
+    .starts_with("campaigns[0].deadline: needs a time of day")
+
+  expect changed(usual, "\"{date}{time_of_day}\", \"expires\": true").campaigns[0].deadline
+    == midnight
+  expect changed(usual, "\"{date}\", \"expires\": false").campaigns[0].deadline == midnight
+  expect changed(usual, "\"{date}\"").campaigns[0].deadline == midnight
+  expect changed(
+    usual,
+    "\"2040-01-01 08:00\", \"expires\": true, \"start\": \"{date}\"",
+  ).campaigns[0].start == midnight
+  expect changed("2027-01-08 17:00", date).start == midnight
+}
+
+test "an expiring deadline that isn't a date is refused as any other time is" {
+  expect mistake(`2027-01-09 08:00"`, each("tonight", "2027-02-30", "") + `", "expires": true`)
+    == "campaigns[0].deadline: must be a time such as 2027-01-08 17:00"
+}
