@@ -45,7 +45,7 @@
 - Sending hours include their opening time, and not their closing time. `21:00-06:00` runs through
   midnight. They're the same on every day of the week.
 - When clocks go back, the hour that's shown twice has one hourly allowance. A time in the plan that
-  the clocks skip or repeat needs an offset. A date alone means the midnight at its start.
+  the clocks skip or repeat needs an offset.
 - Time zones come from a copy of the tz database that's built into the program.
 - A text with any character outside the GSM alphabet, such as ’ or ũ, is counted as Unicode.
   `^{}\[~]|€`, form feed and characters such as emoji count twice, and aren't split between parts.

@@ -80,7 +80,9 @@ campaign has exactly that name, or it has no deadline, there's no report and the
 ## The plan
 A plan is a JSON file, like [examples/reminders.json](examples/reminders.json). Fields with a `?`
 may be left out, and unknown ones are refused. Times look like `2027-01-08 17:00`, and are in the
-plan's zone unless they have an offset. Counts and limits go up to a trillion.
+plan's zone unless they have an offset. A date alone means the midnight at its start, so a deadline of
+`2027-01-08` leaves none of that day. For a campaign that expires, such a deadline is refused. Counts
+and limits go up to a trillion.
 
 | In | Field | Meaning |
 |-|-|-|
@@ -97,7 +99,7 @@ plan's zone unless they have an offset. Counts and limits go up to a trillion.
 | a campaign | `name`, `recipients` | `recipients` is a list of groups. |
 | | `text` or `parts` | The message, or its number of parts, up to 255. |
 | | `start`?, `deadline`? | It starts with the plan by default. |
-| | `expires`? | If it's `true`, what's left at the deadline is never sent, so it needs a `deadline`. The default is `false`. |
+| | `expires`? | If it's `true`, what's left at the deadline is never sent, so it needs a `deadline` with a time of day. The default is `false`. |
 | | `priority`? | Higher goes first, and the default is 0. Among equals, the earlier start does. |
 | | `sending_hours`? | In place of the plan's. |
 | a group | `carrier`, `count` | The messages that are still to be sent through that carrier. |

@@ -201,6 +201,9 @@ fn read_time(text: Str, home: zone.Zone, path: Str) -> Int {
   moment.seconds()
 }
 
+// A date has several forms, but only one that's alone can have an hour added to it.
+fn is_date_alone(text: Str) -> Bool { zone.parse_iso8601("{text}T00") is not none }
+
 fn read_windows(texts: [Text], path: Str) -> List<Window> {
   claim if succeeds { are_windows(result, texts) }
 
@@ -229,6 +232,13 @@ fn read_campaign(
   claim if succeeds and result.deadline is some(due) { result.start <= max(due, plan_start) }
 
   start = if given.start is some(text) { read_time(text, home, "{path}.start") } else { plan_start }
+  if given.expires and given.deadline is some(text) and is_date_alone(text) {
+    refuse(
+      "{path}.deadline",
+      "needs a time of day, such as 2027-01-08 17:00, since the campaign expires",
+    )
+  }
+
   deadline = given.deadline.map(text => read_time(text, home, "{path}.deadline"))
   if given.start is not none and deadline is some(due) and due < start {
     refuse("{path}.deadline", "is before the campaign's start")
