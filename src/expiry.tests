@@ -231,3 +231,35 @@ test "a message that would be cut off leaves its turn to the next campaign" {
 
     """
 }
+
+test "after a campaign expires, another's wait for quiet hours isn't called queuing" {
+  campaigns = [
+    campaign("Match", [100], expiring("08 18:58:10")),
+    campaign("Clinic", [110]),
+    campaign("Fees", [1], `"start": "2027-01-08 18:58:05",`).replace(`"parts": 1`, `"parts": 6`),
+  ]
+  expect report(plan_from("18:58", [limit(1, "parts", "second")], campaigns)) == """
+    Match: late
+      Messages      100 of 1 part each
+      Finishes      never, with 10 sent and 90 expired
+      Deadline      Fri 2027-01-08 18:58:10 EAT, with 10 sent and 90 left
+      Held back by  Safaricom's limit of 1 part a second
+      Time spent    0:00:10 sending at 1 part a second
+
+    Clinic: no deadline
+      Messages      110 of 1 part each
+      Finishes      Fri 2027-01-08 19:00:00 EAT
+      Held back by  Safaricom's limit of 1 part a second
+      Time spent    0:01:50 sending at 1 part a second
+                    0:00:10 queuing behind others at 1 part a second
+
+    Fees: no deadline
+      Messages      1 of 6 parts each
+      Finishes      Sat 2027-01-09 07:00:06 EAT
+      Held back by  the queue for Safaricom's limit of 1 part a second
+      Time spent    12:00:05 waiting for quiet hours to end
+                     0:01:50 queuing behind others at 1 part a second
+                     0:00:06 sending at 1 part a second
+
+    """
+}
