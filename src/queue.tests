@@ -203,3 +203,37 @@ test "the model also agrees about a group that expires before, during or after a
     1,
   )
 }
+
+// A campaign that may arrive, be passed over or expire in the last seconds before a pause.
+type Moments = Int where 0 <= it <= 19
+data Jostler { messages: Moments, parts: Rate, delay: Moments?, lasts: Moments? }
+
+// The pauses are quiet hours, and the turn of a limit's hour or day.
+test "the model also agrees when campaigns come and go just before a pause" (
+  jostlers: [Jostler; 5],
+  rate: Rate,
+) {
+  set_time_limit(120s)
+  start = each(Start.dusk, Start.midday, Start.midnight)
+  quota = DrawnQuota { max: 120, used: 0, unit: :messages, is_daily: start == :midnight }
+  groups = jostlers.map(jostler => DrawnGroup {
+    messages: u8(jostler.messages),
+    parts: jostler.parts,
+    delay: jostler.delay else 0,
+    place: :nairobi,
+    hours: if start == :dusk { :daytime } else { :always },
+    lifetime: jostler.lasts.map(seconds => Lifetime { hours: none, seconds }),
+  })
+
+  expect_agreement(
+    Drawn {
+      start,
+      place: :nairobi,
+      parts_rate: rate,
+      messages_rate: none,
+      quotas: [quota],
+      groups,
+    },
+    1,
+  )
+}
