@@ -246,9 +246,8 @@ fn Queue.update_outlooks(edit self) -> Tick {
       or any lane in @lanes { lane.obstacle is none and lane.batches.items()[0] <= batch }
   }
 
-  // Only the delays depend on the lanes behind the leader, or on why a lane is still held. Neither
-  // changes when a batch is dropped, which is the only step that takes no time.
-  updates_all = @keeps_delays and @looked_at != @schedule.now
+  // Dropping a batch is the only step that takes no time, and it changes no outlook.
+  has_moved = @looked_at != @schedule.now
   @looked_at = @schedule.now
 
   var until = @next_arrival() else @schedule.tick_at(@schedule.horizon)
@@ -270,8 +269,11 @@ fn Queue.update_outlooks(edit self) -> Tick {
         or (@lanes[i].obstacle is not none and until <= @lanes[i].until)
     }
 
-    if not updates_all and lane.first() > leader { continue }
-    if updates_all or lane.obstacle is none or lane.until <= @schedule.now {
+    // Only the delays depend on the lanes behind the leader, or on why a lane is still held.
+    if not @keeps_delays and lane.first() > leader { continue }
+    may_be_free = lane.obstacle is none or lane.until <= @schedule.now
+    is_stale = if @keeps_delays { has_moved } else { may_be_free }
+    if is_stale {
       outlook = @schedule.outlook(lane.first())
       lane.obstacle = outlook.obstacle
       lane.until = outlook.until
