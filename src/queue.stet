@@ -213,6 +213,9 @@ fn Queue.join_lane(edit self, batch: Size) {
 // Moves through one period of constant rate, in which one batch sends or the carrier is idle. Or,
 // if the batch that's next is out of time, it only drops that.
 fn Queue.advance(edit self) {
+  // A step takes time for every lane, so each has to have a batch that's still waiting.
+  proved require every lane in @lanes { lane.is_waiting(@schedule) }
+
   // These are serve's claims. Its proof is many times slower without them.
   claim before Schedule.wait(schedule, end) {
     every batch in 0..schedule.batches.size { schedule.is_stopped(batch, end) }

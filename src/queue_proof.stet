@@ -16,6 +16,13 @@ spec fn Lane.is_held_as_noted(self, schedule: Schedule) -> Bool {
     or (@batches.items().first() is some(first) and schedule.is_blocked(first, @until))
 }
 
+// Whether the lane's first batch has yet to expire.
+spec fn Lane.is_waiting(self, schedule: Schedule) -> Bool {
+  @batches.items().first() is some(first)
+    and schedule.batches.get(first) is some(batch)
+    and if batch.expiry is some(second) { schedule.now < tick_of(schedule.carrier, second) }
+}
+
 spec fn are_arrivals(arrivals: [Size], batches: [Batch]) -> Bool {
   (every batch in arrivals { batch < batches.size }) and every later in 0..arrivals.size {
     every earlier in 0..later {
