@@ -32,7 +32,8 @@
 - An expiring campaign's message doesn't start unless it can end by the deadline. The next in the
   queue takes over at once, which may be just before that. Expired messages use none of any limit.
 - A plan has no size limit. 50,000 campaigns with the same sending hours take only a few seconds,
-  even if they expire at different times.
+  even if they expire at different times, unless many zones are all waiting at once. Campaigns that
+  have expired don't slow the rest of the forecast, whatever their hours and zones.
 - A carrier sends one message at a time, evenly paced. A message may run on into the next second, so
   10 parts a second carries 3⅓ three-part messages a second.
 - A message doesn't start unless it can end before quiet hours, before the forecast ends, and within
@@ -59,8 +60,8 @@
 - If a message is passed over because it couldn't end before quiet hours, or before a limit's hour
   or day turns, its wait until then is put down to those hours or that limit.
 - "Time spent" is that of the group with the most left when the forecast ends, or else the one that
-  finishes last, with the longest first. "Held back by" is about that group's carrier. A campaign
-  with no messages has neither.
+  finishes last, with the longest first, and equals in either order. "Held back by" is about that
+  group's carrier. A campaign with no messages has neither.
 - An expiring campaign's "Time spent" stops at its deadline. If that's no later than its start or the
   forecast's, all of its messages expire, and it has neither "Time spent" nor "Held back by".
 - Campaigns also expire in every lifting and remedy that's tried.

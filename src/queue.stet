@@ -40,6 +40,10 @@ data Expiry { tick: Tick, batch: Size }
 
 fn is_sooner(a: Expiry, b: Expiry) -> Bool { a.tick < b.tick }
 
+// In these two, an expiry is a second, and is none if it never comes.
+fn has_come(expiry: Int?, now: Int) -> Bool { expiry is some(second) and second <= now }
+fn sooner_of(a: Int?, b: Int?) -> Int? { a.map(second => min(second, b else second)) else b }
+
 fn share_a_lane(a: Batch, b: Batch) -> Bool {
   a.parts == b.parts
     and a.hours.clock.name == b.hours.clock.name
@@ -57,7 +61,8 @@ type Queue {
   expiries: Heap<Expiry> = Heap(),  // For batches that have joined a lane, if delays are kept.
   arrivals: List<Size>,  // The batches that aren't ready yet. The last one is ready first.
   lanes: List<Lane> = [],
-  looked_at: Tick? = none,  // When the lanes' outlooks were last updated.
+  next_expiry: Int? = none,  // No lane's first batch expires before this second.
+  looked_at: Tick? = none,   // When the lanes' outlooks were last updated.
   start: ProofOnly<Int>,
 }
   claim tick_of(@schedule.carrier, @start) <= @schedule.now
@@ -67,6 +72,7 @@ type Queue {
     every batch in lane.batches.items() { @schedule.is_ready(batch) }
   }
   claim every lane in @lanes { lane.is_held_as_noted(@schedule) }
+  claim every lane in @lanes { lane.lasts_until(@next_expiry, @schedule.batches) }
   claim are_arrivals(@arrivals, @schedule.batches)
 
   // No batch is forgotten.
@@ -136,10 +142,11 @@ pub fn serve(
     start: proof_only(start),
   }
 
-  queue.admit_arrivals()
-  while not queue.is_empty() and queue.schedule.now < queue.schedule.tick_at(stop else horizon) {
-    queue.advance()
+  loop {
     queue.admit_arrivals()
+    queue.drop_expired()
+    if queue.is_empty() or queue.schedule.now >= queue.schedule.tick_at(stop else horizon) { break }
+    queue.advance()
   }
 
   for lane in queue.lanes {
@@ -199,6 +206,7 @@ fn Queue.join_lane(edit self, batch: Size) {
     @expiries.push(Expiry { tick: @schedule.tick_at(second), batch }, is_sooner)
   }
 
+  @next_expiry = sooner_of(@next_expiry, @schedule.batches[batch].expiry)
   index = @find_lane(batch) else return @lanes.push(Lane {
     batches: Heap.of([batch], is_ahead),
     queued_behind: Map.of_pairs([(@owners[batch], 0)]),
@@ -208,6 +216,30 @@ fn Queue.join_lane(edit self, batch: Size) {
   @lanes[index].queued_behind[@owners[batch]] = 0
   @lanes[index].obstacle = none
   @delays[batch].subtract_all(@lanes[index].delays)
+}
+
+// Drops expired batches from the front of every lane, even one whose turn may never come.
+fn Queue.drop_expired(edit self) {
+  claim every lane in @lanes { lane.is_waiting(@schedule) }
+
+  second = @schedule.rounded_down(@schedule.now)
+  if not has_come(@next_expiry, second) { return }
+
+  var index = 0, soonest: Int? = none
+  while index < @lanes.size {
+    invariant not has_come(soonest, second)
+    invariant every done in 0..index { @lanes[done].lasts_until(soonest, @schedule.batches) }
+
+    expiry = @schedule.batches[@lanes[index].first()].expiry
+    if has_come(expiry, second) {
+      @leave_lane(index)
+    } else {
+      soonest = sooner_of(soonest, expiry)
+      index += 1
+    }
+  }
+
+  @next_expiry = soonest
 }
 
 // Moves through one period of constant rate, in which one batch sends or the carrier is idle. Or,
@@ -228,9 +260,9 @@ fn Queue.advance(edit self) {
   from = @schedule.now
   until = @update_outlooks()
   chosen = @lanes.find_min_by(lane => (lane.obstacle is not none, lane.first()))
-  if chosen is some(index) {
-    if @is_cut_off(@lanes[index]) { return @drop_first(index) }
-    if @lanes[index].obstacle is none { return @send(index, until) }
+  if chosen is some(index) and @lanes[index].obstacle is none {
+    if @schedule.unexpired(@lanes[index].first(), 1) == 0 { return @drop_first(index) }
+    return @send(index, until)
   }
 
   @schedule.wait(until)
@@ -338,22 +370,13 @@ fn Queue.send(edit self, index: Size, until: Tick) {
   if @schedule.waiting[batch] == 0 { @leave_lane(index) }
 }
 
-// Whether a lane's first batch has expired, or would send now if there were time for a message.
-fn Queue.is_cut_off(self, lane: Lane) -> Bool {
-  if lane.obstacle is none {
-    @schedule.unexpired(lane.first(), 1) == 0
-  } else {
-    @has_expired(lane.first())
-  }
-}
-
-// The batch would have spent any time that it has left on a message, so that counts as sending.
+// The batch would have spent the time that it has left on a message, so that counts as sending.
 fn Queue.drop_first(edit self, index: Size) {
   proved require index < @lanes.size and @schedule.is_out_of_time(@lanes[index].first())
 
   batch = @lanes[index].first()
   @leave_lane(index)
-  if @keeps_delays and @schedule.time_left(batch) is some(ticks) and ticks > 0 {
+  if @keeps_delays and @schedule.time_left(batch) is some(ticks) {
     @delays[batch].add(:limit(@speed_of(batch)), ticks)
   }
 }
@@ -375,7 +398,11 @@ fn Queue.leave_lane(edit self, index: Size) {
   }
 
   @lanes[index].batches.pop(is_ahead)
-  if @lanes[index].batches.is_empty() { _ = @lanes.swap_remove(index) }
+  if @lanes[index].batches.peek() is some(next) {
+    @next_expiry = sooner_of(@next_expiry, @schedule.batches[next].expiry)
+  } else {
+    _ = @lanes.swap_remove(index)
+  }
 }
 
 fn Queue.settle(edit self, index: Size, batch: Size) {

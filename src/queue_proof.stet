@@ -23,6 +23,13 @@ spec fn Lane.is_waiting(self, schedule: Schedule) -> Bool {
     and if batch.expiry is some(second) { schedule.now < tick_of(schedule.carrier, second) }
 }
 
+// Whether the lane's first batch expires no sooner than `expiry`, which is none for never.
+spec fn Lane.lasts_until(self, expiry: Int?, batches: [Batch]) -> Bool {
+  @batches.items().first() is some(first)
+    and batches.get(first) is some(batch)
+    and if batch.expiry is some(own) { expiry is some(second) and second <= own }
+}
+
 spec fn are_arrivals(arrivals: [Size], batches: [Batch]) -> Bool {
   (every batch in arrivals { batch < batches.size }) and every later in 0..arrivals.size {
     every earlier in 0..later {

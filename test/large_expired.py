@@ -44,8 +44,9 @@ def behind_a_week_of_sending(campaigns):
     report = forecast(carriers, [big] + campaigns, "00:00-24:00", seconds=15, options=())
     assert len(report["campaigns"]) == 1 + len(campaigns)
     for outcome in report["campaigns"][1:]:
-        spent = sum(entry["seconds"] for entry in outcome["time_spent"])
-        assert outcome["sent"] == 0 and spent == 60, outcome
+        # Each entry is rounded up by less than a second.
+        spent = [entry["seconds"] for entry in outcome["time_spent"]]
+        assert outcome["sent"] == 0 and 60 <= sum(spent) < 60 + len(spent), outcome
 
 
 behind_a_week_of_sending([with_varied_hours(number) for number in range(50_000)])
