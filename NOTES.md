@@ -1,9 +1,7 @@
 # Notes
 
 ## Open questions
-- **What should "Time spent" call the last moment of an expiring campaign, when its turn has come but
-  there's no time for a whole message?** It counts as sending, as it would without `expires`, even
-  if the next campaign has taken over. It's always shorter than one message takes.
+None.
 
 ## Rules that must always hold
 1. No carrier's limit for a second, an hour or a day is exceeded, with all campaigns added together.
@@ -64,6 +62,8 @@
   group's carrier. A campaign with no messages has neither.
 - An expiring campaign's "Time spent" stops at its deadline. If that's no later than its start or the
   forecast's, all of its messages expire, and it has neither "Time spent" nor "Held back by".
+- If an expiring campaign's turn comes with no time left for a whole message, that last moment counts
+  as sending, even if the next campaign has taken over.
 - Campaigns also expire in every lifting and remedy that's tried.
 - "Held back by" keeps to that one carrier, even if the campaign has more left at its deadline on
   another. The remedies cover all of its carriers.

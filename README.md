@@ -145,15 +145,16 @@ These are proved of every plan that's accepted, from its decoded JSON to its for
 
 **A remedy is checked on every call,** by forecasting the plan again with that edit made. It's proved
 that a remedy is only offered if the campaign is on time in that forecast, and that it lists exactly
-the campaigns that have turned from on time to late there, in the plan's order. So it does those that
-have more messages expire there, each with how many more.
+the campaigns that have turned from on time to late there, in the plan's order. It's also proved to
+list exactly those that have more messages expire there, in that order, each with how many more.
 
 The proofs take Stet's libraries and its time zone data as right. These are only tested:
 - Decoding the JSON, with its defaults for `expires`, `priority`, `used`, `part_sizes` and
   `look_ahead_days`, reading a range of hours, and counting a text's parts. The proofs start from
   whatever those give.
 - That the forecast goes no further than it's asked to, and just where the year 9999 ends.
-- That a good plan is accepted, that a bad one is refused, and that the program comes to an end.
+- That a good plan is accepted, that a bad one is refused (such as one that expires on a date alone),
+  and that the program comes to an end.
 - What held a campaign back, and where its time went. That includes that the lifting that's named
   helps most, alone or with its pair, and that a campaign with a carrier to itself never queues there.
 - That the program makes a remedy's edit just as writing it into the JSON would, and that the edited
@@ -173,14 +174,19 @@ assumptions as it runs, and stops without a report if a check fails.
 
 Time and memory grow with the number of sending periods, and not of messages. Each carrier is also
 forecast again for each limit, each pair, and once without quiet hours. With all six limits, 50,000
-campaigns with the same hours took under a second, or 4 seconds with messages of all 255 sizes.
-200,000 took 3 seconds and 400 MB. 50,000 that expire at different times took 1.5 seconds on three
-carriers, or up to 5 on one with all 255 sizes. Two shapes of plan are slow:
+campaigns with the same hours and zone took about a second, or 7 seconds with messages of all 255
+sizes. 200,000 took 5 seconds and 400 MB. 50,000 that expire at different times took 1 to 5 seconds on
+one carrier with all 255 sizes. With varied hours or 450 zones, but only a few waiting at once, they
+took under a second. Three shapes of plan are slow:
 - A campaign that was still sending 12 times a day in the year 9999 took a minute and 9 GB, with two
   limits.
+- One far-off deadline lengthens the whole forecast, which is slow if any message is stuck, as one
+  that's larger than an hourly limit is. With a deadline in 9999, one such message in another campaign
+  took 12 seconds with two limits, and 70 with six.
 - Each period takes time for every different mix of parts, zone and hours that's waiting. So with
   nearly every campaign different, and all waiting at once, 2,000 took 0.3 seconds and 20,000 took
-  20, with two limits. With six, they took 1 and 70.
+  20, with two limits. With six and a long queue, they took 1.5 and 225. Campaigns with the same hours
+  are slow too, if they're all waiting at once in many zones.
 
 A rescue forecasts a carrier with all six limits some 150 more times, as far as the deadline. It
 settles different carriers' limits on different cores, and these times are for four. With the same

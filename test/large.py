@@ -59,7 +59,7 @@ def twenty_thousand_campaigns():
 
 
 def fifty_thousand_campaigns_with_the_same_hours():
-    """There are ten liftings to try, and messages of every size. It takes about 5 seconds."""
+    """There are ten liftings to try, and messages of every size. It takes about 7 seconds."""
     draw = random.Random(2)
     campaigns = [
         {
