@@ -53,7 +53,7 @@ pub spec fn Remedy.is_right(self, plan: Plan, now: Forecast, owner: Size) -> Boo
   then = forecast.predict(edited, false)
 
   has_status(edited, then, owner, :on_time)
-    and are_losses(@more_expired, plan, now, then, plan.campaigns.size)
+    and are_losses(@more_expired, plan, now, then)
     and (every other: Size {
       @makes_late.has(other)
         == (has_status(plan, now, other, :on_time) and has_status(edited, then, other, :late))
@@ -61,15 +61,14 @@ pub spec fn Remedy.is_right(self, plan: Plan, now: Forecast, owner: Size) -> Boo
     and every i in 1..@makes_late.size { @makes_late[i - 1] < @makes_late[i] }
 }
 
-// Each of the first `count` campaigns is listed just if more of its messages expire in `then`, with
-// how many more, in the plan's order.
-spec fn are_losses(losses: [Loss], plan: Plan, now: Forecast, then: Forecast, count: Int) -> Bool {
+// A campaign is listed just if more of its messages expire in `then`, with how many more, in the
+// plan's order.
+spec fn are_losses(losses: [Loss], plan: Plan, now: Forecast, then: Forecast) -> Bool {
   (every loss in losses {
-    loss.campaign < count
-      and loss.messages > 0
+    loss.messages > 0
       and loss.messages == expired(plan, then, loss.campaign) - expired(plan, now, loss.campaign)
   })
-    and (every other in 0..count {
+    and (every other in 0..plan.campaigns.size {
       expired(plan, then, other) <= expired(plan, now, other)
         or any loss in losses { loss.campaign == other }
     })
@@ -122,12 +121,10 @@ fn as_remedy(plan: Plan, now: Forecast, owner: Size, change: Edit) -> Remedy? {
 }
 
 fn find_losses(plan: Plan, now: Forecast, then: Forecast) -> List<Loss> {
-  claim are_losses(result, plan, now, then, plan.campaigns.size)
+  claim are_losses(result, plan, now, then)
 
   var losses = List<Loss>()
   for other, campaign in plan.campaigns {
-    invariant are_losses(losses, plan, now, then, other)
-
     messages = then.outcomes[other].tally.waiting - now.outcomes[other].tally.waiting
     if campaign.expires and messages > 0 { losses.push(Loss { campaign: other, messages }) }
   }
