@@ -1,8 +1,8 @@
 // A generated plan, both as JSON for the program and as a world for the model of each carrier.
-import json { Json }
 import ./helpers { at }
 import ./model
 import ./samples { Few, Hours, Place, Rate, Start }
+import ./written_plan { CampaignJson, CarrierJson, GroupJson, LimitJson, PlanJson }
 
 // A time that's counted from the start of the plan.
 type Seconds = Int where -20 <= it <= 120
@@ -124,32 +124,6 @@ pub fn DrawnPlan.world_of(self, number: Int) -> model.World {
   }
 }
 
-// The format that README.md describes. A field that's none is left out.
-pub data PlanJson is Json {
-  time_zone: Text,
-  start: Text,
-  sending_hours: List<Text>,
-  look_ahead_days: Int,
-  carriers: List<CarrierJson>,
-  campaigns: List<CampaignJson>,
-}
-
-pub data CarrierJson { name: Text, time_zone: Text?, limits: List<LimitJson> }
-pub data LimitJson { max: Int, unit: Text, per: Text, used: Int? = none }
-
-pub data CampaignJson {
-  name: Text,
-  parts: Int,
-  priority: Int?,
-  start: Text?,
-  deadline: Text?,
-  expires: Bool?,
-  sending_hours: List<Text>?,
-  recipients: List<GroupJson>,
-}
-
-pub data GroupJson { carrier: Text, count: Int, time_zone: Text?, sending_hours: List<Text>? }
-
 pub fn carrier_name(number: Int) -> Text { "Carrier {number}" }
 pub fn campaign_name(number: Int) -> Text { "Campaign {number}" }
 
@@ -217,7 +191,7 @@ pub fn DrawnPlan.written(self) -> PlanJson {
   }
 }
 
-pub fn DrawnPlan.json(self) -> Text { json.encode(@written()) }
+pub fn DrawnPlan.json(self) -> Text { @written().json() }
 
 // What someone might lift by editing the plan. A pair is both of the limits for one period.
 pub type Lifted = nothing | quiet_hours | limit(unit: Text, per: Text) | pair(per: Text)
@@ -239,7 +213,7 @@ pub fn DrawnPlan.json_with(self, carrier: Int, lifted: Lifted) -> Text {
     if per == "second" { limits[index].max = 1_000_000_000_000 } else { _ = limits.remove(index) }
   }
 
-  json.encode(edited)
+  edited.json()
 }
 
 // Returns the `max` of a carrier's limit, if it has such a limit.

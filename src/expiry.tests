@@ -1,20 +1,14 @@
 // Examples of campaigns that expire, from a plan's JSON to its report.
-import ./forecast { predict }
-import ./helpers { campaign, due, expiring, limit, plan_from }
-import ./plan
 import ./reports { compact_json, delay_json, report }
-import ./rescue
-import ./text_report
+import ./written_plan { PlanJson, airtel, campaign, limit, plan_from, safaricom, ten_parts }
 
-const ten_parts = limit(10, "parts", "second")
-
-fn match_tonight(expires: Bool) -> Text {
+fn match_tonight(expires: Bool) -> PlanJson {
   plan_from(
     "18:50",
     [ten_parts, limit(10_000, "parts", "day")],
     [
-      campaign("Match tonight", [15_000], due("08 19:00") + "\"expires\": {expires},"),
-      campaign("School fees", [4000], due("09 08:00")),
+      campaign("Match tonight", [safaricom(15_000)], due: "08 19:00", expires: expires),
+      campaign("School fees", [safaricom(4000)], due: "09 08:00"),
     ],
   )
 }
@@ -68,8 +62,8 @@ test "a campaign that doesn't expire goes on past its deadline" {
 }
 
 test "in JSON, expired messages are waiting, and one that ends at the deadline is sent" {
-  sale = campaign("Sale", [4000], expiring("08 10:10")).replace(`"parts": 1`, `"parts": 2`)
-  bills = campaign("Bills", [1200], expiring("08 10:12"))
+  sale = campaign("Sale", [safaricom(4000)], parts: 2, due: "08 10:10", expires: true)
+  bills = campaign("Bills", [safaricom(1200)], due: "08 10:12", expires: true)
   sending = delay_json("limit", ten_parts, 600)
   queuing = delay_json("queue", ten_parts, 600)
   expect compact_json(plan_from("10:00", [ten_parts], [sale, bills]))
@@ -86,10 +80,10 @@ test "in JSON, expired messages are waiting, and one that ends at the deadline i
 
 test "a campaign can expire while it queues or while it sends, and the next takes over" {
   campaigns = [
-    campaign("Bank alerts", [6000], `"priority": 1,`),
-    campaign("Lunch offer", [500], expiring("08 10:05")),
-    campaign("Clinic visits", [3000], expiring("08 10:12")),
-    campaign("Newsletter", [900]),
+    campaign("Bank alerts", [safaricom(6000)], priority: 1),
+    campaign("Lunch offer", [safaricom(500)], due: "08 10:05", expires: true),
+    campaign("Clinic visits", [safaricom(3000)], due: "08 10:12", expires: true),
+    campaign("Newsletter", [safaricom(900)]),
   ]
   expect report(plan_from("10:00", [ten_parts], campaigns), with_schedule: true) == """
     Bank alerts: no deadline
@@ -129,10 +123,10 @@ test "a campaign can expire while it queues or while it sends, and the next take
 }
 
 test "a campaign can expire in quiet hours, after it's done on one of its carriers" {
-  clinic = campaign("Clinic visits", [3000], expiring("09 06:00"))
-    .replace("}]", `}, {"carrier": "Airtel", "count": 9000}]`)
-  source = plan_from("18:40", [ten_parts], [clinic]).replace(`"max": 1,`, `"max": 5,`)
-  expect report(source) == """
+  recipients = [safaricom(3000), airtel(9000)]
+  clinic = campaign("Clinic visits", recipients, due: "09 06:00", expires: true)
+  written = plan_from("18:40", [ten_parts], [clinic], airtel_limit: limit(5, "messages", "second"))
+  expect report(written) == """
     Clinic visits: late
       Messages      12,000 of 1 part each
       Finishes      never, with 9,000 sent and 3,000 expired
@@ -146,8 +140,8 @@ test "a campaign can expire in quiet hours, after it's done on one of its carrie
 
 test "a campaign that expired before the forecast begins spends no time" {
   campaigns = [
-    campaign("Breakfast offer", [1000], expiring("08 09:00")),
-    campaign("Water bills", [900], due("08 10:30")),
+    campaign("Breakfast offer", [safaricom(1000)], due: "08 09:00", expires: true),
+    campaign("Water bills", [safaricom(900)], due: "08 10:30"),
   ]
   expect report(plan_from("10:00", [ten_parts, limit(1000, "parts", "hour")], campaigns)) == """
     Breakfast offer: late
@@ -166,19 +160,12 @@ test "a campaign that expired before the forecast begins spends no time" {
 }
 
 test "campaigns expire in what a rescue tries" {
-  given = plan.read(
-    plan_from(
-      "10:00",
-      [ten_parts],
-      [
-        campaign("Flash sale", [9000], expiring("08 10:10")),
-        campaign("Clinic visits", [1200], expiring("08 10:13")),
-        campaign("Water bills", [3000], due("08 10:15")),
-      ],
-    )
-  )
-  predicted = predict(given)
-  expect text_report.write(given, predicted, false, rescue.find(given, predicted, 2)) == """
+  campaigns = [
+    campaign("Flash sale", [safaricom(9000)], due: "08 10:10", expires: true),
+    campaign("Clinic visits", [safaricom(1200)], due: "08 10:13", expires: true),
+    campaign("Water bills", [safaricom(3000)], due: "08 10:15"),
+  ]
+  expect report(plan_from("10:00", [ten_parts], campaigns), rescuing: "Water bills") == """
     Flash sale: late
       Messages      9,000 of 1 part each
       Finishes      never, with 6,000 sent and 3,000 expired
@@ -212,9 +199,10 @@ test "campaigns expire in what a rescue tries" {
 }
 
 test "a message that would be cut off leaves its turn to the next campaign" {
-  sale = campaign("Sale", [9], expiring("08 10:00:14")).replace(`"parts": 1`, `"parts": 5`)
-  source = plan_from("10:00", [limit(1, "parts", "second")], [sale, campaign("News", [1])])
-  expect report(source) == """
+  sale = campaign("Sale", [safaricom(9)], parts: 5, due: "08 10:00:14", expires: true)
+  written =
+    plan_from("10:00", [limit(1, "parts", "second")], [sale, campaign("News", [safaricom(1)])])
+  expect report(written) == """
     Sale: late
       Messages      9 of 5 parts each
       Finishes      never, with 2 sent and 7 expired
@@ -234,9 +222,9 @@ test "a message that would be cut off leaves its turn to the next campaign" {
 
 test "after a campaign expires, another's wait for quiet hours isn't called queuing" {
   campaigns = [
-    campaign("Match", [100], expiring("08 18:58:10")),
-    campaign("Clinic", [110]),
-    campaign("Fees", [1], `"start": "2027-01-08 18:58:05",`).replace(`"parts": 1`, `"parts": 6`),
+    campaign("Match", [safaricom(100)], due: "08 18:58:10", expires: true),
+    campaign("Clinic", [safaricom(110)]),
+    campaign("Fees", [safaricom(1)], parts: 6, start: "08 18:58:05"),
   ]
   expect report(plan_from("18:58", [limit(1, "parts", "second")], campaigns)) == """
     Match: late

@@ -1,11 +1,9 @@
 // Examples of "Held back by" and "Time spent", from a plan's JSON to its report.
-import ./helpers { campaign, due, limit, plan_from }
 import ./reports { compact_json, delay_json, report }
-
-const ten_parts = limit(10, "parts", "second")
+import ./written_plan { PlanJson, campaign, limit, plan_from, safaricom, ten_parts }
 
 test "a lone campaign's groups don't queue behind each other" {
-  reminders = campaign("Reminders", [6000, 3000], due("08 12:00"))
+  reminders = campaign("Reminders", [safaricom(6000), safaricom(3000)], due: "08 12:00")
   expect report(plan_from("10:00", [ten_parts], [reminders])) == """
     Reminders: on time
       Messages      9,000 of 1 part each
@@ -19,8 +17,8 @@ test "a lone campaign's groups don't queue behind each other" {
 
 test "quiet hours aren't blamed for what a daily limit did" {
   limits = [ten_parts, limit(1000, "messages", "day")]
-  source = plan_from("14:00", limits, [campaign("Survey", [100_000])])
-  expect report(source.replace("07:00-19:00", "14:00-18:00")) == """
+  survey = campaign("Survey", [safaricom(100_000)])
+  expect report(plan_from("14:00", limits, [survey], hours: "14:00-18:00")) == """
     Survey: no deadline
       Messages      100,000 of 1 part each
       Finishes      Sat 2027-04-17 14:01:40 EAT
@@ -33,7 +31,7 @@ test "quiet hours aren't blamed for what a daily limit did" {
 }
 
 test "quiet hours aren't blamed for a deadline that was missed before they began" {
-  clinic = campaign("Clinic", [80_000], due("08 18:00"))
+  clinic = campaign("Clinic", [safaricom(80_000)], due: "08 18:00")
   expect report(plan_from("17:00", [ten_parts], [clinic])) == """
     Clinic: late
       Messages      80,000 of 1 part each
@@ -48,7 +46,7 @@ test "quiet hours aren't blamed for a deadline that was missed before they began
 
 test "what's left at the deadline counts for more than the finishing time" {
   limits = [ten_parts, limit(50_000, "parts", "hour")]
-  fees = campaign("Fees", [120_000], due("08 18:00"))
+  fees = campaign("Fees", [safaricom(120_000)], due: "08 18:00")
   expect report(plan_from("17:00", limits, [fees])) == """
     Fees: late
       Messages      120,000 of 1 part each
@@ -63,7 +61,7 @@ test "what's left at the deadline counts for more than the finishing time" {
 
 test "quiet hours are named when lifting them helps most" {
   limits = [limit(200, "parts", "second"), limit(100_000, "parts", "hour")]
-  overnight = campaign("Overnight", [250_000], due("09 08:00"))
+  overnight = campaign("Overnight", [safaricom(250_000)], due: "09 08:00")
   expect report(plan_from("20:00", limits, [overnight])) == """
     Overnight: late
       Messages      250,000 of 1 part each
@@ -78,7 +76,10 @@ test "quiet hours are named when lifting them helps most" {
 }
 
 test "a limit per second is shown as its queue if more time was spent queuing" {
-  campaigns = [campaign("Promotion", [36_000]), campaign("Clinic", [1000], due("08 10:30"))]
+  campaigns = [
+    campaign("Promotion", [safaricom(36_000)]),
+    campaign("Clinic", [safaricom(1000)], due: "08 10:30"),
+  ]
   expect report(plan_from("10:00", [ten_parts], campaigns)) == """
     Promotion: no deadline
       Messages      36,000 of 1 part each
@@ -99,7 +100,7 @@ test "a limit per second is shown as its queue if more time was spent queuing" {
 
 test "limits per second that only help together are named" {
   limits = [ten_parts, limit(10, "messages", "second"), limit(100_000, "parts", "day")]
-  expect report(plan_from("10:00", limits, [campaign("Clinic", [6000])])) == """
+  expect report(plan_from("10:00", limits, [campaign("Clinic", [safaricom(6000)])])) == """
     Clinic: no deadline
       Messages      6,000 of 1 part each
       Finishes      Fri 2027-01-08 10:10:00 EAT
@@ -112,9 +113,9 @@ test "limits per second that only help together are named" {
 test "in JSON, what's named has the seconds that were spent on it" {
   speed = limit(200, "parts", "second")
   daily = limit(100_000, "parts", "day")
-  fees = campaign("Fees", [150_000], due("08 19:00"))
+  fees = campaign("Fees", [safaricom(150_000)], due: "08 19:00")
   time_spent = [
-    delay_json("quiet_hours", "null", 25_200),
+    delay_json("quiet_hours", none, 25_200),
     delay_json("limit", daily, 21_100),
     delay_json("limit", speed, 750),
   ]
@@ -127,8 +128,8 @@ test "in JSON, what's named has the seconds that were spent on it" {
 }
 
 // Returns what the last campaign is held back by.
-fn named(source: Str) -> Text {
-  line = report(source).lines().last_where(line => line.contains("Held back by"))
+fn named(written: PlanJson) -> Text {
+  line = report(written).lines().last_where(line => line.contains("Held back by"))
     else panic("a campaign has messages")
   line.trim().trim_prefix("Held back by").trim()
 }
@@ -136,15 +137,15 @@ fn named(source: Str) -> Text {
 // The promotion goes at the limit on messages, and so does the time that's spent behind it.
 test "what's named can be a limit that only slowed the campaign ahead" {
   limits = [ten_parts, limit(5, "messages", "second")]
-  long = campaign("Long", [10]).replace(`"parts": 1`, `"parts": 3`)
-  expect named(plan_from("10:00", limits, [campaign("Promotion", [6000]), long]))
+  long = campaign("Long", [safaricom(10)], parts: 3)
+  expect named(plan_from("10:00", limits, [campaign("Promotion", [safaricom(6000)]), long]))
     == "the queue for Safaricom's limit of 5 messages a second"
 }
 
 // The message ends at 07:00:01 with quiet hours lifted, and just after 07:00:00 with the speed
 // lifted.
 test "finishing times tie in whole seconds, and quiet hours then come before the speed" {
-  pair = campaign("Pair", [1]).replace(`"parts": 1`, `"parts": 2`)
+  pair = campaign("Pair", [safaricom(1)], parts: 2)
   expect named(plan_from("06:59:59", [limit(1, "parts", "second")], [pair]))
     == "quiet hours, for recipients on Safaricom"
 }
@@ -152,8 +153,8 @@ test "finishing times tie in whole seconds, and quiet hours then come before the
 // But for the hourly limit, the first campaign would be done before the second starts.
 test "in JSON, what's named has 0 seconds if no time was put down to it" {
   limits = [ten_parts, limit(6000, "parts", "hour")]
-  second = campaign("Second", [10], `"start": "2027-01-08 11:00",`)
-  expect compact_json(plan_from("10:00", limits, [campaign("First", [9000]), second]))
+  second = campaign("Second", [safaricom(10)], start: "08 11:00")
+  expect compact_json(plan_from("10:00", limits, [campaign("First", [safaricom(9000)]), second]))
     .contains(`"held_back_by":` + delay_json("limit", limits[1], 0))
 }
 
@@ -161,51 +162,50 @@ test "in JSON, what's named has 0 seconds if no time was put down to it" {
 // limit.
 test "a campaign is judged by all of its groups on the carrier" {
   limits = [ten_parts, limit(5000, "parts", "hour")]
-  groups = campaign("A", [20_000, 1], due("08 10:01"))
+  groups = campaign("A", [safaricom(20_000), safaricom(1)], due: "08 10:01")
   expect named(plan_from("10:00", limits, [groups])) == "Safaricom's limit of 10 parts a second"
 }
 
 // Sending faster, or earlier in the day, only brings forward the last of the same messages.
 test "a campaign that still wouldn't finish isn't helped by sending the same messages sooner" {
   limits = [ten_parts, limit(10, "parts", "day"), limit(10, "messages", "day")]
-  source = plan_from("10:00", limits, [campaign("A", [100_000])])
-  expect named(source) == "Safaricom's limit of 10 parts a day"
+  large = campaign("A", [safaricom(100_000)])
+  expect named(plan_from("10:00", limits, [large])) == "Safaricom's limit of 10 parts a day"
 
   // These two aren't a pair, so no lifting helps, and what took longest is named.
   unpaired = [ten_parts, limit(10, "parts", "hour"), limit(10, "messages", "day")]
-  one_hour = plan_from("07:30", unpaired, [campaign("A", [100_000])]).replace("19:00", "08:00")
+  one_hour = plan_from("07:30", unpaired, [large], hours: "07:00-08:00")
   expect named(one_hour) == "Safaricom's limit of 10 messages a day"
 }
 
 // With either lifted, the last 50 go at the turn of the hour, and not an hour after that.
 test "a tie goes to a daily limit before an hourly one, and to that before quiet hours" {
   limits = [limit(200, "parts", "second"), limit(50, "parts", "hour")]
-  used_up = `{"max": 1000, "unit": "messages", "per": "day", "used": 1000}`
-  at_midnight = plan_from("23:00", limits + [used_up], [campaign("A", [100])])
-  expect named(at_midnight.replace("07:00-19:00", "00:00-24:00"))
+  used_up = limit(1000, "messages", "day", used: 1000)
+  hundred = campaign("A", [safaricom(100)])
+  expect named(plan_from("23:00", limits + [used_up], [hundred], hours: "00:00-24:00"))
     == "Safaricom's limit of 1,000 messages a day"
-  expect named(plan_from("06:00", limits, [campaign("A", [100])]))
-    == "Safaricom's limit of 50 parts an hour"
+  expect named(plan_from("06:00", limits, [hundred])) == "Safaricom's limit of 50 parts an hour"
 }
 
 // Each limit slows one of the campaigns by 10 seconds.
 test "a tie goes to parts before messages" {
   limits = [limit(5, "messages", "second"), ten_parts]
-  long = campaign("Long", [50]).replace(`"parts": 1`, `"parts": 4`)
-  expect named(plan_from("10:00", limits, [campaign("Short", [100]), long]))
+  long = campaign("Long", [safaricom(50)], parts: 4)
+  expect named(plan_from("10:00", limits, [campaign("Short", [safaricom(100)]), long]))
     == "Safaricom's limit of 10 parts a second"
 
   // With either lifted this ends within a second, so the pair does no better, and "Time spent"
   // doesn't settle the tie.
-  one = campaign("One", [1]).replace(`"parts": 1`, `"parts": 5`)
-  expect named(plan_from("10:00", limits, [campaign("Short", [3]), one]))
+  one = campaign("One", [safaricom(1)], parts: 5)
+  expect named(plan_from("10:00", limits, [campaign("Short", [safaricom(3)]), one]))
     == "Safaricom's limit of 10 parts a second"
 }
 
 test "two equally tight daily limits are blamed, and not the quiet hours" {
   limits = [ten_parts, limit(1000, "parts", "day"), limit(1000, "messages", "day")]
-  source = plan_from("14:00", limits, [campaign("Survey", [100_000])])
-  expect report(source.replace("07:00-19:00", "14:00-18:00")) == """
+  survey = campaign("Survey", [safaricom(100_000)])
+  expect report(plan_from("14:00", limits, [survey], hours: "14:00-18:00")) == """
     Survey: no deadline
       Messages      100,000 of 1 part each
       Finishes      Sat 2027-04-17 14:01:40 EAT
@@ -219,7 +219,7 @@ test "two equally tight daily limits are blamed, and not the quiet hours" {
 
 test "two equally tight limits per second are blamed for a deadline before quiet hours" {
   limits = [ten_parts, limit(10, "messages", "second")]
-  fees = campaign("Fees", [100_000], due("08 18:00"))
+  fees = campaign("Fees", [safaricom(100_000)], due: "08 18:00")
   expect report(plan_from("17:00", limits, [fees])) == """
     Fees: late
       Messages      100,000 of 1 part each
@@ -234,9 +234,8 @@ test "two equally tight limits per second are blamed for a deadline before quiet
 
 test "of a pair that wins, the limit that does better alone is named" {
   limits = [ten_parts, limit(2020, "parts", "day"), limit(1000, "messages", "day")]
-  survey = campaign("Survey", [10_000]).replace(`"parts": 1`, `"parts": 2`)
-  source = plan_from("14:00", limits, [survey])
-  expect report(source.replace("07:00-19:00", "14:00-18:00")) == """
+  survey = campaign("Survey", [safaricom(10_000)], parts: 2)
+  expect report(plan_from("14:00", limits, [survey], hours: "14:00-18:00")) == """
     Survey: no deadline
       Messages      10,000 of 2 parts each
       Finishes      Sun 2027-01-17 14:03:20 EAT
@@ -251,8 +250,8 @@ test "of a pair that wins, the limit that does better alone is named" {
 // With either lifted, Second still ends in the same second. The limit on parts is never used up.
 test "if they do equally well alone, the one that time was put down to is named" {
   limits = [ten_parts, limit(2001, "parts", "day"), limit(1000, "messages", "day")]
-  first = campaign("First", [1000]).replace(`"parts": 1`, `"parts": 2`)
-  expect named(plan_from("10:00", limits, [first, campaign("Second", [1000])]))
+  first = campaign("First", [safaricom(1000)], parts: 2)
+  expect named(plan_from("10:00", limits, [first, campaign("Second", [safaricom(1000)])]))
     == "Safaricom's limit of 1,000 messages a day"
 }
 
@@ -261,7 +260,7 @@ test "if they do equally well alone, the one that time was put down to is named"
 test "if no time was put down to either of the pair, parts are named" {
   hourly = [limit(6000, "messages", "hour"), limit(6000, "parts", "hour")]
   limits = hourly[..] + [ten_parts, limit(10, "messages", "second")]
-  second = campaign("Second", [10], `"start": "2027-01-08 11:00",`)
-  expect named(plan_from("10:00", limits, [campaign("First", [9000]), second]))
+  second = campaign("Second", [safaricom(10)], start: "08 11:00")
+  expect named(plan_from("10:00", limits, [campaign("First", [safaricom(9000)]), second]))
     == "Safaricom's limit of 6,000 parts an hour"
 }

@@ -34,10 +34,6 @@ pub fn plan_json(limits: Str, campaigns: Str) -> Text {
     + `]}`
 }
 
-pub fn limit(max: Int, unit: Str, per: Str) -> Text {
-  "\{\"max\":{max},\"unit\":\"{unit}\",\"per\":\"{per}\"}"
-}
-
 // The campaign has a group on Safaricom for each of the counts.
 pub fn campaign(name: Str, counts: [Int], more: Str = "") -> Text {
   groups = counts.map(count => "\{\"carrier\": \"Safaricom\", \"count\": {count}}")
@@ -47,8 +43,3 @@ pub fn campaign(name: Str, counts: [Int], more: Str = "") -> Text {
 pub fn due(time: Str) -> Text { "\"deadline\": \"2027-01-{time}\"," }
 
 pub fn expiring(time: Str) -> Text { due(time) + `"expires": true,` }
-
-pub fn plan_from(start: Str, limits: [Text], campaigns: [Text]) -> Text {
-  plan_json(limits.join(","), campaigns.join(","))
-    .replace(`17:00", "sending_hours"`, start + `", "sending_hours"`)
-}

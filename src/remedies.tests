@@ -1,12 +1,13 @@
 // Checks the remedies for generated plans, by writing each into the plan's JSON and forecasting it
 // again.
 import json { Json }
-import ./drawn_plan { CampaignJson, DrawnPlan, PlanJson, in_utc }
+import ./drawn_plan { DrawnPlan, in_utc }
 import ./forecast { Status }
 import ./helpers { at }
 import ./json_report
 import ./plan
 import ./rescue
+import ./written_plan { CampaignJson, PlanJson }
 
 data Rescue is Json { campaign: Text, remedies: List<Remedy> }
 
@@ -29,7 +30,7 @@ fn Raise.is_of(self, carrier: Str, unit: Str, per: Str) -> Bool {
 }
 
 fn PlanJson.statuses(self) -> List<Status> {
-  given = plan.read(json.encode(self))
+  given = plan.read(@json())
   outcomes = forecast.predict(given, finds_holdups: false).outcomes
   List.filled_by(outcomes.size, index => outcomes[index].status(given.campaigns[index]))
 }
@@ -37,7 +38,7 @@ fn PlanJson.statuses(self) -> List<Status> {
 // Returns how many of each campaign's messages expire, going by what's missing from the schedule.
 fn PlanJson.expired(self) -> List<Int> {
   var left = @campaigns.map(campaign => campaign.recipients.sum(group => group.count))
-  for period in forecast.predict(plan.read(json.encode(self)), finds_holdups: false).schedule {
+  for period in forecast.predict(plan.read(@json()), finds_holdups: false).schedule {
     left[period.campaign] -= period.messages
   }
 
@@ -139,7 +140,7 @@ fn PlanJson.sent_in_time(self, owner: Int) -> List<Int> {
   })
 
   split = PlanJson { ..self, campaigns: @campaigns[..owner] + pieces + @campaigns[owner + 1..] }
-  outcomes = forecast.predict(plan.read(json.encode(split))).outcomes
+  outcomes = forecast.predict(plan.read(split.json())).outcomes
   outcomes[owner..owner + pieces.size].map(outcome => outcome.tally.in_time)
 }
 
@@ -159,7 +160,8 @@ fn PlanJson.remedies_for(self, owner: Int, offered: [Remedy]) -> List<Remedy> {
 
   if @is_enough(owner, shortened(1)) {
     parts = offered.filter_map(remedy => remedy.parts).first() else panic("parts are offered")
-    expect parts < campaign.parts and not @is_enough(owner, shortened(parts + 1))
+    own_parts = campaign.parts else panic("a drawn campaign gives its parts")
+    expect parts < own_parts and not @is_enough(owner, shortened(parts + 1))
     tried.push(shortened(parts))
   }
 
@@ -175,7 +177,7 @@ fn PlanJson.remedies_for(self, owner: Int, offered: [Remedy]) -> List<Remedy> {
 }
 
 fn expect_remedies(written: PlanJson) {
-  given = plan.read(json.encode(written))
+  given = plan.read(written.json())
   predicted = forecast.predict(given)
   now = written.statuses()
   for owner, campaign in written.campaigns {
@@ -214,7 +216,7 @@ test "remedies are right when one campaign is a little late, and the rest only j
   set_time_limit(120s)
   var written = drawn.written()
   for edit campaign in written.campaigns { campaign.expires = none }
-  for index, outcome in forecast.predict(plan.read(json.encode(written))).outcomes {
+  for index, outcome in forecast.predict(plan.read(written.json())).outcomes {
     lateness = if index == Int(chosen) % drawn.campaigns.size { 1 + Int(seconds_late) } else { 0 }
     deadline = max(outcome.last_sent - lateness, drawn.start_of(drawn.campaigns[index]))
     written.campaigns[index].deadline = in_utc(deadline)
@@ -238,7 +240,7 @@ test "remedies are right when campaigns that expire are short of time together" 
     campaign = CampaignJson { ..campaign, start: none, deadline: none, expires: none }
   }
 
-  outcomes = forecast.predict(plan.read(json.encode(written))).outcomes
+  outcomes = forecast.predict(plan.read(written.json())).outcomes
   deadline = outcomes[Int(chosen) % outcomes.size].last_sent - 1 - Int(seconds_late)
   for index, edit campaign in written.campaigns {
     campaign.deadline = in_utc(deadline)

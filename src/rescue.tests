@@ -1,36 +1,32 @@
 // Examples of remedies, from a plan's JSON to what's added to its report.
-import ./helpers { campaign, due, expiring, limit, plan_from }
-import ./json_report
-import ./plan
-import ./text_report
+import ./reports { compact_json, report }
+import ./written_plan {
+  CampaignJson, PlanJson, airtel, campaign, limit, one_message, plan_from, safaricom, ten_parts,
+}
 
-const one_message = limit(1, "messages", "second")
-
-fn advice(source: Str, name: Str) -> Text {
-  given = plan.read(source)
-  predicted = forecast.predict(given)
-  usual = text_report.write(given, predicted, true) + "\n"
-  report = text_report.write(given, predicted, true, find(given, predicted, choose(given, name)))
-  expect report.starts_with(usual)
-  report.trim_prefix(usual)
+fn advice(written: PlanJson, name: Str) -> Text {
+  usual = report(written, with_schedule: true) + "\n"
+  longer = report(written, with_schedule: true, rescuing: name)
+  expect longer.starts_with(usual)
+  longer.trim_prefix(usual)
 }
 
 test "a campaign that's on time needs no remedy" {
-  clinic = campaign("Clinic", [each(12_000, 0)], due("08 18:00"))
+  clinic = campaign("Clinic", [safaricom(each(12_000, 0))], due: "08 18:00")
   expect advice(plan_from("17:00", [limit(200, "parts", "second")], [clinic]), "Clinic")
     == "Clinic is on time, and needs no remedy.\n"
 }
 
 test "nothing helps if the deadline comes before the sending hours, or before the forecast" {
-  dawn =
-    campaign("Dawn", [1000], due(each("09 06:30", "08 12:00"))).replace(`"parts": 1`, `"parts": 2`)
+  dawn = campaign("Dawn", [safaricom(1000)], parts: 2, due: each("09 06:30", "08 12:00"))
   expect advice(plan_from("20:00", [limit(200, "parts", "second")], [dawn]), "Dawn")
     == "No single remedy gets Dawn on time.\n"
 }
 
 fn behind_priority(priority: Int) -> Text {
-  ahead = campaign(`A\n`, [60], due("08 10:01") + "\"priority\": {priority},")
-  advice(plan_from("10:00", [one_message], [ahead, campaign(`B\t`, [60], due("08 10:01"))]), "B\t")
+  ahead = campaign("A\n", [safaricom(60)], priority: priority, due: "08 10:01")
+  behind = campaign("B\t", [safaricom(60)], due: "08 10:01")
+  advice(plan_from("10:00", [one_message], [ahead, behind]), "B\t")
 }
 
 test "going first isn't offered if no higher priority can be written" {
@@ -48,8 +44,8 @@ test "control characters in names are replaced" {
 
 // Listed first, it wins a tie with the promotion's start. Listed second, it needs a second more.
 test "a sooner start gives a new place in the queue" {
-  promotion = campaign("Promotion", [7200], `"start": "2027-01-08 11:00",` + due("08 13:00"))
-  clinic = campaign("Clinic", [60], `"start": "2027-01-08 12:00",` + due("08 12:30"))
+  promotion = campaign("Promotion", [safaricom(7200)], start: "08 11:00", due: "08 13:00")
+  clinic = campaign("Clinic", [safaricom(60)], start: "08 12:00", due: "08 12:30")
   knock_on = " EAT\n                but then Promotion is late\n"
   expect advice(plan_from("10:00", [one_message], [clinic, promotion]), "Clinic")
     .contains("  Start sooner  at Fri 2027-01-08 11:00:00" + knock_on)
@@ -59,33 +55,39 @@ test "a sooner start gives a new place in the queue" {
 
 test "a text is shortened to the most parts that are enough" {
   text = "a".repeat(153 * 255)
-  essay = campaign("Essay", [6], due("08 10:01")).replace(`"parts": 1`, "\"text\": \"{text}\"")
-  expect advice(plan_from("10:00", [limit(10, "parts", "second")], [essay]), "Essay")
+  essay = campaign("Essay", [safaricom(6)], text: text, due: "08 10:01")
+  expect advice(plan_from("10:00", [ten_parts], [essay]), "Essay")
     .contains("  Shorten       to 100 parts each\n")
 }
 
 test "what's used of a raised limit stays spent" {
-  daily = `{"max": 1000, "unit": "messages", "per": "day", "used": 900}`
-  source = plan_from("10:00", [one_message, daily], [campaign("A", [500], due("08 12:00"))])
-  expect advice(source, "A").contains("  Raise limits  Safaricom's 1,000 messages a day to 1,400\n")
+  daily = limit(1000, "messages", "day", used: 900)
+  written =
+    plan_from("10:00", [one_message, daily], [campaign("A", [safaricom(500)], due: "08 12:00")])
+  expect advice(written, "A")
+    .contains("  Raise limits  Safaricom's 1,000 messages a day to 1,400\n")
+}
+
+fn advice_for_a_trillion(parts: Int) -> Text {
+  huge = campaign("Huge", [safaricom(1_000_000_000_000)], parts, due: "08 10:00:01")
+  advice(plan_from("10:00", [limit(1, "parts", "second")], [huge]), "Huge")
 }
 
 test "a limit may be raised to a trillion, but no further" {
-  huge = campaign("Huge", [1_000_000_000_000], due("08 10:00:01"))
-  source = plan_from("10:00", [limit(1, "parts", "second")], [huge])
-  expect advice(source, "Huge").contains("Safaricom's 1 part a second to 1,000,000,000,000\n")
-  expect not advice(source.replace(`"parts": 1`, `"parts": 2`), "Huge").contains("Raise limits")
+  expect advice_for_a_trillion(parts: 1)
+    .contains("Safaricom's 1 part a second to 1,000,000,000,000\n")
+  expect not advice_for_a_trillion(parts: 2).contains("Raise limits")
 }
 
 // As it is, A leaves 3 parts of the hour, which is too few for B and enough for C. Cut, it leaves B
 // just enough to use up the hour.
 test "even sending fewer can make another campaign late" {
   limits = [one_message, limit(10, "parts", "hour")]
-  long = campaign("B", [1]).replace(`"parts": 1`, `"parts": 5`)
+  long = campaign("B", [safaricom(1)], parts: 5)
   campaigns = [
-    campaign("A", [4, 0, 2, 1], due("08 10:00:05")),
+    campaign("A", [safaricom(4), safaricom(0), safaricom(2), safaricom(1)], due: "08 10:00:05"),
     long,
-    campaign("C", [3], due("08 10:30")),
+    campaign("C", [safaricom(3)], due: "08 10:30"),
   ]
   expect advice(plan_from("10:00", limits, campaigns), "A") == """
     To get A on time, any one of these is enough:
@@ -97,17 +99,21 @@ test "even sending fewer can make another campaign late" {
     """
 }
 
-const on_two_carriers: Text = plan_from(
+const on_two_carriers = plan_from(
   "08:00",
-  [limit(10, "parts", "second"), limit(50_000, "parts", "day")],
+  [ten_parts, limit(50_000, "parts", "day")],
   [
-    campaign("Promo", [30_000], `"start": "2027-01-08 10:00",` + due("08 19:00")),
-    `{"name": "Clinic", "start": "2027-01-08 16:00", "deadline": "2027-01-08 17:00", `
-      + `"text": "Habari Wanjirũ. Your clinic visit is tomorrow at 9:00. Please bring your card.", `
-      + `"recipients": [{"carrier": "Airtel", "count": 9000}, `
-      + `{"carrier": "Safaricom", "count": 5000}, {"carrier": "Safaricom", "count": 10000}]}`,
+    campaign("Promo", [safaricom(30_000)], start: "08 10:00", due: "08 19:00"),
+    campaign(
+      "Clinic",
+      [airtel(9000), safaricom(5000), safaricom(10_000)],
+      text: "Habari Wanjirũ. Your clinic visit is tomorrow at 9:00. Please bring your card.",
+      start: "08 16:00",
+      due: "08 17:00",
+    ),
   ],
-).replace(`"max": 1, "unit": "messages"`, `"max": 4, "unit": "parts"`)
+  airtel_limit: limit(4, "parts", "second"),
+)
 
 test "remedies cover all of a campaign's carriers" {
   expect advice(on_two_carriers, "Clinic") == """
@@ -123,16 +129,8 @@ test "remedies cover all of a campaign's carriers" {
     """
 }
 
-// Returns the JSON report without its spaces and line breaks.
-fn advice_in_json(source: Str, name: Str) -> Text {
-  given = plan.read(source)
-  predicted = forecast.predict(given)
-  report = json_report.write(given, predicted, false, find(given, predicted, choose(given, name)))
-  report.words().list().join("")
-}
-
 test "remedies in JSON" {
-  expect advice_in_json(on_two_carriers, "Clinic").ends_with(
+  expect compact_json(on_two_carriers, rescuing: "Clinic").ends_with(
     `"rescue":{"campaign":"Clinic","remedies":[`
       + `{"kind":"start_sooner","start":"2027-01-08T09:59:59+03:00","makes_late":["Promo"]},`
       + `{"kind":"shorten","parts":1,"makes_late":[]},`
@@ -144,12 +142,8 @@ test "remedies in JSON" {
 }
 
 test "a limit per second is settled before an hourly one, however they're listed" {
-  limits = [
-    limit(500_000, "parts", "day"),
-    limit(20_000, "messages", "hour"),
-    limit(10, "parts", "second"),
-  ]
-  bills = campaign("Water bills", [81_000], due("08 19:00"))
+  limits = [limit(500_000, "parts", "day"), limit(20_000, "messages", "hour"), ten_parts]
+  bills = campaign("Water bills", [safaricom(81_000)], due: "08 19:00")
   expect advice(plan_from("17:30", limits, [bills]), "Water bills") == """
     To get Water bills on time, any one of these is enough:
       Raise limits  Safaricom's 10 parts a second to 15
@@ -161,11 +155,11 @@ test "a limit per second is settled before an hourly one, however they're listed
 
 test "only campaigns that are on time now are made late, and nobody is told to send nothing" {
   campaigns = [
-    campaign("Bank", [600], due("08 10:10")),
-    campaign("Sacco", [600], due("08 10:21") + `"priority": -1,`),
-    campaign("Overdue", [60], due("08 10:00") + `"priority": -1,`),
-    campaign("Exams", [300], due("08 10:15") + `"priority": -2,`),
-    campaign("News", [10], `"start": "2027-01-08 12:00", "priority": 4,`),
+    campaign("Bank", [safaricom(600)], due: "08 10:10"),
+    campaign("Sacco", [safaricom(600)], priority: -1, due: "08 10:21"),
+    campaign("Overdue", [safaricom(60)], priority: -1, due: "08 10:00"),
+    campaign("Exams", [safaricom(300)], priority: -2, due: "08 10:15"),
+    campaign("News", [safaricom(10)], priority: 4, start: "08 12:00"),
   ]
   expect advice(plan_from("10:00", [one_message], campaigns), "Exams") == """
     To get Exams on time, any one of these is enough:
@@ -179,10 +173,10 @@ test "only campaigns that are on time now are made late, and nobody is told to s
 
 test "a remedy warns that a campaign which is already late would lose more messages" {
   campaigns = [
-    campaign("Match", [15_000], expiring("08 17:10")),
-    campaign("Fees", [4000], due("08 17:10")),
+    campaign("Match", [safaricom(15_000)], due: "08 17:10", expires: true),
+    campaign("Fees", [safaricom(4000)], due: "08 17:10"),
   ]
-  expect advice(plan_from("17:00", [limit(10, "parts", "second")], campaigns), "Fees") == """
+  expect advice(plan_from("17:00", [ten_parts], campaigns), "Fees") == """
     To get Fees on time, any one of these is enough:
       Go first      with priority 1
                     but then Match loses 4,000 more messages
@@ -191,23 +185,18 @@ test "a remedy warns that a campaign which is already late would lose more messa
     """
 }
 
-// Airtel takes five messages a second.
-fn with_faster_airtel(campaigns: [Text]) -> Text {
-  plan_from("17:00", [limit(10, "parts", "second")], campaigns).replace(`"max": 1,`, `"max": 5,`)
-}
-
-fn also_on_airtel(written: Str, count: Int) -> Text {
-  written.replace("}]", "}, \{\"carrier\": \"Airtel\", \"count\": {count}}]")
+fn with_faster_airtel(campaigns: [CampaignJson]) -> PlanJson {
+  plan_from("17:00", [ten_parts], campaigns, airtel_limit: limit(5, "messages", "second"))
 }
 
 test "losses come after those made late, and only a campaign that expires has any" {
-  source = with_faster_airtel([
-    campaign("Flash sale", [7000], expiring("08 17:10")),
-    campaign("Old bills", [600], due("08 17:05")),
-    campaign("Clinic visits", [600], expiring("08 17:02")).replace("Safaricom", "Airtel"),
-    also_on_airtel(campaign("Fees", [1200], due("08 17:10")), 1),
+  written = with_faster_airtel([
+    campaign("Flash sale", [safaricom(7000)], due: "08 17:10", expires: true),
+    campaign("Old bills", [safaricom(600)], due: "08 17:05"),
+    campaign("Clinic visits", [airtel(600)], due: "08 17:02", expires: true),
+    campaign("Fees", [safaricom(1200), airtel(1)], due: "08 17:10"),
   ])
-  expect advice(source, "Fees") == """
+  expect advice(written, "Fees") == """
     To get Fees on time, any one of these is enough:
       Go first      with priority 1
                     but then Clinic visits is late
@@ -220,11 +209,11 @@ test "losses come after those made late, and only a campaign that expires has an
 }
 
 test "in JSON, losses are added up over the carriers, and left out if there are none" {
-  source = with_faster_airtel([
-    also_on_airtel(campaign("Sale", [7000], expiring("08 17:10")), 3500),
-    also_on_airtel(campaign("Fees", [1200], due("08 17:10")), 400),
+  written = with_faster_airtel([
+    campaign("Sale", [safaricom(7000), airtel(3500)], due: "08 17:10", expires: true),
+    campaign("Fees", [safaricom(1200), airtel(400)], due: "08 17:10"),
   ])
-  expect advice_in_json(source, "Fees").ends_with(
+  expect compact_json(written, rescuing: "Fees").ends_with(
     `"rescue":{"campaign":"Fees","remedies":[`
       + `{"kind":"go_first","priority":1,"makes_late":[],`
       + `"more_expired":[{"campaign":"Sale","messages":1600}]},`
@@ -235,7 +224,10 @@ test "in JSON, losses are added up over the carriers, and left out if there are 
 }
 
 test "control characters are replaced in the name of a campaign that loses messages" {
-  campaigns = [campaign(`A\n`, [61], expiring("08 10:01")), campaign("B", [2], due("08 10:01"))]
+  campaigns = [
+    campaign("A\n", [safaricom(61)], due: "08 10:01", expires: true),
+    campaign("B", [safaricom(2)], due: "08 10:01"),
+  ]
   expect advice(plan_from("10:00", [one_message], campaigns), "B")
     .contains("but then A\u{fffd} loses 2 more messages\n")
 }
