@@ -2,7 +2,7 @@
 import json
 import tasks
 import server/scenarios { CommandResult, run_command, start_command }
-import ./helpers { campaign, due, expiring, plan_json }
+import ./written_plan { campaign, limit, plan_from, safaricom, ten_parts }
 
 const example: [u8] = embed "../examples/reminders.json"
 
@@ -10,8 +10,6 @@ fn with_tool(scene: fn()) {
   text = example.utf8() else panic("the example is text")
   scenarios.run(main, autostart: false, files: [("plan.json", text)], scene)
 }
-
-const ten_parts = `{"max": 10, "unit": "parts", "per": "second"}`
 
 test "the example" with scenarios {
   expected = """
@@ -40,10 +38,8 @@ test "the example" with scenarios {
 }
 
 test "a campaign that doesn't finish, with a control character in its name" with scenarios {
-  input = plan_json(
-    ten_parts + `, {"max": 10, "unit": "messages", "per": "day"}`,
-    `{"name": "Slow\n", "parts": 1, "recipients": [{"carrier": "Safaricom", "count": 5000}]}`,
-  )
+  limits = [ten_parts, limit(10, "messages", "day")]
+  input = plan_from("17:00", limits, [campaign("Slow\n", [safaricom(5000)])]).json()
   expected = """
     Slow\u{fffd}: no deadline
       Messages      5,000 of 1 part each
@@ -118,14 +114,14 @@ test "in JSON, the rescue is the last field" with scenarios {
 
 test "a plan with no campaigns" with scenarios {
   with_tool(() => {
-    expect run_command("", input: plan_json(ten_parts, ""))
+    expect run_command("", input: plan_from("17:00", [ten_parts], []).json())
       == CommandResult { stdout: "There are no campaigns.\n" }
   })
 }
 
 test "each exit code" with scenarios {
   with_tool(() => {
-    expect run_command("", input: plan_json("", "")) == CommandResult {
+    expect run_command("", input: plan_from("17:00", [], []).json()) == CommandResult {
       exit_code: 1,
       stderr: "finish-times: carriers[0].limits: needs a limit per second\n",
     }
@@ -137,9 +133,13 @@ test "each exit code" with scenarios {
 }
 
 test "a campaign that expires today is refused, and not dropped" with scenarios {
-  campaigns = [campaign("Fees", [6000], due("09")), campaign("Match", [15_000], expiring("08"))]
+  campaigns = [
+    campaign("Fees", [safaricom(6000)], due: "09"),
+    campaign("Match", [safaricom(15_000)], due: "08", expires: true),
+  ]
+  input = plan_from("17:00", [ten_parts], campaigns).json()
   with_tool(() => {
-    expect run_command("", input: plan_json(ten_parts, campaigns.join(","))) == CommandResult {
+    expect run_command("", input: input) == CommandResult {
       exit_code: 1,
       stderr: "finish-times: campaigns[1].deadline: "
         + "needs a time of day, such as 2027-01-08 17:00, since the campaign expires\n",
@@ -148,7 +148,7 @@ test "a campaign that expires today is refused, and not dropped" with scenarios 
 }
 
 test "a rescue needs a campaign with exactly that name, and a deadline" with scenarios {
-  input = plan_json(ten_parts, campaign("Clinic", [12_000]))
+  input = plan_from("17:00", [ten_parts], [campaign("Clinic", [safaricom(12_000)])]).json()
   with_tool(() => {
     name = each("Clinics", "clinic", "Clin", "")
     expect run_command("--rescue '{name}'", input: input) == CommandResult {

@@ -1,16 +1,22 @@
-import ./helpers { at, plan_json }
+// These tests are about a plan's text, and its mistakes, so they edit the text and not a PlanJson.
+import ./helpers { at }
 
-const sample: Text = plan_json(
-  `{"max": 10, "unit": "parts", "per": "second"}, {"max": 500, "unit": "parts", "per": "hour"}, `
-    + `{"max": 900, "unit": "messages", "per": "day", "used": 40}`,
-  `{"name": "Clinic", "parts": 2, "deadline": "2027-01-09 08:00", `
-    + `"recipients": [{"carrier": "Airtel", "count": 30}]}`,
-)
+const sample: Text =
+  `{"time_zone": "Africa/Nairobi", "start": "2027-01-08 17:00", "sending_hours": ["07:00-19:00"], `
+    + `"carriers": [{"name": "Safaricom", "limits": [{"max": 10, "unit": "parts", "per": "second"}, `
+    + `{"max": 500, "unit": "parts", "per": "hour"}, `
+    + `{"max": 900, "unit": "messages", "per": "day", "used": 40}]}, `
+    + `{"name": "Airtel", "limits": [{"max": 1, "unit": "messages", "per": "second"}]}], `
+    + `"campaigns": [{"name": "Clinic", "parts": 2, "deadline": "2027-01-09 08:00", `
+    + `"recipients": [{"carrier": "Airtel", "count": 30}]}]}`
 
-fn changed(from: Str, to: Str) -> Plan {
-  expect sample.contains(from)
-  read(sample.replace(from, to))
+// An edit that finds nothing to change fails the test.
+fn edited(source: Str, from: Str, to: Str) -> Text {
+  expect source.contains(from)
+  source.replace(from, to)
 }
+
+fn changed(from: Str, to: Str) -> Plan { read(edited(sample, from, to)) }
 
 fn mistake(from: Str, to: Str) -> Text {
   _ = changed(from, to) catch Invalid(e) { return "{e.path}: {e.reason}" }
@@ -29,9 +35,9 @@ test "reads a plan" {
 }
 
 test "a text is measured with the plan's part sizes" {
-  text = sample.replace(`"parts": 2`, `"text": "Habari yako"`)
+  text = edited(sample, `"parts": 2`, `"text": "Habari yako"`)
   expect read(text).campaigns[0].parts == 1
-  small = text.replace(`"carriers"`, `"part_sizes": {"gsm": {"single": 5, "multi": 4}}, "carriers"`)
+  small = edited(text, `"carriers"`, `"part_sizes": {"gsm": {"single": 5, "multi": 4}}, "carriers"`)
   expect read(small).campaigns[0].parts == 3
 }
 
@@ -39,7 +45,7 @@ test "refuses part sizes that are the wrong way round" {
   alphabet = each("gsm", "unicode")
   sizes = `"part_sizes": {"` + alphabet + `": {"single": 153, "multi": 160}}, "carriers"`
   expect mistake(`"carriers"`, sizes) == "part_sizes.{alphabet}: multi can't be more than single"
-  expect mistake(`"carriers"`, sizes.replace("153", "160")) == "accepted"
+  expect mistake(`"carriers"`, edited(sizes, "153", "160")) == "accepted"
 }
 
 test "recipients' own hours come before their campaign's, and those before the plan's" {
@@ -61,10 +67,10 @@ test "the horizon stops at the end of the calendar" {
 }
 
 test "west of Greenwich, the calendar ends when it does in UTC" {
-  western = sample.replace("Africa/Nairobi", "Pacific/Pago_Pago")
-  expect read(western.replace("2027-01-09 08:00", "9999-12-31 08:00")).horizon
+  western = edited(sample, "Africa/Nairobi", "Pacific/Pago_Pago")
+  expect read(edited(western, "2027-01-09 08:00", "9999-12-31 08:00")).horizon
     == at("9999-12-31T23:59:59Z")
-  expect read(western.replace("2027-01-09 08:00", "9999-12-31 13:00")) fails Invalid { .. }
+  expect read(edited(western, "2027-01-09 08:00", "9999-12-31 13:00")) fails Invalid { .. }
 }
 
 test "refuses a mistake in a time" {
