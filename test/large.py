@@ -5,7 +5,7 @@ import random
 from collections import Counter
 from datetime import datetime, timedelta
 
-from plans import SIX_LIMITS, forecast, limit
+from plans import SIX_LIMITS, after_start, forecast, limit
 
 TRILLION = 10**12
 
@@ -24,7 +24,7 @@ def twenty_thousand_campaigns():
             "name": f"Campaign {number}",
             "parts": draw.randint(1, 6),
             "priority": draw.randint(0, 3),
-            "start": str(datetime(2027, 1, 8, 17) + timedelta(seconds=draw.randrange(7 * 86400))),
+            "start": after_start(draw.randrange(7 * 86400)),
             "deadline": "2027-02-01 08:00",
             "sending_hours": [draw.choice(["07:00-19:00", "08:00-18:00", "06:30-21:00"])],
             "recipients": [{"carrier": name, "count": draw.randrange(50_000)} for name in names],
@@ -65,7 +65,7 @@ def fifty_thousand_campaigns_with_the_same_hours():
         {
             "name": f"Campaign {number}",
             "parts": draw.randint(1, 255),
-            "start": str(datetime(2027, 1, 8, 17) + timedelta(seconds=10 * number)),
+            "start": after_start(10 * number),
             "recipients": [{"carrier": "Safaricom", "count": draw.randint(1, 500)}],
         }
         for number in range(50_000)
@@ -85,7 +85,7 @@ def fifty_thousand_campaigns_that_expire(most_parts):
         {
             "name": f"Campaign {number}",
             "parts": draw.randint(1, most_parts),
-            "deadline": (datetime(2027, 1, 8, 17) + timedelta(seconds=seconds)).isoformat(),
+            "deadline": after_start(seconds),
             "expires": True,
             "recipients": [{"carrier": "Safaricom", "count": draw.randint(1, 100_000)}],
         }
@@ -119,15 +119,16 @@ def largest_numbers_at_the_end_of_the_calendar():
 
 
 def a_century_of_hours():
+    days = 36_524
     limits = [limit(1, "parts", "second"), limit(1, "messages", "hour")]
     campaign = {
         "name": "Slow",
         "parts": 1,
-        "deadline": "2127-01-08 17:00",
+        "deadline": after_start(days * 86400),
         "recipients": [{"carrier": "Slow", "count": TRILLION}],
     }
     report = forecast([{"name": "Slow", "limits": limits}], [campaign], "07:00-09:00")
-    assert report["campaigns"][0]["deadline"]["sent"] == 2 * 36_524
+    assert report["campaigns"][0]["deadline"]["sent"] == 2 * days
     assert report["campaigns"][0]["sent"] + report["campaigns"][0]["waiting"] == TRILLION
 
 
@@ -136,7 +137,7 @@ def hours_listed_a_minute_at_a_time():
     campaign = {
         "name": "Slow",
         "parts": 1,
-        "deadline": "2031-01-08 17:00",
+        "deadline": after_start((4 * 365 + 1) * 86400),
         "recipients": [{"carrier": "Slow", "count": TRILLION}],
     }
     carriers = [{"name": "Slow", "limits": limits}]

@@ -1,14 +1,8 @@
 #!/usr/bin/env python3
 """Times plans in which 50,000 different campaigns expire, though only a few ever wait at once."""
-from datetime import datetime, timedelta
-
-from plans import forecast, limit
+from plans import after_start, forecast, limit
 
 LIMITS = [limit(100, "parts", "second"), limit(500_000, "parts", "hour")]
-
-
-def at(seconds):
-    return str(datetime(2027, 1, 8, 17) + timedelta(seconds=seconds))
 
 
 def to(count, **more):
@@ -20,8 +14,8 @@ def small(number, **differences):
     return {
         "name": f"Small {number}",
         "parts": number % 4 + 1,
-        "start": at(10 * number),
-        "deadline": at(10 * number + 60),
+        "start": after_start(10 * number),
+        "deadline": after_start(10 * number + 60),
         "expires": True,
         "recipients": to(100),
         **differences,

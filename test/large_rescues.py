@@ -4,7 +4,7 @@ import copy
 import random
 from datetime import datetime, timedelta
 
-from plans import SIX_LIMITS, forecast, limit
+from plans import SIX_LIMITS, after_start, forecast, limit
 
 
 def with_remedy(carriers, campaigns, remedy):
@@ -29,7 +29,7 @@ def a_rescue_among(size, seconds):
         {
             "name": f"Campaign {number}",
             "parts": number % 4 + 1,
-            "start": str(datetime(2027, 1, 8, 17) + timedelta(seconds=number)),
+            "start": after_start(number),
             "recipients": [{"carrier": name, "count": draw.randint(1000, 9000)} for name in names],
         }
         for number in range(size)

@@ -2,12 +2,20 @@
 import json
 import os
 import subprocess
+from datetime import datetime, timedelta
+
+START = datetime(2027, 1, 8, 17)
+
+
+def after_start(seconds):
+    """Returns the time that's this long after every plan's start, as the plan's clocks show it."""
+    return (START + timedelta(seconds=seconds)).isoformat()
 
 
 def forecast(carriers, campaigns, hours="07:00-19:00", seconds=60, options=("--schedule",)):
     plan = {
         "time_zone": "Africa/Nairobi",
-        "start": "2027-01-08 17:00",
+        "start": after_start(0),
         "sending_hours": hours.split(),
         "carriers": carriers,
         "campaigns": campaigns,
