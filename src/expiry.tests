@@ -198,6 +198,32 @@ test "campaigns expire in what a rescue tries" {
     """
 }
 
+test "a campaign that expires can itself be rescued" {
+  tonight = campaign(
+    "Match tonight",
+    [safaricom(2500)],
+    parts: 3,
+    start: "08 17:30",
+    due: "08 17:40",
+    expires: true,
+  )
+  expect report(plan_from("17:00", [ten_parts], [tonight]), rescuing: "Match tonight") == """
+    Match tonight: late
+      Messages      2,500 of 3 parts each
+      Finishes      never, with 2,000 sent and 500 expired
+      Deadline      Fri 2027-01-08 17:40:00 EAT, with 2,000 sent and 500 left
+      Held back by  Safaricom's limit of 10 parts a second
+      Time spent    0:10:00 sending at 10 parts a second
+
+    To get Match tonight on time, any one of these is enough:
+      Start sooner  at Fri 2027-01-08 17:27:30 EAT
+      Shorten       to 2 parts each
+      Raise limits  Safaricom's 10 parts a second to 13
+      Send fewer    group 1, on Safaricom, from 2,500 to 2,000
+
+    """
+}
+
 test "a message that would be cut off leaves its turn to the next campaign" {
   sale = campaign("Sale", [safaricom(9)], parts: 5, due: "08 10:00:14", expires: true)
   written =

@@ -147,6 +147,20 @@ test "a campaign that expires today is refused, and not dropped" with scenarios 
   })
 }
 
+test "a deadline that the clocks repeat is refused" with scenarios {
+  var written = plan_from("17:00", [ten_parts], [campaign("Diaspora", [safaricom(100)])])
+  written.time_zone = "Europe/London"
+  written.start = "2027-10-30 17:00"
+  written.campaigns[0].deadline = "2027-10-31 01:30"
+  with_tool(() => {
+    expect run_command("", input: written.json()) == CommandResult {
+      exit_code: 1,
+      stderr: "finish-times: campaigns[0].deadline: "
+        + "needs an offset from UTC, since the clocks skip or repeat that time\n",
+    }
+  })
+}
+
 test "a rescue needs a campaign with exactly that name, and a deadline" with scenarios {
   input = plan_from("17:00", [ten_parts], [campaign("Clinic", [safaricom(12_000)])]).json()
   with_tool(() => {

@@ -6,11 +6,13 @@ pub data PlanJson is Json {
   time_zone: Text,
   start: Text,
   sending_hours: List<Text>,
+  part_sizes: Map<Text, PartSizeJson>? = none,  // By alphabet.
   look_ahead_days: Int? = none,
   carriers: List<CarrierJson>,
   campaigns: List<CampaignJson>,
 }
 
+pub data PartSizeJson { single: Int, multi: Int }
 pub data CarrierJson { name: Text, time_zone: Text? = none, limits: List<LimitJson> }
 pub data LimitJson is Json { max: Int, unit: Text, per: Text, used: Int? = none }
 
