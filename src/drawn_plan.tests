@@ -1,4 +1,5 @@
 // A generated plan, both as JSON for the program and as a world for the model of each carrier.
+import tzdata
 import ./helpers { at }
 import ./model
 import ./samples { Few, Hours, Place, Rate, Start }
@@ -70,6 +71,28 @@ pub fn DrawnPlan.horizon(self) -> Int {
   }
 
   last + @look_ahead_days * 86_400
+}
+
+// Two drawn limits are seldom equally tight. Here every message has the same number of parts, and
+// each limit on messages has a twin on parts that allows just as many, if one can be drawn.
+pub fn DrawnPlan.with_twin_limits(self, parts: Rate) -> DrawnPlan {
+  var drawn = self
+  for edit campaign in drawn.campaigns { campaign.parts = parts }
+  for index, carrier in @carriers {
+    drawn.carriers[index] = DrawnCarrier {
+      ..carrier,
+      parts_rate: carrier.messages_rate.map(rate => Rate(min(rate * parts, 6)))
+        else carrier.parts_rate,
+      hourly_parts: carrier.hourly_messages.map(quota => twin_of(quota, parts)),
+      daily_parts: carrier.daily_messages.map(quota => twin_of(quota, parts)),
+    }
+  }
+
+  drawn
+}
+
+fn twin_of(quota: DrawnQuota, parts: Rate) -> DrawnQuota {
+  DrawnQuota { ..quota, max: Few(min(quota.max * parts, 120)) }
 }
 
 fn cap(quota: DrawnQuota?, counts_parts: Bool, period_seconds: Int) -> model.Cap? {
@@ -193,30 +216,10 @@ pub fn DrawnPlan.written(self) -> PlanJson {
 
 pub fn DrawnPlan.json(self) -> Text { @written().json() }
 
-// What someone might lift by editing the plan. A pair is both of the limits for one period.
-pub type Lifted = nothing | quiet_hours | limit(unit: Text, per: Text) | pair(per: Text)
-
-// Returns the plan with only one carrier's recipients, and something lifted for them.
-pub fn DrawnPlan.json_with(self, carrier: Int, lifted: Lifted) -> Text {
-  var edited = @written()
-  for edit campaign in edited.campaigns {
-    campaign.recipients.retain(group => group.carrier == carrier_name(carrier))
-    if lifted == :quiet_hours {
-      for edit group in campaign.recipients { group.sending_hours = ["00:00-24:00"] }
-    }
-  }
-
-  edit limits = edited.carriers[carrier].limits
-  for index in reverse 0..limits.size {
-    LimitJson { unit, per, .. } = limits[index]
-    if lifted != :limit(unit, per) and lifted != :pair(per) { continue }
-    if per == "second" { limits[index].max = 1_000_000_000_000 } else { _ = limits.remove(index) }
-  }
-
-  edited.json()
+// Formats a second as the plan's own clocks show it.
+pub fn DrawnPlan.show(self, pattern: Str, second: Int) -> Text {
+  home = tzdata.load(@place.zone_name) else panic("that's a zone")
+  home.format(pattern, Moment.from_seconds(second))
 }
 
-// Returns the `max` of a carrier's limit, if it has such a limit.
-pub fn DrawnPlan.max_of(self, carrier: Int, unit: Str, per: Str) -> Int? {
-  @carriers[carrier].limits().first_where(limit => limit.unit == unit and limit.per == per)?.max
-}
+pub fn DrawnPlan.iso(self, second: Int) -> Text { @show("%Y-%m-%dT%H:%M:%S%:z", second) }

@@ -1,4 +1,7 @@
-// Examples of campaigns that expire, from a plan's JSON to its report.
+// Campaigns that expire: examples from a plan to its report, and then rules for any plan.
+import ./drawn_plan { DrawnPlan }
+import ./forecast
+import ./plan
 import ./reports { compact_json, delay_json, report }
 import ./written_plan { PlanJson, airtel, campaign, limit, plan_from, safaricom, ten_parts }
 
@@ -276,4 +279,28 @@ test "after a campaign expires, another's wait for quiet hours isn't called queu
                      0:00:06 sending at 1 part a second
 
     """
+}
+
+test "expiring changes nothing for a campaign up to its deadline, and leaves nothing after" (
+  drawn: DrawnPlan,
+) {
+  for number, campaign in drawn.campaigns {
+    due = drawn.deadline_of(campaign) else continue
+    [usual, expiring] = [false, true].map(expires => {
+      var written = drawn.written()
+      written.campaigns[number].expires = expires
+      forecast.predict(plan.read(written.json()))
+    }) else panic("there are two")
+
+    outcome = expiring.outcomes[number]
+    expect outcome.tally.sent() == usual.outcomes[number].tally.in_time
+    expect expiring.schedule.all(period => period.campaign != number or period.to <= due)
+    if outcome.tally.waiting == 0 {
+      expect expiring.schedule == usual.schedule
+    } else if outcome.holdup is some(holdup) {
+      // Each entry is rounded up by less than a second.
+      allowed = due - max(drawn.start_of(campaign), drawn.begins())
+      expect allowed <= holdup.delays.sum(entry => entry.1) < allowed + holdup.delays.size
+    }
+  }
 }

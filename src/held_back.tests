@@ -1,4 +1,5 @@
 // Examples of "Held back by" and "Time spent", from a plan's JSON to its report.
+import ./drawn_plan { DrawnPlan }
 import ./reports { compact_json, delay_json, report }
 import ./written_plan { PlanJson, campaign, limit, plan_from, safaricom, ten_parts }
 
@@ -13,6 +14,12 @@ test "a lone campaign's groups don't queue behind each other" {
       Time spent    0:15:00 sending at 10 parts a second
 
     """
+}
+
+test "a campaign that has a carrier to itself never queues there" (drawn: DrawnPlan) {
+  for only in drawn.campaigns {
+    expect not compact_json(DrawnPlan { ..drawn, campaigns: [only] }.written()).contains("queue")
+  }
 }
 
 test "quiet hours aren't blamed for what a daily limit did" {
