@@ -10,7 +10,7 @@ type WholeHours = Int where 0 <= it <= 26
 data Lifetime { hours: WholeHours?, seconds: Delay }
 
 // A group that `continues` the campaign before it has that campaign's parts, delay and lifetime.
-data DrawnGroup {
+data DrawnBatch {
   messages: u8,
   parts: Rate,
   delay: Delay,
@@ -20,27 +20,27 @@ data DrawnGroup {
   lifetime: Lifetime? = none,
 }
 
-data DrawnQuota { max: Few, used: u8, unit: Unit, is_daily: Bool }
+data DrawnCap { max: Few, used: u8, unit: Unit, is_daily: Bool }
 
-data Drawn {
+data DrawnQueue {
   start: Start,
   place: Place,
   parts_rate: Rate?,
   messages_rate: Rate?,
-  quotas: List<DrawnQuota>,
-  groups: List<DrawnGroup>,
+  quotas: List<DrawnCap>,
+  groups: List<DrawnBatch>,
 }
   where (parts_rate is not none or messages_rate is not none)
     and quotas.size <= 4
     and groups.size <= 6
 
 // A campaign is numbered by the position of its first group.
-fn Drawn.campaign_of(self, index: Int) -> Int {
+fn DrawnQueue.campaign_of(self, index: Int) -> Int {
   @groups[..index + 1].find_last_where(group => not group.continues) else 0
 }
 
 // `scale` multiplies the numbers of messages and the quotas.
-fn Drawn.world(self, scale: Int) -> model.World {
+fn DrawnQueue.world(self, scale: Int) -> model.World {
   start = at(@start.text)
   model.World {
     zone_name: @place.zone_name,
@@ -72,7 +72,7 @@ fn Drawn.world(self, scale: Int) -> model.World {
   }
 }
 
-fn Drawn.serve(self, world: model.World, keeps_delays: Bool) -> Served {
+fn DrawnQueue.serve(self, world: model.World, keeps_delays: Bool) -> Served {
   clock = clock_in(world.zone_name)
   quotas = world.caps.map(cap => Quota {
     limit: Limit {
@@ -125,7 +125,7 @@ fn reason_for(cause: Cause) -> model.Reason {
   }
 }
 
-fn expect_agreement(drawn: Drawn, scale: Int) {
+fn expect_agreement(drawn: DrawnQueue, scale: Int) {
   world = drawn.world(scale)
   served = drawn.serve(world, keeps_delays: true)
   expected = model.run(world)
@@ -141,7 +141,9 @@ fn expect_agreement(drawn: Drawn, scale: Int) {
   }
 }
 
-test "every message leaves when the model sends it, and waits for the same reasons" (drawn: Drawn) {
+test "every message leaves when the model sends it, and waits for the same reasons" (
+  drawn: DrawnQueue,
+) {
   set_time_limit(120s)
   expect_agreement(drawn, 1)
 }
@@ -149,19 +151,19 @@ test "every message leaves when the model sends it, and waits for the same reaso
 test "the model also agrees about campaigns that take many hours" {
   set_time_limit(120s)
   expect_agreement(
-    Drawn {
+    DrawnQueue {
       start: each(Start.all),
       place: each(Place.nairobi, Place.lord_howe),
       parts_rate: 2,
       messages_rate: 1,
       quotas: [
-        DrawnQuota { max: 65, used: 9, unit: :parts, is_daily: false },
-        DrawnQuota { max: 120, used: 9, unit: :messages, is_daily: true },
+        DrawnCap { max: 65, used: 9, unit: :parts, is_daily: false },
+        DrawnCap { max: 120, used: 9, unit: :messages, is_daily: true },
       ],
       groups: [
-        DrawnGroup { messages: 40, parts: 5, delay: 30, place: :london, hours: :night },
-        DrawnGroup { messages: 70, parts: 3, delay: 0, place: :nairobi, hours: :split },
-        DrawnGroup { messages: 90, parts: 1, delay: 0, place: :kathmandu, hours: :always },
+        DrawnBatch { messages: 40, parts: 5, delay: 30, place: :london, hours: :night },
+        DrawnBatch { messages: 70, parts: 3, delay: 0, place: :nairobi, hours: :split },
+        DrawnBatch { messages: 90, parts: 1, delay: 0, place: :kathmandu, hours: :always },
       ],
     },
     100,
@@ -170,21 +172,21 @@ test "the model also agrees about campaigns that take many hours" {
 
 test "the model also agrees about a used-up limit at each turn of each clock" {
   expect_agreement(
-    Drawn {
+    DrawnQueue {
       start: each(Start.all),
       place: each(Place.all),
       parts_rate: 1,
       messages_rate: none,
-      quotas: [DrawnQuota { max: 1, used: 1, unit: :messages, is_daily: each(false, true) }],
-      groups: [DrawnGroup { messages: 2, parts: 1, delay: 0, place: :nairobi, hours: :brief }],
+      quotas: [DrawnCap { max: 1, used: 1, unit: :messages, is_daily: each(false, true) }],
+      groups: [DrawnBatch { messages: 2, parts: 1, delay: 0, place: :nairobi, hours: :brief }],
     },
     1,
   )
 }
 
 test "the model also agrees about a group that expires before, during or after another's message" {
-  ahead = DrawnGroup { messages: 2, parts: 5, delay: 0, place: :nairobi, hours: :always }
-  expiring = DrawnGroup {
+  ahead = DrawnBatch { messages: 2, parts: 5, delay: 0, place: :nairobi, hours: :always }
+  expiring = DrawnBatch {
     ..ahead,
     parts: each(1, 5),
     delay: each(0, 1),
@@ -192,13 +194,13 @@ test "the model also agrees about a group that expires before, during or after a
   }
 
   expect_agreement(
-    Drawn {
+    DrawnQueue {
       start: :midday,
       place: :nairobi,
       parts_rate: 2,
       messages_rate: none,
       quotas: [],
-      groups: [ahead, expiring, DrawnGroup { ..expiring, continues: true }, ahead],
+      groups: [ahead, expiring, DrawnBatch { ..expiring, continues: true }, ahead],
     },
     1,
   )
@@ -215,8 +217,8 @@ test "the model also agrees when campaigns come and go just before a pause" (
 ) {
   set_time_limit(120s)
   start = each(Start.dusk, Start.midday, Start.midnight)
-  quota = DrawnQuota { max: 120, used: 0, unit: :messages, is_daily: start == :midnight }
-  groups = jostlers.map(jostler => DrawnGroup {
+  quota = DrawnCap { max: 120, used: 0, unit: :messages, is_daily: start == :midnight }
+  groups = jostlers.map(jostler => DrawnBatch {
     messages: u8(jostler.messages),
     parts: jostler.parts,
     delay: jostler.delay else 0,
@@ -226,7 +228,7 @@ test "the model also agrees when campaigns come and go just before a pause" (
   })
 
   expect_agreement(
-    Drawn {
+    DrawnQueue {
       start,
       place: :nairobi,
       parts_rate: rate,
