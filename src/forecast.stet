@@ -4,13 +4,13 @@ part forecast_proof
 import ./carrier { Limit }
 import ./delays { Cause }
 import ./lifting { Culprit, Restriction }
-import ./plan { Campaign, Group, Plan }
+import ./lineup { Lineup, line_up, owners_of }
+import ./plan { Campaign, Plan }
 import ./queue { Served }
-import ./schedule { Batch, Run, Schedule, end_of, ended, sent, tick_of }
+import ./schedule { Run, Schedule, end_of, ended, sent, tick_of }
 import ./tally { Tally }
 import ./timetable {
-  Share, Timetable, are_done_by, batches_on, has_every_group, has_plans_clocks, is_in_order,
-  owned_by, shares_are_groups, shares_in, shares_of, stays_inside,
+  Share, Timetable, are_done_by, shares_are_groups, shares_in, shares_of, stays_inside,
 }
 
 // Where the time went for one batch, longest first, in seconds that are each rounded up. `carrier`
@@ -32,7 +32,8 @@ pub fn Holdup.seconds_on(self, cause: Cause) -> Int {
 }
 
 // `last_sent` is the second by which its last scheduled message has left. `holdup` is about the
-// batch that's furthest behind, and is none if the campaign has no messages.
+// batch that's furthest behind. It's none if holdups weren't asked for, or if the campaign spent no
+// time, which is when it has no messages, or has expired by the time that it could first send.
 pub data Outcome { tally: Tally, last_sent: Int, holdup: Holdup? }
 
 // Returns none if the campaign isn't finished when the forecast ends.
@@ -65,9 +66,6 @@ pub data Forecast {
   timetables: ProofOnly<List<Timetable>>,
 }
 
-// A carrier's batches in queue order, and the position of the campaign that each belongs to.
-pub data Lineup { batches: List<Batch> = [], owners: List<Size> = [] }
-
 // Without `finds_holdups` it's many times faster, and no outcome has a holdup.
 pub fn predict(plan: Plan, finds_holdups: Bool = true) -> Forecast {
   proved require plan.is_consistent()
@@ -78,7 +76,7 @@ pub fn predict(plan: Plan, finds_holdups: Bool = true) -> Forecast {
   claim every carrier, timetable in result.timetables { timetable.follows(plan, carrier) }
 
   // No time is lost before a carrier's queue is served, and it's served to the end.
-  claim before queue.serve(_, _, _, start, _, _, stop) { start == plan.start and stop is none }
+  claim before queue.serve(_, lineup, _, stop) { lineup.start == plan.start and stop is none }
 
   // Nothing is sent before its campaign starts, after it expires, or outside the forecast.
   claim every timetable in result.timetables { timetable.is_inside(plan) }
@@ -104,38 +102,29 @@ pub fn predict(plan: Plan, finds_holdups: Bool = true) -> Forecast {
       )
     }
 
-    proof has_plans_clocks(plan, index, lineup.batches, lineup.owners)
-    served = queue.serve(
-      plan.carriers[index],
-      lineup.batches,
-      lineup.owners,
-      plan.start,
-      plan.horizon,
-      keeps_delays: finds_holdups,
-    )
-    deadlines = lineup.owners.map(owner => plan.campaigns[owner].deadline else plan.horizon)
+    served = queue.serve(plan.carriers[index], lineup, keeps_delays: finds_holdups)
     helpful = if finds_holdups {
-      lifting.most_helpful(served.schedule, lineup.owners, deadlines, plan.start)
+      lifting.most_helpful(lineup, served.schedule)
     } else {
       Map<Size, Culprit>()
     }
 
-    schedule.append(list_sending(served.schedule, index, lineup.owners))
-    culprits = lineup.owners.map(owner => helpful.get(owner))
-    for batch, outcome in batch_outcomes(served, index, deadlines, culprits) {
+    schedule.append(list_sending(lineup, served.schedule))
+    spec owners = owners_of(lineup.entries)
+    for batch, outcome in batch_outcomes(lineup, served, helpful) {
       invariant by_campaign.size == plan.campaigns.size
       invariant every owner, campaign in plan.campaigns {
         describe_each(
           by_campaign[owner],
-          shares_of(owner, timetables) + shares_in(owner, served.schedule, lineup.owners[..batch]),
+          shares_of(owner, timetables) + shares_in(owner, served.schedule, owners[..batch]),
           campaign.deadline else plan.horizon,
         )
       }
 
-      by_campaign[lineup.owners[batch]].push(outcome)
+      by_campaign[lineup.entries[batch].owner].push(outcome)
     }
 
-    spec timetables = timetables + [Timetable { schedule: served.schedule, owners: lineup.owners }]
+    spec timetables = timetables + [Timetable { schedule: served.schedule, owners }]
   }
 
   schedule.sort_by_int(sending => sending.from)
@@ -188,23 +177,18 @@ pub spec fn Outcome.is_right(self, plan: Plan, campaign: Campaign, shares: [Shar
 }
 
 // Returns the outcome that each batch would have as a campaign of its own.
-fn batch_outcomes(
-  served: Served,
-  carrier: Size,
-  deadlines: [Int],
-  culprits: [Culprit?],
-) -> List<Outcome> {
-  claim result.size == deadlines.size and deadlines.size == served.schedule.batches.size
+fn batch_outcomes(lineup: Lineup, served: Served, culprits: Map<Size, Culprit>) -> List<Outcome> {
+  claim result.size == lineup.entries.size and lineup.entries.size == served.schedule.batches.size
   claim every batch, outcome in result {
-    outcome.describes(served.schedule, batch, deadlines[batch])
+    outcome.describes(served.schedule, batch, lineup.entries[batch].deadline)
   }
 
   schedule = served.schedule
   var outcomes = List<Outcome>()
-  for batch, counted in tally.count(schedule, deadlines.map(second => schedule.tick_at(second))) {
+  for batch, counted in lineup.tallies(schedule) {
     invariant outcomes.size == batch
     invariant every done, outcome in outcomes {
-      counts(outcome.tally, schedule, done, deadlines[done])
+      counts(outcome.tally, schedule, done, lineup.entries[done].deadline)
         and outcome.last_sent == schedule.batches[done].ready
     }
 
@@ -217,18 +201,19 @@ fn batch_outcomes(
         none
       } else {
         Holdup {
-          carrier,
+          carrier: lineup.carrier_index,
           delays,
-          worth_lifting: culprits[batch].map(found => found.to_name(delays)),
+          worth_lifting: culprits.get(lineup.entries[batch].owner)
+            .map(found => found.to_name(delays)),
         }
       },
     })
   }
 
   for at, run in schedule.runs {
-    invariant outcomes.size == deadlines.size
+    invariant outcomes.size == lineup.entries.size
     invariant every batch, outcome in outcomes {
-      counts(outcome.tally, schedule, batch, deadlines[batch])
+      counts(outcome.tally, schedule, batch, lineup.entries[batch].deadline)
         and is_last_second(outcome.last_sent, schedule, schedule.runs[..at], batch)
     }
 
@@ -265,7 +250,7 @@ fn combine(batches: [Outcome], start: Int) -> Outcome {
 }
 
 // Joins the runs that were only split because something changed for another batch.
-fn list_sending(schedule: Schedule, carrier: Size, owners: [Size]) -> List<Sending> {
+fn list_sending(lineup: Lineup, schedule: Schedule) -> List<Sending> {
   var listed = List<Sending>()
   for index, run in schedule.runs {
     to = schedule.rounded_up(run.end())
@@ -281,48 +266,12 @@ fn list_sending(schedule: Schedule, carrier: Size, owners: [Size]) -> List<Sendi
     listed.push(Sending {
       from: schedule.rounded_down(run.from),
       to,
-      carrier,
-      campaign: owners[run.batch],
+      carrier: lineup.carrier_index,
+      campaign: lineup.entries[run.batch].owner,
       messages: run.messages,
       limit: schedule.carrier.pace.tighter_limit(run.parts),
     })
   }
 
   listed
-}
-
-pub fn line_up(plan: Plan) -> List<Lineup> {
-  claim result.size == plan.carriers.size
-  claim every carrier, lineup in result {
-    has_every_group(plan, carrier, lineup.batches, lineup.owners)
-  }
-
-  claim every lineup in result { is_in_order(plan, lineup.owners) }
-
-  var order = List.filled_by(plan.campaigns.size, index => Size(index))
-  order.sort_with((a, b) => goes_before(plan.campaigns[a], plan.campaigns[b]))
-
-  var lineups = List.filled(plan.carriers.size, Lineup {})
-  for done, owner in order {
-    invariant every carrier, lineup in lineups {
-      lineup.holds(plan, carrier, order[..done], none, [])
-    }
-
-    groups = plan.campaigns[owner].groups[..]
-    for listed, group in groups {
-      invariant every carrier, lineup in lineups {
-        lineup.holds(plan, carrier, order[..done], owner, groups[..listed])
-      }
-
-      lineups[group.carrier].batches.push(group.batch)
-      lineups[group.carrier].owners.push(owner)
-    }
-  }
-
-  lineups
-}
-
-// Campaigns that tie keep their order in the plan.
-fn goes_before(a: Campaign, b: Campaign) -> Bool {
-  if a.priority == b.priority { a.start < b.start } else { a.priority > b.priority }
 }

@@ -1,31 +1,6 @@
 // The terms and lemmas that predict's proof needs along the way. Nothing here is run.
 part of forecast
 
-// Whether it has every group of the campaigns that are `done`, and these `groups` of the `current`.
-spec fn Lineup.holds(
-  self,
-  plan: Plan,
-  carrier: Int,
-  done: [Size],
-  current: Size?,
-  groups: [Group],
-) -> Bool {
-  @batches.size == @owners.size
-    and is_in_order(plan, @owners)
-    and (every owner in @owners { done.has(owner) or current == owner })
-    and every owner, campaign in plan.campaigns {
-      joined = if current == owner {
-        groups
-      } else if done.has(owner) {
-        campaign.groups
-      } else {
-        []
-      }
-
-      identical(owned_by(owner, @batches, @owners), batches_on(joined, carrier))
-    }
-}
-
 // Whether this is the outcome that the batch would have as a campaign of its own.
 spec fn Outcome.describes(self, schedule: Schedule, batch: Int, deadline: Int) -> Bool {
   counts(@tally, schedule, batch, deadline)

@@ -2,10 +2,9 @@
 // restriction lifted at a time, and then with each pair of limits for the same period.
 import ./carrier { Carrier, Limit, Per, Unit, max_count }
 import ./delays { Cause }
+import ./lineup { Lineup }
 import ./queue
-import ./schedule { Batch, Schedule }
-import ./sending_hours { SendingHours, all_day }
-import ./tally
+import ./schedule { Schedule }
 
 pub type Restriction = quiet_hours | limit(Limit)
 
@@ -37,22 +36,13 @@ data Standing { left_at_deadline: Int = 0, left_at_end: Int = 0, finish: Int = 0
 
 Standing is Ordered
 
-// Returns the culprit for each campaign that any lifting helps. `real` began at the second `start`.
-// Each of its batches has an owner and a deadline, which is the horizon for a campaign that has
-// none.
-pub fn most_helpful(
-  real: Schedule,
-  owners: [Size],
-  deadlines: [Int],
-  start: Int,
-) -> Map<Size, Culprit> {
-  proved require every batch in real.batches { batch.hours.keep_time(start, real.horizon) }
-
-  var best = standings(real, owners, deadlines), found = Map<Size, Culprit>()
+// Returns the culprit for each campaign that any lifting helps.
+pub fn most_helpful(lineup: Lineup, real: Schedule) -> Map<Size, Culprit> {
+  var best = standings(lineup, real), found = Map<Size, Culprit>()
   var alone = Map<Restriction, Map<Size, Standing>>()
   for restriction in restrictions(real.carrier) {
-    lifted = schedule_without([restriction], real, owners, start)
-    alone[restriction] = standings(lifted, owners, deadlines)
+    lifted = schedule_without([restriction], lineup, real.carrier)
+    alone[restriction] = standings(lineup, lifted)
     for owner, standing in alone[restriction] {
       if standing < best[owner] {
         best[owner] = standing
@@ -62,10 +52,10 @@ pub fn most_helpful(
   }
 
   for pair in pairs(real.carrier) {
-    lifted = schedule_without([:limit(pair.parts), :limit(pair.messages)], real, owners, start)
+    lifted = schedule_without([:limit(pair.parts), :limit(pair.messages)], lineup, real.carrier)
     by_parts = alone[:limit(pair.parts)]
     by_messages = alone[:limit(pair.messages)]
-    for owner, standing in standings(lifted, owners, deadlines) {
+    for owner, standing in standings(lineup, lifted) {
       if standing < best[owner] {
         best[owner] = standing
         found[owner] = pair.better_alone(by_parts[owner], by_messages[owner])
@@ -102,20 +92,17 @@ fn pairs(carrier: Carrier) -> List<Pair> {
   })
 }
 
-fn schedule_without(lifted: [Restriction], real: Schedule, owners: [Size], start: Int) -> Schedule {
-  proved require every batch in real.batches { batch.hours.keep_time(start, real.horizon) }
-
-  var carrier = real.carrier
+fn schedule_without(lifted: [Restriction], lineup: Lineup, real: Carrier) -> Schedule {
+  var carrier = real
   for restriction in lifted {
     if restriction is :limit(limit) { lift(edit carrier, limit) }
   }
 
-  batches = if lifted.has(:quiet_hours) { real.batches.map(at_any_hour) } else { real.batches }
-  queue.serve(carrier, batches, owners, start, real.horizon, keeps_delays: false).schedule
-}
+  if lifted.has(:quiet_hours) {
+    return queue.serve(carrier, lineup.without_quiet_hours(), keeps_delays: false).schedule
+  }
 
-fn at_any_hour(batch: Batch) -> Batch {
-  Batch { ..batch, hours: SendingHours { clock: batch.hours.clock, windows: [all_day] } }
+  queue.serve(carrier, lineup, keeps_delays: false).schedule
 }
 
 // A carrier has to have a limit per second, so that's raised as far as it goes.
@@ -127,16 +114,16 @@ fn lift(edit carrier: Carrier, limit: Limit) {
   }
 }
 
-fn standings(schedule: Schedule, owners: [Size], deadlines: [Int]) -> Map<Size, Standing> {
+fn standings(lineup: Lineup, schedule: Schedule) -> Map<Size, Standing> {
   var by_owner = Map<Size, Standing>()
-  for batch, counted in tally.count(schedule, deadlines.map(second => schedule.tick_at(second))) {
-    edit standing = by_owner.get_or_insert(owners[batch], Standing {})
+  for batch, counted in lineup.tallies(schedule) {
+    edit standing = by_owner.get_or_insert(lineup.entries[batch].owner, Standing {})
     standing.left_at_deadline += counted.left_at_deadline()
     standing.left_at_end += counted.waiting
   }
 
   for run in schedule.runs {
-    edit standing = by_owner[owners[run.batch]]
+    edit standing = by_owner[lineup.entries[run.batch].owner]
     if standing.left_at_end == 0 { standing.finish = schedule.rounded_up(run.end()) }
   }
 

@@ -4,6 +4,7 @@ part queue_proof
 import ./blame { Blame, Wait }
 import ./carrier { Carrier, Limit, Tick }
 import ./delays { Cause, Delays }
+import ./lineup { Entry, Lineup, batches_of }
 import ./schedule { Batch, Schedule, blocks_alike, stays_blocked, tick_of }
 import ./sending_hours { same_hours }
 
@@ -54,7 +55,7 @@ fn share_a_lane(a: Batch, b: Batch) -> Bool {
 // the batch's when it joins, and added when it's settled, which is when it leaves or expires.
 type Queue {
   schedule: Schedule,
-  owners: [Size],
+  entries: [Entry],
   keeps_delays: Bool,
   delays: List<Delays>,
   is_settled: List<Bool>,
@@ -90,26 +91,21 @@ type Queue {
 
 pub data Served { schedule: Schedule, delays: List<Delays> }
 
-// Schedules the batches, which are in queue order, from the second `start` to the second `horizon`.
-// `owners` has the campaign of each. A campaign's batches have the same parts, and are ready
-// together. Without `keeps_delays` it's much faster, and the delays are all zero. With a `stop`,
-// the schedule is only worked out as far as that second.
+// Schedules a lineup under the carrier's limits. Without `keeps_delays` it's much faster, and the
+// delays are all zero. With a `stop`, the schedule is only worked out as far as that second.
 pub fn serve(
   take carrier: Carrier,
-  take batches: List<Batch>,
-  owners: [Size],
-  start: Int,
-  horizon: Int,
+  lineup: Lineup,
   keeps_delays: Bool = true,
   stop: Int? = none,
 ) -> Served {
-  require batches.all(batch => start <= batch.ready <= horizon)
-  require (stop else horizon) <= horizon
-  proved require every batch in batches { batch.hours.keep_time(start, horizon) }
-  claim identical(result.schedule.carrier, carrier) and identical(result.schedule.batches, batches)
-  claim result.schedule.horizon == horizon
+  require lineup.entries.all(entry => lineup.start <= entry.batch.ready <= lineup.horizon)
+  require (stop else lineup.horizon) <= lineup.horizon
+  claim identical(result.schedule.carrier, carrier)
+  claim identical(result.schedule.batches, batches_of(lineup.entries))
+  claim result.schedule.horizon == lineup.horizon
 
-  claim before Schedule.new(_, _, from, _) { from == start }
+  claim before Schedule.new(_, _, from, _) { from == lineup.start }
 
   // The carrier is only idle while no batch has a message that could start.
   claim before Schedule.wait(schedule, until) {
@@ -123,11 +119,12 @@ pub fn serve(
 
   // It goes on until everything is sent or out of time, or the forecast ends, unless it's told to
   // stop sooner.
-  claim result.schedule.now >= tick_of(carrier, stop else horizon)
+  claim result.schedule.now >= tick_of(carrier, stop else lineup.horizon)
     or every batch, waiting in result.schedule.waiting {
       waiting == 0 or result.schedule.is_out_of_time(batch)
     }
 
+  batches = lineup.entries.map(entry => entry.batch)
   var arrivals = List.filled_by(batches.size, index => Size(index))
   arrivals.retain(index => batches[index].messages > 0)
   arrivals.sort_by(index => -batches[index].ready)
@@ -135,17 +132,20 @@ pub fn serve(
   var queue = Queue {
     delays: List.filled(batches.size, Delays.zero()),
     is_settled: List.filled(batches.size, false),
-    schedule: Schedule(carrier, batches, start, horizon),
-    owners,
+    schedule: Schedule(carrier, batches, lineup.start, lineup.horizon),
+    entries: lineup.entries,
     keeps_delays,
     arrivals,
-    start: proof_only(start),
+    start: proof_only(lineup.start),
   }
 
   loop {
     queue.admit_arrivals()
     queue.drop_expired()
-    if queue.is_empty() or queue.schedule.now >= queue.schedule.tick_at(stop else horizon) { break }
+    if queue.is_empty() or queue.schedule.now >= queue.schedule.tick_at(stop else lineup.horizon) {
+      break
+    }
+
     queue.advance()
   }
 
@@ -153,7 +153,7 @@ pub fn serve(
     for batch in lane.batches.unordered() {
       if queue.is_settled[batch] { continue }
       speed = queue.speed_of(batch)
-      lane.settle(edit queue.delays[batch], owners[batch], speed)
+      lane.settle(edit queue.delays[batch], lineup.entries[batch].owner, speed)
     }
   }
 
@@ -209,11 +209,11 @@ fn Queue.join_lane(edit self, batch: Size) {
   @next_expiry = sooner_of(@next_expiry, @schedule.batches[batch].expiry)
   index = @find_lane(batch) else return @lanes.push(Lane {
     batches: Heap.of([batch], is_ahead),
-    queued_behind: Map.of_pairs([(@owners[batch], 0)]),
+    queued_behind: Map.of_pairs([(@entries[batch].owner, 0)]),
   })
 
   @lanes[index].batches.push(batch, is_ahead)
-  @lanes[index].queued_behind[@owners[batch]] = 0
+  @lanes[index].queued_behind[@entries[batch].owner] = 0
   @lanes[index].obstacle = none
   @delays[batch].subtract_all(@lanes[index].delays)
 }
@@ -363,7 +363,7 @@ fn Queue.send(edit self, index: Size, until: Tick) {
       }
 
       queued = blame.add_wait(edit lane.delays, wait)
-      if edit lane.queued_behind.get(@owners[batch]) is some(ticks) { ticks += queued }
+      if edit lane.queued_behind.get(@entries[batch].owner) is some(ticks) { ticks += queued }
     }
   }
 
@@ -407,7 +407,7 @@ fn Queue.leave_lane(edit self, index: Size) {
 
 fn Queue.settle(edit self, index: Size, batch: Size) {
   speed = @speed_of(batch)
-  @lanes[index].settle(edit @delays[batch], @owners[batch], speed)
+  @lanes[index].settle(edit @delays[batch], @entries[batch].owner, speed)
   @is_settled[batch] = true
 }
 

@@ -84,27 +84,22 @@ fn DrawnQueue.serve(self, world: model.World, keeps_delays: Bool) -> Served {
     first_period: clock.period_at(world.start, cap.period_seconds).number,
   })
 
-  var batches = List<Batch>()
+  var entries = List<Entry>()
   for index, group in world.groups {
-    hours = hours_in(group.zone_name, @groups[index].hours.text)
-    batches.push(Batch {
+    batch = Batch {
       messages: group.messages,
       parts: group.parts,
-      hours,
+      hours: hours_in(group.zone_name, @groups[index].hours.text),
       ready: group.ready,
       expiry: group.expiry,
-    })
+    }
+
+    entries.push(Entry { batch, owner: group.campaign, deadline: group.expiry else world.horizon })
   }
 
   pace = Pace { parts: @parts_rate, messages: @messages_rate }
-  serve(
-    Carrier { name: "Test", clock: Frozen.of(clock), pace, quotas },
-    batches,
-    world.groups.map(group => Size(group.campaign)),
-    world.start,
-    world.horizon,
-    keeps_delays,
-  )
+  carrier = Carrier { name: "Test", clock: Frozen.of(clock), pace, quotas }
+  serve(carrier, Lineup(0, entries, world.start, world.horizon), keeps_delays)
 }
 
 fn Schedule.beats(self, ticks: Tick) -> Int { Int(ticks * model.beats_per_second / @tick_at(1)) }

@@ -173,14 +173,14 @@ fn is_enough(plan: Plan, owner: Size, change: Edit) -> Bool {
   proved require plan.is_consistent()
 
   edited = edits.apply(plan, owner, change)
-  trials_of(edited, owner).all(trial => trial.is_on_time(edited.carriers[trial.carrier]))
+  trials_of(edited, owner).all(trial => trial.is_on_time(edited.carriers[trial.carrier_index()]))
 }
 
 fn raise_limits(plan: Plan, trials: [Trial]) -> Edit? {
+  by_carrier =
+    parallel.map(trials, trial => raises_needed(trial, plan.carriers[trial.carrier_index()]))
   var raises = List<Raise>()
-  for needed in parallel.map(trials, trial => raises_needed(trial, plan.carriers[trial.carrier])) {
-    raises.extend(try needed)
-  }
+  for needed in by_carrier { raises.extend(try needed) }
 
   :raise_limits(raises)
 }
@@ -202,7 +202,9 @@ fn raises_needed(trial: Trial, given: Carrier) -> List<Raise>? {
 
     to = PositiveCount(lowest)
     raised.set_max(limit, to)
-    if to > limit.max { raises.push(Raise { carrier: trial.carrier, limit, to }) }
+    if to > limit.max {
+      raises.push(Raise { carrier: trial.carrier_index(), limit, to })
+    }
   }
 
   raises
@@ -210,10 +212,11 @@ fn raises_needed(trial: Trial, given: Carrier) -> List<Raise>? {
 
 fn send_fewer(plan: Plan, owner: Size, trials: [Trial]) -> Edit? {
   // Each carrier's counts are reversed, so that they pop in the order of its groups.
-  var sent = Map.of(
-    trials,
-    trial => (trial.carrier, trial.sent_in_time(plan.carriers[trial.carrier]).reversed()),
-  )
+  var sent = Map.of(trials, trial => {
+    index = trial.carrier_index()
+    (index, trial.sent_in_time(plan.carriers[index]).reversed())
+  })
+
   var counts = List<Count>()
   for group in plan.campaigns[owner].groups {
     counts.push(sent[group.carrier].pop() else panic("each group is in its carrier's queue"))

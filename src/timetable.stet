@@ -79,13 +79,6 @@ pub proof fn stays_inside(plan: Plan, timetable: Timetable, carrier: Int) {
   }
 }
 
-pub proof fn has_plans_clocks(plan: Plan, carrier: Int, batches: [Batch], owners: [Size]) {
-  require plan.is_consistent(), has_every_group(plan, carrier, batches, owners)
-  claim every index, batch in batches { batch.hours.keep_time(plan.start, plan.horizon) } by {
-    is_owned(batches, owners, index)
-  }
-}
-
 proof fn is_owned(batches: [Batch], owners: [Size], index: Int) {
   require batches.size == owners.size, 0 <= index < owners.size
   claim any batch in owned_by(owners[index], batches, owners) { identical(batch, batches[index]) }

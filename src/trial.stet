@@ -1,22 +1,13 @@
 // Answers quickly whether a campaign meets its deadline, for searches that ask hundreds of times.
 // Carriers don't affect each other, and nothing after the deadline matters.
 import ./carrier { Carrier, Count }
-import ./forecast { Lineup }
+import ./lineup { Lineup, line_up }
 import ./plan { Plan }
 import ./queue
 import ./tally { Tally }
-import ./timetable { has_plans_clocks }
 
-// The queue at one of a campaign's carriers. `carrier` and `owner` are positions in the plan.
-pub type Trial {
-  pub readonly carrier: Size,
-  owner: Size,
-  lineup: Lineup,
-  start: Int,
-  deadline: Int,
-  horizon: Int,
-}
-  claim every batch in @lineup.batches { batch.hours.keep_time(@start, @horizon) }
+// The queue at one of a campaign's carriers. `owner` is the campaign's position in the plan.
+pub type Trial { lineup: Lineup, owner: Size, deadline: Int }
 
 // Returns a trial for each carrier that the campaign uses, in the plan's order.
 pub fn trials_of(plan: Plan, owner: Size) -> List<Trial> {
@@ -24,50 +15,35 @@ pub fn trials_of(plan: Plan, owner: Size) -> List<Trial> {
 
   deadline = plan.campaigns[owner].deadline else panic("a late campaign has a deadline")
   var trials = List<Trial>()
-  for carrier, lineup in take forecast.line_up(plan) {
-    if not lineup.owners.has(owner) { continue }
-    proof has_plans_clocks(plan, carrier, lineup.batches, lineup.owners)
-    trials.push(Trial {
-      carrier,
-      owner,
-      lineup,
-      start: plan.start,
-      deadline,
-      horizon: plan.horizon,
-    })
+  for lineup in take line_up(plan) {
+    if lineup.entries.any(entry => entry.owner == owner) {
+      trials.push(Trial { lineup, owner, deadline })
+    }
   }
 
   trials
 }
 
-// Returns a tally for each of the campaign's groups here, if the carrier had these limits.
-fn Trial.run(self, limits: Carrier) -> List<Tally> {
-  schedule = queue.serve(
-    limits,
-    @lineup.batches,
-    @lineup.owners,
-    @start,
-    @horizon,
-    keeps_delays: false,
-    stop: @deadline,
-  ).schedule
+pub fn Trial.carrier_index(self) -> Size { @lineup.carrier_index }
+
+// Returns a tally for each of the campaign's groups here. `carrier` may have other limits than it
+// has in the plan.
+fn Trial.run(self, carrier: Carrier) -> List<Tally> {
+  schedule = queue.serve(carrier, @lineup, keeps_delays: false, stop: @deadline).schedule
   var own = List<Tally>()
-  for batch, counted in tally.count(
-    schedule,
-    List.filled(schedule.batches.size, schedule.tick_at(@deadline)),
-  ) {
-    if @lineup.owners[batch] == @owner { own.push(counted) }
+  for batch, counted in @lineup.tallies(schedule) {
+    if @lineup.entries[batch].owner == @owner { own.push(counted) }
   }
 
   own
 }
 
-pub fn Trial.is_on_time(self, limits: Carrier) -> Bool {
-  @run(limits).all(counted => counted.left_at_deadline() == 0)
+pub fn Trial.is_on_time(self, carrier: Carrier) -> Bool {
+  @run(carrier).all(counted => counted.left_at_deadline() == 0)
 }
 
 // Returns what each of the campaign's groups here sends by the deadline, in the order they're
 // listed.
-pub fn Trial.sent_in_time(self, limits: Carrier) -> List<Count> {
-  @run(limits).map(counted => Count(counted.in_time))
+pub fn Trial.sent_in_time(self, carrier: Carrier) -> List<Count> {
+  @run(carrier).map(counted => Count(counted.in_time))
 }
