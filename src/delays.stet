@@ -25,3 +25,7 @@ pub fn Delays.longest_first(self) -> List<(Cause, Tick)> {
     .filter(entry => entry.1 != 0)
     .sorted_by(entry => -entry.1)
 }
+
+pub fn seconds_on(time_spent: [(Cause, Int)], cause: Cause) -> Int {
+  time_spent.first_where(entry => entry.0 == cause)?.1 else 0
+}

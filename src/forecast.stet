@@ -1,12 +1,12 @@
 // Runs every carrier's queue, and gathers the results for each campaign.
 part forecast_proof
 
-import ./carrier { Limit }
+import ./carrier { Carrier, Limit }
 import ./delays { Cause }
-import ./lifting { Culprit, Restriction }
+import ./held_back
 import ./lineup { Lineup, line_up, owners_of }
 import ./plan { Campaign, Plan }
-import ./queue { Served }
+import ./queue
 import ./schedule { Run, Schedule, end_of, ended, sent, tick_of }
 import ./tally { Tally }
 import ./timetable {
@@ -14,22 +14,8 @@ import ./timetable {
 }
 
 // Where the time went for one batch, longest first, in seconds that are each rounded up. `carrier`
-// is a position in the plan. `worth_lifting` is what would help its campaign most on that carrier,
-// alone or with its pair, and is none if nothing would.
-pub data Holdup { carrier: Size, delays: List<(Cause, Int)>, worth_lifting: Restriction? }
-
-pub fn Holdup.held_back_by(self) -> Cause {
-  match @worth_lifting {
-    some(:quiet_hours) => :quiet_hours
-    some(:limit(limit)) if @seconds_on(:queue(limit)) > @seconds_on(:limit(limit)) => :queue(limit)
-    some(:limit(limit)) => :limit(limit)
-    none => @delays[0].0
-  }
-}
-
-pub fn Holdup.seconds_on(self, cause: Cause) -> Int {
-  @delays.first_where(delay => delay.0 == cause)?.1 else 0
-}
+// is a position in the plan. `held_back_by` is about all of the campaign's batches on that carrier.
+pub data Holdup { carrier: Size, delays: List<(Cause, Int)>, held_back_by: Cause }
 
 // `last_sent` is the second by which its last scheduled message has left. `holdup` is about the
 // batch that's furthest behind. It's none if holdups weren't asked for, or if the campaign spent no
@@ -102,16 +88,10 @@ pub fn predict(plan: Plan, finds_holdups: Bool = true) -> Forecast {
       )
     }
 
-    served = queue.serve(plan.carriers[index], lineup, keeps_delays: finds_holdups)
-    helpful = if finds_holdups {
-      lifting.most_helpful(lineup, served.schedule)
-    } else {
-      Map<Size, Culprit>()
-    }
-
+    served = serve_lineup(plan.carriers[index], lineup, finds_holdups)
     schedule.append(list_sending(lineup, served.schedule))
     spec owners = owners_of(lineup.entries)
-    for batch, outcome in batch_outcomes(lineup, served, helpful) {
+    for batch, outcome in served.outcomes {
       invariant by_campaign.size == plan.campaigns.size
       invariant every owner, campaign in plan.campaigns {
         describe_each(
@@ -176,14 +156,32 @@ pub spec fn Outcome.is_right(self, plan: Plan, campaign: Campaign, shares: [Shar
   are_counts_right and is_status_right and is_finish_right
 }
 
-// Returns the outcome that each batch would have as a campaign of its own.
-fn batch_outcomes(lineup: Lineup, served: Served, culprits: Map<Size, Culprit>) -> List<Outcome> {
-  claim result.size == lineup.entries.size and lineup.entries.size == served.schedule.batches.size
-  claim every batch, outcome in result {
-    outcome.describes(served.schedule, batch, lineup.entries[batch].deadline)
+// `outcomes` has the one that each batch would have as a campaign of its own.
+data CarrierForecast { schedule: Schedule, outcomes: List<Outcome> }
+
+fn serve_lineup(carrier: Carrier, lineup: Lineup, finds_holdups: Bool) -> CarrierForecast {
+  claim describe_entries(result.outcomes, lineup, result.schedule)
+
+  served = queue.serve(carrier, lineup, keeps_delays: finds_holdups)
+  var outcomes = batch_outcomes(lineup, served.schedule)
+  if finds_holdups {
+    comparison = held_back.compare_liftings(lineup, served.schedule)
+    for batch, edit outcome in outcomes {
+      delays = served.delays[batch].longest_first()
+        .map(((cause, ticks)) => (cause, served.schedule.rounded_up(ticks)))
+      if delays.is_empty() { continue }
+      held_back_by = comparison.held_back_by(lineup.entries[batch].owner, delays)
+      outcome.holdup = Holdup { carrier: lineup.carrier_index, delays, held_back_by }
+    }
   }
 
-  schedule = served.schedule
+  CarrierForecast { schedule: served.schedule, outcomes }
+}
+
+// None of them has a holdup yet.
+fn batch_outcomes(lineup: Lineup, schedule: Schedule) -> List<Outcome> {
+  claim describe_entries(result, lineup, schedule)
+
   var outcomes = List<Outcome>()
   for batch, counted in lineup.tallies(schedule) {
     invariant outcomes.size == batch
@@ -192,21 +190,10 @@ fn batch_outcomes(lineup: Lineup, served: Served, culprits: Map<Size, Culprit>) 
         and outcome.last_sent == schedule.batches[done].ready
     }
 
-    delays = served.delays[batch].longest_first()
-      .map(((cause, ticks)) => (cause, schedule.rounded_up(ticks)))
     outcomes.push(Outcome {
       tally: counted,
       last_sent: schedule.batches[batch].ready,
-      holdup: if delays.is_empty() {
-        none
-      } else {
-        Holdup {
-          carrier: lineup.carrier_index,
-          delays,
-          worth_lifting: culprits.get(lineup.entries[batch].owner)
-            .map(found => found.to_name(delays)),
-        }
-      },
+      holdup: none,
     })
   }
 

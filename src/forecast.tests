@@ -134,7 +134,7 @@ test "a campaign with no recipients finishes as it starts" {
   expect finishes([campaign("A", [], start: "08 12:00")]) == [january("08T17:00:00")]
 }
 
-fn main_cause(outcome: Outcome) -> Cause? { outcome.holdup.map(holdup => holdup.held_back_by()) }
+fn main_cause(outcome: Outcome) -> Cause? { outcome.holdup?.held_back_by }
 
 const speed = Limit { max: 10, unit: :parts, per: :second }
 

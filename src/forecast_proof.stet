@@ -7,6 +7,14 @@ spec fn Outcome.describes(self, schedule: Schedule, batch: Int, deadline: Int) -
     and is_last_second(@last_sent, schedule, schedule.runs, batch)
 }
 
+spec fn describe_entries(outcomes: [Outcome], lineup: Lineup, schedule: Schedule) -> Bool {
+  outcomes.size == lineup.entries.size
+    and outcomes.size == schedule.batches.size
+    and every batch, outcome in outcomes {
+      outcome.describes(schedule, batch, lineup.entries[batch].deadline)
+    }
+}
+
 spec fn counts(counted: Tally, schedule: Schedule, batch: Int, deadline: Int) -> Bool {
   0 <= batch < schedule.batches.size
     and counted.submitted == schedule.batches[batch].messages

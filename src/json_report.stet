@@ -2,7 +2,7 @@
 import json { Json }
 import zone
 import ./carrier { Count, Limit, Per, Unit }
-import ./delays { Cause }
+import ./delays { Cause, seconds_on }
 import ./edits { Edit }
 import ./forecast { Forecast, Outcome, Sending, Status }
 import ./plan { Campaign, Plan }
@@ -100,8 +100,8 @@ fn describe(plan: Plan, campaign: Campaign, outcome: Outcome) -> CampaignReport 
   var held_back_by: DelayReport? = none, time_spent = List<DelayReport>()
   if outcome.holdup is some(holdup) {
     carrier = plan.carriers[holdup.carrier].name
-    named = holdup.held_back_by()
-    held_back_by = describe_delay(named, carrier, holdup.seconds_on(named))
+    named = holdup.held_back_by
+    held_back_by = describe_delay(named, carrier, seconds_on(holdup.delays, named))
     for (cause, seconds) in holdup.delays {
       time_spent.push(describe_delay(cause, carrier, seconds))
     }

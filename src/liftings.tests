@@ -132,7 +132,7 @@ test "writing a limit in both units never moves the blame to something that help
 
   for campaign, outcome in forecast.predict(plan.read(twice.json())).outcomes {
     holdup = outcome.holdup else continue
-    named: Lifting = match holdup.held_back_by() {
+    named: Lifting = match holdup.held_back_by {
       :quiet_hours => :quiet_hours
       :limit(reached) | :queue(reached) => :pair(reached.per.name)
     }

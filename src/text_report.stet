@@ -51,7 +51,7 @@ fn describe(plan: Plan, campaign: Campaign, outcome: Outcome) -> Text {
 fn describe_holdup(plan: Plan, holdup: Holdup) -> Text {
   name = carrier_name(plan, holdup.carrier)
   (_, longest) = holdup.delays[0]
-  var rows = row("Held back by", match holdup.held_back_by() {
+  var rows = row("Held back by", match holdup.held_back_by {
     :quiet_hours => "quiet hours, for recipients on {name}"
     :limit(limit) => "{name}'s limit of {show_limit(limit)}"
     :queue(limit) => "the queue for {name}'s limit of {show_limit(limit)}"
