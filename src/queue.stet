@@ -41,8 +41,7 @@ data Expiry { tick: Tick, batch: Size }
 
 fn is_sooner(a: Expiry, b: Expiry) -> Bool { a.tick < b.tick }
 
-// In these two, an expiry is a second, and is none if it never comes.
-fn has_come(expiry: Int?, now: Int) -> Bool { expiry is some(second) and second <= now }
+// An expiry is a second, and is none if it never comes.
 fn sooner_of(a: Int?, b: Int?) -> Int? { a.map(second => min(second, b else second)) else b }
 
 fn share_a_lane(a: Batch, b: Batch) -> Bool {
@@ -170,9 +169,7 @@ fn Queue.speed_of(self, batch: Size) -> Limit {
   @schedule.carrier.pace.tighter_limit(@schedule.batches[batch].parts)
 }
 
-fn Queue.has_expired(self, batch: Size) -> Bool {
-  @schedule.time_left(batch) is some(ticks) and ticks <= 0
-}
+fn Queue.expiry_of(self, batch: Size) -> Int? { @schedule.batches[batch].expiry }
 
 fn Queue.find_lane(self, batch: Size) -> Size? {
   batches = @schedule.batches[..]
@@ -192,7 +189,7 @@ fn Queue.admit_arrivals(edit self) {
       }
     }
 
-    if not @has_expired(batch) { @join_lane(batch) }
+    if not @schedule.has_reached(@expiry_of(batch)) { @join_lane(batch) }
     @arrivals.pop()
   }
 }
@@ -206,7 +203,7 @@ fn Queue.join_lane(edit self, batch: Size) {
     @expiries.push(Expiry { tick: @schedule.tick_at(second), batch }, is_sooner)
   }
 
-  @next_expiry = sooner_of(@next_expiry, @schedule.batches[batch].expiry)
+  @next_expiry = sooner_of(@next_expiry, @expiry_of(batch))
   index = @find_lane(batch) else return @lanes.push(Lane {
     batches: Heap.of([batch], is_ahead),
     queued_behind: Map.of_pairs([(@entries[batch].owner, 0)]),
@@ -222,16 +219,15 @@ fn Queue.join_lane(edit self, batch: Size) {
 fn Queue.drop_expired(edit self) {
   claim every lane in @lanes { lane.is_waiting(@schedule) }
 
-  second = @schedule.rounded_down(@schedule.now)
-  if not has_come(@next_expiry, second) { return }
+  if not @schedule.has_reached(@next_expiry) { return }
 
   var index = 0, soonest: Int? = none
   while index < @lanes.size {
-    invariant not has_come(soonest, second)
+    invariant not @schedule.has_reached(soonest)
     invariant every done in 0..index { @lanes[done].lasts_until(soonest, @schedule.batches) }
 
-    expiry = @schedule.batches[@lanes[index].first()].expiry
-    if has_come(expiry, second) {
+    expiry = @expiry_of(@lanes[index].first())
+    if @schedule.has_reached(expiry) {
       @leave_lane(index)
     } else {
       soonest = sooner_of(soonest, expiry)
@@ -261,7 +257,7 @@ fn Queue.advance(edit self) {
   until = @update_outlooks()
   chosen = @lanes.find_min_by(lane => (lane.obstacle is not none, lane.first()))
   if chosen is some(index) and @lanes[index].obstacle is none {
-    if @schedule.unexpired(@lanes[index].first(), 1) == 0 { return @drop_first(index) }
+    if not @schedule.has_time_for_one(@lanes[index].first()) { return @drop_first(index) }
     return @send(index, until)
   }
 
@@ -399,7 +395,7 @@ fn Queue.leave_lane(edit self, index: Size) {
 
   @lanes[index].batches.pop(is_ahead)
   if @lanes[index].batches.peek() is some(next) {
-    @next_expiry = sooner_of(@next_expiry, @schedule.batches[next].expiry)
+    @next_expiry = sooner_of(@next_expiry, @expiry_of(next))
   } else {
     _ = @lanes.swap_remove(index)
   }

@@ -255,13 +255,26 @@ pub fn Schedule.quota_left(self, index: Size, period: Int) -> Int {
   @carrier.quotas[index].allowance(period) - (@spent[index].get(period) else 0)
 }
 
+// Whether the time has reached an expiry, which is a second, or none for never.
+pub fn Schedule.has_reached(self, expiry: Int?) -> Bool {
+  expiry is some(second) and @tick_at(second) <= @now
+}
+
+// Whether a message that started now would end by its batch's expiry. That stops being so just
+// before the expiry is reached, once there's less time left than a message takes.
+pub fn Schedule.has_time_for_one(self, batch: Size) -> Bool {
+  claim result == not @is_out_of_time(batch)
+
+  @unexpired(batch, 1) == 1
+}
+
 // Returns the ticks from now until a batch expires, which are negative once that's past.
 pub fn Schedule.time_left(self, batch: Size) -> Tick? {
   @tick_at(try @batches[batch].expiry) - @now
 }
 
 // Returns how many of these messages, sent back to back from now, would end before they expire.
-pub fn Schedule.unexpired(self, batch: Size, messages: Count) -> Count {
+fn Schedule.unexpired(self, batch: Size, messages: Count) -> Count {
   claim result <= messages
   claim (result > 0) == (messages > 0 and not @is_out_of_time(batch))
   claim if result > 0 and @batches[batch].expiry is some(second) {
