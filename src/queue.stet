@@ -1,12 +1,12 @@
 // Decides who goes next on one carrier: the first batch in the queue that's able to send.
 part queue_proof
 
-import ./blame { Blame, Wait }
 import ./carrier { Carrier, Limit, Tick }
 import ./delays { Cause, Delays }
 import ./lineup { Entry, Lineup, batches_of }
 import ./schedule { Batch, Schedule, blocks_alike, stays_blocked, tick_of }
 import ./sending_hours { same_hours }
+import ./waits { LastRun, Wait }
 
 // Waiting batches whose messages have the same size and sending hours. Whatever holds one holds
 // them all, so each step only has to look at the first of each lane, and add to the lane's delays.
@@ -185,7 +185,7 @@ fn Queue.admit_arrivals(edit self) {
       to = @schedule.now + min(@schedule.time_left(batch) else 0, 0)
       wait = Wait { batch, from: tick, to, obstacle: none, until: tick }
       if tick < to {
-        _ = Blame.for_last_run(@schedule).add_wait(edit @delays[batch], wait)
+        _ = LastRun.of(@schedule).add_wait(edit @delays[batch], wait)
       }
     }
 
@@ -340,7 +340,7 @@ fn Queue.send(edit self, index: Size, until: Tick) {
 
   if @keeps_delays {
     @settle_expired(from, was_idle: false)
-    blame = Blame.for_last_run(@schedule)
+    run = LastRun.of(@schedule)
     for edit lane in @lanes {
       // Only the lanes' delays change.
       invariant @lanes.size == (old @lanes).size
@@ -358,7 +358,7 @@ fn Queue.send(edit self, index: Size, until: Tick) {
         until: lane.until,
       }
 
-      queued = blame.add_wait(edit lane.delays, wait)
+      queued = run.add_wait(edit lane.delays, wait)
       if edit lane.queued_behind.get(@entries[batch].owner) is some(ticks) { ticks += queued }
     }
   }
@@ -421,7 +421,7 @@ fn Queue.settle_expired(edit self, from: Tick, was_idle: Bool) {
       @delays[batch].add(lane.obstacle else panic("no lane was able to send"), tick - from)
     } else {
       wait = Wait { batch, from, to: tick, obstacle: lane.obstacle, until: lane.until }
-      _ = Blame.for_last_run(@schedule).add_wait(edit @delays[batch], wait)
+      _ = LastRun.of(@schedule).add_wait(edit @delays[batch], wait)
     }
   }
 }

@@ -1,4 +1,4 @@
-// Works out what each batch was waiting for during a run, which can change partway through it.
+// Puts one wait down to its causes, for "Time spent". The cause can change partway through a run.
 import ./carrier { Limit, Parts, Tick }
 import ./delays { Cause, Delays }
 import ./schedule { Run, Schedule }
@@ -6,15 +6,11 @@ import ./schedule { Run, Schedule }
 // What a run leaves of an hourly or daily limit.
 data Remainder { limit: Limit, left: Int }
 
-// `remainders` are in the order in which they take the blame.
-pub type Blame {
-  schedule: read Schedule,
-  run: Run,
-  pub readonly speed: Limit,
-  remainders: List<Remainder>,
-}
+// The run that a schedule has just ended with. `remainders` are in the order in which they
+// take the blame.
+pub type LastRun { schedule: read Schedule, run: Run, speed: Limit, remainders: List<Remainder> }
 
-pub fn Blame.for_last_run(schedule: Schedule) -> Blame {
+pub fn LastRun.of(schedule: Schedule) -> LastRun {
   run = schedule.runs.last() else panic("something has been sent")
   carrier = schedule.carrier
   second = schedule.rounded_down(run.from)
@@ -27,7 +23,7 @@ pub fn Blame.for_last_run(schedule: Schedule) -> Blame {
     })
   }
 
-  Blame { schedule, run, speed: carrier.pace.tighter_limit(run.parts), remainders }
+  LastRun { schedule, run, speed: carrier.pace.tighter_limit(run.parts), remainders }
 }
 
 // A batch waits during a run, between the ticks `from` and `to`. Before `until` it's held by
@@ -35,7 +31,7 @@ pub fn Blame.for_last_run(schedule: Schedule) -> Blame {
 pub data Wait { batch: Size, from: Tick, to: Tick, obstacle: Cause?, until: Tick }
 
 // Returns how much of the wait was put down to the queue.
-pub fn Blame.add_wait(self, edit delays: Delays, wait: Wait) -> Tick {
+pub fn LastRun.add_wait(self, edit delays: Delays, wait: Wait) -> Tick {
   batch = @schedule.batches[wait.batch]
   var end = wait.to
   for remainder in @remainders {
@@ -62,7 +58,7 @@ pub fn Blame.add_wait(self, edit delays: Delays, wait: Wait) -> Tick {
 
 // Counts back from the run's end to when the limit last had room for a message of this size. A run
 // lies inside one period of the limit, so what it uses up stays used up until it ends.
-fn Blame.used_up_at(self, remainder: Remainder, parts: Parts) -> Tick {
+fn LastRun.used_up_at(self, remainder: Remainder, parts: Parts) -> Tick {
   unit = remainder.limit.unit
   shortfall = unit.cost(parts) - remainder.left
   sent_since = if shortfall > 0 { (shortfall - 1) / unit.cost(@run.parts) } else { 0 }
