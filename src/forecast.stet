@@ -9,6 +9,7 @@ import ./plan { Campaign, Plan }
 import ./queue
 import ./schedule { Run, Schedule, end_of, ended, sent, tick_of }
 import ./tally { Tally }
+import ./time_spent
 import ./timetable {
   Share, Timetable, are_done_by, shares_are_groups, shares_in, shares_of, stays_inside,
 }
@@ -162,17 +163,20 @@ data CarrierForecast { schedule: Schedule, outcomes: List<Outcome> }
 fn serve_lineup(carrier: Carrier, lineup: Lineup, finds_holdups: Bool) -> CarrierForecast {
   claim describe_entries(result.outcomes, lineup, result.schedule)
 
-  served = queue.serve(carrier, lineup, keeps_delays: finds_holdups)
+  if not finds_holdups {
+    schedule = queue.schedule_of(carrier, lineup)
+    return CarrierForecast { outcomes: batch_outcomes(lineup, schedule), schedule }
+  }
+
+  served = time_spent.serve(carrier, lineup)
+  comparison = held_back.compare_liftings(lineup, served.schedule)
   var outcomes = batch_outcomes(lineup, served.schedule)
-  if finds_holdups {
-    comparison = held_back.compare_liftings(lineup, served.schedule)
-    for batch, edit outcome in outcomes {
-      delays = served.delays[batch].longest_first()
-        .map(((cause, ticks)) => (cause, served.schedule.rounded_up(ticks)))
-      if delays.is_empty() { continue }
-      held_back_by = comparison.held_back_by(lineup.entries[batch].owner, delays)
-      outcome.holdup = Holdup { carrier: lineup.carrier_index, delays, held_back_by }
-    }
+  for batch, edit outcome in outcomes {
+    delays = served.delays[batch].longest_first()
+      .map(((cause, ticks)) => (cause, served.schedule.rounded_up(ticks)))
+    if delays.is_empty() { continue }
+    held_back_by = comparison.held_back_by(lineup.entries[batch].owner, delays)
+    outcome.holdup = Holdup { carrier: lineup.carrier_index, delays, held_back_by }
   }
 
   CarrierForecast { schedule: served.schedule, outcomes }

@@ -98,7 +98,7 @@ fn first_spent_on(time_spent: [(Cause, Int)], per: Per) -> Limit? {
 fn standings_without(limits: [Limit], real: Carrier, lineup: Lineup) -> Map<Size, Standing> {
   var carrier = real
   for limit in limits { lift(edit carrier, limit) }
-  standings_in(lineup, queue.serve(carrier, lineup, keeps_delays: false).schedule)
+  standings_in(lineup, queue.schedule_of(carrier, lineup))
 }
 
 // A carrier has to have a limit per second, so that's raised as far as it goes.

@@ -1,45 +1,48 @@
 // Decides who goes next on one carrier: the first batch in the queue that's able to send.
+// Where each batch's time went is left to time_spent.stet, which watches the queue.
 part queue_proof
 
-import ./carrier { Carrier, Limit, Tick }
-import ./delays { Cause, Delays }
-import ./lineup { Entry, Lineup, batches_of }
+import ./carrier { Carrier, Tick }
+import ./delays { Cause }
+import ./lineup { Lineup, batches_of }
 import ./schedule { Batch, Schedule, blocks_alike, stays_blocked, tick_of }
 import ./sending_hours { same_hours }
-import ./waits { LastRun, Wait }
+
+// Lanes are numbered from 0 as they open, and a number is never used again.
+pub type LaneId = Size
 
 // Waiting batches whose messages have the same size and sending hours. Whatever holds one holds
-// them all, so each step only has to look at the first of each lane, and add to the lane's delays.
-// An expired batch stays in its lane until it comes to the front. A lane is never empty.
-type Lane {
+// them all, so each step only has to look at the first of each lane. An expired batch stays in its
+// lane until it comes to the front. A lane is never empty.
+pub type Lane {
+  pub readonly id: LaneId,
   batches: Heap<Size>,
-  delays: Delays = Delays.zero(),
-
-  // For each campaign that has joined, how long the lane has queued behind that one's messages.
-  queued_behind: Map<Size, Tick> = Map(),
-  obstacle: Cause? = none,  // This and `until` are from the lane's latest outlook.
-  until: Tick = 0,
+  pub readonly obstacle: Cause? = none,  // This and `until` are from the lane's latest outlook.
+  pub readonly until: Tick = 0,
 }
 
-fn Lane.first(self) -> Size { @batches.peek() else panic("an empty lane is removed") }
+pub fn Lane.first(self) -> Size { @batches.peek() else panic("an empty lane is closed") }
 
-// Adds the lane's delays to those of a batch that's being settled. While the lane queued behind the
-// batch's own campaign, that batch was sending at `speed`.
-fn Lane.settle(self, edit delays: Delays, owner: Size, speed: Limit) {
-  sending = @queued_behind[owner]
-  if sending > 0 {
-    delays.add(:queue(speed), -sending)
-    delays.add(:limit(speed), sending)
-  }
+// Is told what happens in a queue, and has no say in who is sent.
+pub trait Watcher {
+  // Whether every lane's outlook has to hold for the whole of each period. That's much slower.
+  const needs_every_outlook: Bool = false
 
-  delays.add_all(@delays)
+  // The queue has seen that a batch is ready. It joins a lane next, unless it has already expired.
+  on_arrival(edit self, _schedule: Schedule, _batch: Size) {}
+  on_join(edit self, _batch: Size, _lane: LaneId) {}
+
+  // From this tick until now, one batch has sent, or if there's no sender, the carrier was idle.
+  on_period(edit self, _schedule: Schedule, _lanes: [Lane], _from: Tick, _sender: Size?) {}
+
+  // A batch has sent everything, or is out of time. Its lane closes next, if that leaves it empty.
+  on_leave(edit self, _schedule: Schedule, _batch: Size) {}
+  on_close(edit self, _lane: LaneId) {}
 }
+
+data Nobody is Watcher {}
 
 fn is_ahead(a: Size, b: Size) -> Bool { a < b }
-
-data Expiry { tick: Tick, batch: Size }
-
-fn is_sooner(a: Expiry, b: Expiry) -> Bool { a.tick < b.tick }
 
 // An expiry is a second, and is none if it never comes.
 fn sooner_of(a: Int?, b: Int?) -> Int? { a.map(second => min(second, b else second)) else b }
@@ -50,17 +53,12 @@ fn share_a_lane(a: Batch, b: Batch) -> Bool {
     and a.hours.windows == b.hours.windows
 }
 
-// A batch's delays are what its lane's grow by while it's in it. So the lane's are subtracted from
-// the batch's when it joins, and added when it's settled, which is when it leaves or expires.
-type Queue {
+type Queue<W: Watcher> {
   schedule: Schedule,
-  entries: [Entry],
-  keeps_delays: Bool,
-  delays: List<Delays>,
-  is_settled: List<Bool>,
-  expiries: Heap<Expiry> = Heap(),  // For batches that have joined a lane, if delays are kept.
+  watcher: W,
   arrivals: List<Size>,  // The batches that aren't ready yet. The last one is ready first.
   lanes: List<Lane> = [],
+  next_lane_id: LaneId = 0,
   next_expiry: Int? = none,  // No lane's first batch expires before this second.
   looked_at: Tick? = none,   // When the lanes' outlooks were last updated.
   start: ProofOnly<Int>,
@@ -88,16 +86,21 @@ type Queue {
       and @schedule.horizon == old @schedule.horizon
   }
 
-pub data Served { schedule: Schedule, delays: List<Delays> }
+// Returns just the schedule, which is the quickest way to serve a queue.
+pub fn schedule_of(carrier: Carrier, lineup: Lineup, stop: Int? = none) -> Schedule {
+  serve(carrier, lineup, Nobody {}, stop).schedule
+}
 
-// Schedules a lineup under the carrier's limits. Without `keeps_delays` it's much faster, and the
-// delays are all zero. With a `stop`, the schedule is only worked out as far as that second.
-pub fn serve(
+pub data Watched<W> { schedule: Schedule, watcher: W }
+
+// Schedules a lineup under the carrier's limits. With a `stop`, the schedule is only worked out as
+// far as that second.
+pub fn serve<W: Watcher>(
   take carrier: Carrier,
   lineup: Lineup,
-  keeps_delays: Bool = true,
+  take watcher: W,
   stop: Int? = none,
-) -> Served {
+) -> Watched<W> {
   require lineup.entries.all(entry => lineup.start <= entry.batch.ready <= lineup.horizon)
   require (stop else lineup.horizon) <= lineup.horizon
   claim identical(result.schedule.carrier, carrier)
@@ -129,11 +132,8 @@ pub fn serve(
   arrivals.sort_by(index => -batches[index].ready)
 
   var queue = Queue {
-    delays: List.filled(batches.size, Delays.zero()),
-    is_settled: List.filled(batches.size, false),
     schedule: Schedule(carrier, batches, lineup.start, lineup.horizon),
-    entries: lineup.entries,
-    keeps_delays,
+    watcher,
     arrivals,
     start: proof_only(lineup.start),
   }
@@ -148,25 +148,13 @@ pub fn serve(
     queue.advance()
   }
 
-  for lane in queue.lanes {
-    for batch in lane.batches.unordered() {
-      if queue.is_settled[batch] { continue }
-      speed = queue.speed_of(batch)
-      lane.settle(edit queue.delays[batch], lineup.entries[batch].owner, speed)
-    }
-  }
-
-  Served { schedule: queue.schedule, delays: queue.delays }
+  Watched { schedule: queue.schedule, watcher: queue.watcher }
 }
 
 fn Queue.is_empty(self) -> Bool { @lanes.is_empty() and @arrivals.is_empty() }
 
 fn Queue.next_arrival(self) -> Tick? {
   @arrivals.last().map(batch => @schedule.tick_at(@schedule.batches[batch].ready))
-}
-
-fn Queue.speed_of(self, batch: Size) -> Limit {
-  @schedule.carrier.pace.tighter_limit(@schedule.batches[batch].parts)
 }
 
 fn Queue.expiry_of(self, batch: Size) -> Int? { @schedule.batches[batch].expiry }
@@ -179,16 +167,7 @@ fn Queue.find_lane(self, batch: Size) -> Size? {
 fn Queue.admit_arrivals(edit self) {
   while @next_arrival() is some(tick) and tick <= @schedule.now {
     batch = @arrivals.last() else panic("there's a next arrival")
-    if @keeps_delays and tick < @schedule.now {
-      // Only another campaign's message that's under way delays an arrival, which may expire before
-      // that ends.
-      to = @schedule.now + min(@schedule.time_left(batch) else 0, 0)
-      wait = Wait { batch, from: tick, to, obstacle: none, until: tick }
-      if tick < to {
-        _ = LastRun.of(@schedule).add_wait(edit @delays[batch], wait)
-      }
-    }
-
+    @watcher.on_arrival(@schedule, batch)
     if not @schedule.has_reached(@expiry_of(batch)) { @join_lane(batch) }
     @arrivals.pop()
   }
@@ -199,20 +178,17 @@ fn Queue.join_lane(edit self, batch: Size) {
   claim any lane in @lanes { lane.batches.items().has(batch) }
   claim @arrivals == old @arrivals
 
-  if @keeps_delays and @schedule.batches[batch].expiry is some(second) {
-    @expiries.push(Expiry { tick: @schedule.tick_at(second), batch }, is_sooner)
-  }
-
   @next_expiry = sooner_of(@next_expiry, @expiry_of(batch))
-  index = @find_lane(batch) else return @lanes.push(Lane {
-    batches: Heap.of([batch], is_ahead),
-    queued_behind: Map.of_pairs([(@entries[batch].owner, 0)]),
-  })
-
-  @lanes[index].batches.push(batch, is_ahead)
-  @lanes[index].queued_behind[@entries[batch].owner] = 0
-  @lanes[index].obstacle = none
-  @delays[batch].subtract_all(@lanes[index].delays)
+  if @find_lane(batch) is some(index) {
+    @lanes[index].batches.push(batch, is_ahead)
+    @lanes[index].obstacle = none
+    @watcher.on_join(batch, @lanes[index].id)
+  } else {
+    id = @next_lane_id
+    @next_lane_id += 1
+    @lanes.push(Lane { id, batches: Heap.of([batch], is_ahead) })
+    @watcher.on_join(batch, id)
+  }
 }
 
 // Drops expired batches from the front of every lane, even one whose turn may never come.
@@ -257,16 +233,12 @@ fn Queue.advance(edit self) {
   until = @update_outlooks()
   chosen = @lanes.find_min_by(lane => (lane.obstacle is not none, lane.first()))
   if chosen is some(index) and @lanes[index].obstacle is none {
-    if not @schedule.has_time_for_one(@lanes[index].first()) { return @drop_first(index) }
+    if not @schedule.has_time_for_one(@lanes[index].first()) { return @leave_lane(index) }
     return @send(index, until)
   }
 
   @schedule.wait(until)
-  if not @keeps_delays { return }
-  @settle_expired(from, was_idle: true)
-  for edit lane in @lanes {
-    lane.delays.add(lane.obstacle else panic("no lane is able to send"), until - from)
-  }
+  @watcher.on_period(@schedule, @lanes, from, none)
 }
 
 // Notes which lanes are held, and returns the first tick at which another batch might get to send.
@@ -300,10 +272,10 @@ fn Queue.update_outlooks(edit self) -> Tick {
         or (@lanes[i].obstacle is not none and until <= @lanes[i].until)
     }
 
-    // Only the delays depend on the lanes behind the leader, or on why a lane is still held.
-    if not @keeps_delays and lane.first() > leader { continue }
+    // Who goes next doesn't depend on the lanes behind the leader, or on why one is still held.
+    if not W.needs_every_outlook and lane.first() > leader { continue }
     may_be_free = lane.obstacle is none or lane.until <= @schedule.now
-    is_stale = if @keeps_delays { has_moved } else { may_be_free }
+    is_stale = if W.needs_every_outlook { has_moved } else { may_be_free }
     if is_stale {
       outlook = @schedule.outlook(lane.first())
       lane.obstacle = outlook.obstacle
@@ -338,43 +310,8 @@ fn Queue.send(edit self, index: Size, until: Tick) {
     }
   }
 
-  if @keeps_delays {
-    @settle_expired(from, was_idle: false)
-    run = LastRun.of(@schedule)
-    for edit lane in @lanes {
-      // Only the lanes' delays change.
-      invariant @lanes.size == (old @lanes).size
-      invariant every i in 0..@lanes.size {
-        identical(@lanes[i].batches, (old @lanes)[i].batches)
-          and @lanes[i].obstacle == (old @lanes)[i].obstacle
-          and @lanes[i].until == (old @lanes)[i].until
-      }
-
-      wait = Wait {
-        batch: lane.first(),
-        from,
-        to: @schedule.now,
-        obstacle: lane.obstacle,
-        until: lane.until,
-      }
-
-      queued = run.add_wait(edit lane.delays, wait)
-      if edit lane.queued_behind.get(@entries[batch].owner) is some(ticks) { ticks += queued }
-    }
-  }
-
+  @watcher.on_period(@schedule, @lanes, from, batch)
   if @schedule.waiting[batch] == 0 { @leave_lane(index) }
-}
-
-// The batch would have spent the time that it has left on a message, so that counts as sending.
-fn Queue.drop_first(edit self, index: Size) {
-  proved require index < @lanes.size and @schedule.is_out_of_time(@lanes[index].first())
-
-  batch = @lanes[index].first()
-  @leave_lane(index)
-  if @keeps_delays and @schedule.time_left(batch) is some(ticks) {
-    @delays[batch].add(:limit(@speed_of(batch)), ticks)
-  }
 }
 
 fn Queue.leave_lane(edit self, index: Size) {
@@ -382,8 +319,7 @@ fn Queue.leave_lane(edit self, index: Size) {
   proved require @schedule.waiting[@lanes[index].first()] == 0
     or @schedule.is_out_of_time(@lanes[index].first())
 
-  batch = @lanes[index].first()
-  if not @is_settled[batch] { @settle(index, batch) }
+  @watcher.on_leave(@schedule, @lanes[index].first())
 
   // Whatever held the first batch also holds the one that takes its place.
   spec lane = @lanes[index]
@@ -397,31 +333,7 @@ fn Queue.leave_lane(edit self, index: Size) {
   if @lanes[index].batches.peek() is some(next) {
     @next_expiry = sooner_of(@next_expiry, @expiry_of(next))
   } else {
-    _ = @lanes.swap_remove(index)
-  }
-}
-
-fn Queue.settle(edit self, index: Size, batch: Size) {
-  speed = @speed_of(batch)
-  @lanes[index].settle(edit @delays[batch], @entries[batch].owner, speed)
-  @is_settled[batch] = true
-}
-
-// Settles the batches that expired during the period since `from`, each with its own share of that
-// period. The lanes' delays mustn't include the period yet.
-fn Queue.settle_expired(edit self, from: Tick, was_idle: Bool) {
-  while @expiries.peek() is some(Expiry { tick, batch }) and tick < @schedule.now {
-    @expiries.pop(is_sooner)
-    if @is_settled[batch] { continue }
-
-    index = @find_lane(batch) else panic("a batch is in its lane until it's settled")
-    @settle(index, batch)
-    lane = @lanes[index]
-    if was_idle {
-      @delays[batch].add(lane.obstacle else panic("no lane was able to send"), tick - from)
-    } else {
-      wait = Wait { batch, from, to: tick, obstacle: lane.obstacle, until: lane.until }
-      _ = LastRun.of(@schedule).add_wait(edit @delays[batch], wait)
-    }
+    closed = @lanes.swap_remove(index)
+    @watcher.on_close(closed.id)
   }
 }

@@ -1,7 +1,9 @@
 import ./carrier { Limit, Pace, Per, Quota, Unit }
 import ./helpers { at, clock_in, hours_in }
+import ./lineup { Entry }
 import ./model
 import ./samples { Few, Hours, Place, Rate, Start }
+import ./time_spent
 
 type Delay = Int where -5 <= it <= 40
 
@@ -72,7 +74,8 @@ fn DrawnQueue.world(self, scale: Int) -> model.World {
   }
 }
 
-fn DrawnQueue.serve(self, world: model.World, keeps_delays: Bool) -> Served {
+// Returns the same world in the program's terms.
+fn DrawnQueue.for_program(self, world: model.World) -> (Carrier, Lineup) {
   clock = clock_in(world.zone_name)
   quotas = world.caps.map(cap => Quota {
     limit: Limit {
@@ -99,7 +102,7 @@ fn DrawnQueue.serve(self, world: model.World, keeps_delays: Bool) -> Served {
 
   pace = Pace { parts: @parts_rate, messages: @messages_rate }
   carrier = Carrier { name: "Test", clock: Frozen.of(clock), pace, quotas }
-  serve(carrier, Lineup(0, entries, world.start, world.horizon), keeps_delays)
+  (carrier, Lineup(0, entries, world.start, world.horizon))
 }
 
 fn Schedule.beats(self, ticks: Tick) -> Int { Int(ticks * model.beats_per_second / @tick_at(1)) }
@@ -122,10 +125,11 @@ fn reason_for(cause: Cause) -> model.Reason {
 
 fn expect_agreement(drawn: DrawnQueue, scale: Int) {
   world = drawn.world(scale)
-  served = drawn.serve(world, keeps_delays: true)
+  (carrier, lineup) = drawn.for_program(world)
+  served = time_spent.serve(carrier, lineup)
   expected = model.run(world)
   expect served.schedule.each_message() == expected.sent
-  expect drawn.serve(world, keeps_delays: false).schedule.each_message() == expected.sent
+  expect schedule_of(carrier, lineup).each_message() == expected.sent
 
   for index, delays in served.delays {
     beats = Map.of(

@@ -29,7 +29,7 @@ pub fn Trial.carrier_index(self) -> Size { @lineup.carrier_index }
 // Returns a tally for each of the campaign's groups here. `carrier` may have other limits than it
 // has in the plan.
 fn Trial.run(self, carrier: Carrier) -> List<Tally> {
-  schedule = queue.serve(carrier, @lineup, keeps_delays: false, stop: @deadline).schedule
+  schedule = queue.schedule_of(carrier, @lineup, stop: @deadline)
   var own = List<Tally>()
   for batch, counted in @lineup.tallies(schedule) {
     if @lineup.entries[batch].owner == @owner { own.push(counted) }

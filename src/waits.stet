@@ -3,6 +3,21 @@ import ./carrier { Limit, Parts, Tick }
 import ./delays { Cause, Delays }
 import ./schedule { Run, Schedule }
 
+// A batch waits between the ticks `from` and `to`. Before `until` it's held by `obstacle`, or if
+// that's none, its sending hours are known to be open.
+pub data Wait { batch: Size, from: Tick, to: Tick, obstacle: Cause?, until: Tick }
+
+// Adds a wait that's `during` a run, or else while the carrier is idle. Returns how much of it was
+// put down to the queue. It's inline since it runs for every lane in every period.
+pub inline fn add(edit delays: Delays, wait: Wait, during: LastRun?) -> Tick {
+  if during is some(run) { return run.add_wait(edit delays, wait) }
+  delays.add(
+    wait.obstacle else panic("an idle carrier's batches are all held"),
+    wait.to - wait.from,
+  )
+  0
+}
+
 // What a run leaves of an hourly or daily limit.
 data Remainder { limit: Limit, left: Int }
 
@@ -26,12 +41,7 @@ pub fn LastRun.of(schedule: Schedule) -> LastRun {
   LastRun { schedule, run, speed: carrier.pace.tighter_limit(run.parts), remainders }
 }
 
-// A batch waits during a run, between the ticks `from` and `to`. Before `until` it's held by
-// `obstacle`, or if that's none, its sending hours are known to be open.
-pub data Wait { batch: Size, from: Tick, to: Tick, obstacle: Cause?, until: Tick }
-
-// Returns how much of the wait was put down to the queue.
-pub fn LastRun.add_wait(self, edit delays: Delays, wait: Wait) -> Tick {
+fn LastRun.add_wait(self, edit delays: Delays, wait: Wait) -> Tick {
   batch = @schedule.batches[wait.batch]
   var end = wait.to
   for remainder in @remainders {
