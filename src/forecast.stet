@@ -4,7 +4,7 @@ part forecast_proof
 import ./carrier { Carrier, Limit }
 import ./delays { Cause }
 import ./held_back
-import ./lineup { Lineup, line_up, owners_of }
+import ./lineup { Lineup, batches_of, line_up, owners_of }
 import ./plan { Campaign, Plan }
 import ./queue
 import ./schedule { Run, Schedule, end_of, ended, sent, tick_of }
@@ -161,6 +161,8 @@ pub spec fn Outcome.is_right(self, plan: Plan, campaign: Campaign, shares: [Shar
 data CarrierForecast { schedule: Schedule, outcomes: List<Outcome> }
 
 fn serve_lineup(carrier: Carrier, lineup: Lineup, finds_holdups: Bool) -> CarrierForecast {
+  claim identical(result.schedule.carrier, carrier) and result.schedule.horizon == lineup.horizon
+  claim identical(result.schedule.batches, batches_of(lineup.entries))
   claim describe_entries(result.outcomes, lineup, result.schedule)
 
   if not finds_holdups {

@@ -157,8 +157,6 @@ fn Queue.next_arrival(self) -> Tick? {
   @arrivals.last().map(batch => @schedule.tick_at(@schedule.batches[batch].ready))
 }
 
-fn Queue.expiry_of(self, batch: Size) -> Int? { @schedule.batches[batch].expiry }
-
 fn Queue.find_lane(self, batch: Size) -> Size? {
   batches = @schedule.batches[..]
   @lanes.find_where(lane => share_a_lane(batches[lane.first()], batches[batch]))
@@ -168,7 +166,7 @@ fn Queue.admit_arrivals(edit self) {
   while @next_arrival() is some(tick) and tick <= @schedule.now {
     batch = @arrivals.last() else panic("there's a next arrival")
     @watcher.on_arrival(@schedule, batch)
-    if not @schedule.has_reached(@expiry_of(batch)) { @join_lane(batch) }
+    if not @schedule.has_reached(@schedule.batches[batch].expiry) { @join_lane(batch) }
     @arrivals.pop()
   }
 }
@@ -178,7 +176,7 @@ fn Queue.join_lane(edit self, batch: Size) {
   claim any lane in @lanes { lane.batches.items().has(batch) }
   claim @arrivals == old @arrivals
 
-  @next_expiry = sooner_of(@next_expiry, @expiry_of(batch))
+  @next_expiry = sooner_of(@next_expiry, @schedule.batches[batch].expiry)
   if @find_lane(batch) is some(index) {
     @lanes[index].batches.push(batch, is_ahead)
     @lanes[index].obstacle = none
@@ -202,7 +200,7 @@ fn Queue.drop_expired(edit self) {
     invariant not @schedule.has_reached(soonest)
     invariant every done in 0..index { @lanes[done].lasts_until(soonest, @schedule.batches) }
 
-    expiry = @expiry_of(@lanes[index].first())
+    expiry = @schedule.batches[@lanes[index].first()].expiry
     if @schedule.has_reached(expiry) {
       @leave_lane(index)
     } else {
@@ -331,7 +329,7 @@ fn Queue.leave_lane(edit self, index: Size) {
 
   @lanes[index].batches.pop(is_ahead)
   if @lanes[index].batches.peek() is some(next) {
-    @next_expiry = sooner_of(@next_expiry, @expiry_of(next))
+    @next_expiry = sooner_of(@next_expiry, @schedule.batches[next].expiry)
   } else {
     closed = @lanes.swap_remove(index)
     @watcher.on_close(closed.id)
