@@ -20,7 +20,8 @@ pub data Holdup { carrier: Size, delays: List<(Cause, Int)>, held_back_by: Cause
 
 // `last_sent` is the second by which its last scheduled message has left. `holdup` is about the
 // batch that's furthest behind. It's none if holdups weren't asked for, or if the campaign spent no
-// time, which is when it has no messages, or has expired by the time that it could first send.
+// time. That's when it has no messages, expires no later than its start or the forecast's, or
+// starts just as the forecast ends.
 pub data Outcome { tally: Tally, last_sent: Int, holdup: Holdup? }
 
 // Returns none if the campaign isn't finished when the forecast ends.
