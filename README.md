@@ -1,50 +1,123 @@
 # finish-times
 
-Predicts when bulk text campaigns will finish, under each carrier's limits for a second, an hour and
-a day, and the recipients' quiet hours. For each campaign it reports the finishing time, the
-messages left at the deadline, and the limit that held it back.
+finish-times predicts when bulk text campaigns will finish, so that a messaging gateway can tell its
+customers whether their reminders will arrive in time. A long text is sent as several parts. Each
+carrier limits the parts or messages that it takes in a second, an hour and a day, and nobody may be
+sent a message in their quiet hours.
 
-    stet build -o tmp/finish-times
-    tmp/finish-times examples/reminders.json
+You give the program a *plan*, which is a JSON file that lists the carriers, their limits and the
+campaigns. For each campaign it reports the finishing time, the messages left at the deadline, and
+what held it back. It doesn't send anything.
 
-That prints two campaigns. The second is:
+## A first forecast
+Run these commands in the project's folder. They build the program, and forecast a plan in which two
+campaigns share one carrier, and may send from 07:00 to 19:00.
+
+```sh
+stet build -o tmp/finish-times
+cat > tmp/plan.json <<'END'
+{
+  "time_zone": "Africa/Nairobi",
+  "start": "2027-01-08 17:00",
+  "sending_hours": ["07:00-19:00"],
+  "carriers": [
+    {"name": "Safaricom", "limits": [
+      {"max": 200, "unit": "parts", "per": "second"},
+      {"max": 300000, "unit": "parts", "per": "hour"}
+    ]}
+  ],
+  "campaigns": [
+    {"name": "Clinic visits", "text": "Your clinic visit is tomorrow at 9:00.",
+     "deadline": "2027-01-08 19:00", "recipients": [{"carrier": "Safaricom", "count": 120000}]},
+    {"name": "School fees", "parts": 3,
+     "deadline": "2027-01-09 08:00", "recipients": [{"carrier": "Safaricom", "count": 300000}]}
+  ]
+}
+END
+tmp/finish-times tmp/plan.json
+```
+
+The last command prints this report:
+
+    Clinic visits: on time
+      Messages      120,000 of 1 part each
+      Finishes      Fri 2027-01-08 17:10:00 EAT
+      Deadline      Fri 2027-01-08 19:00:00 EAT, with 120,000 sent and 0 left
+      Held back by  Safaricom's limit of 200 parts a second
+      Time spent    0:10:00 sending at 200 parts a second
 
     School fees: late
-      Messages      350,000 of 3 parts each
+      Messages      300,000 of 3 parts each
       Finishes      Sat 2027-01-09 08:10:00 EAT
-      Deadline      Sat 2027-01-09 08:00:00 EAT, with 310,000 sent and 40,000 left
+      Deadline      Sat 2027-01-09 08:00:00 EAT, with 260,000 sent and 40,000 left
       Held back by  Safaricom's limit of 300,000 parts an hour
       Time spent    12:00:00 waiting for quiet hours to end
                      1:45:00 waiting on the limit of 300,000 parts an hour
                      1:15:00 sending at 200 parts a second
                      0:10:00 queuing behind others at 200 parts a second
 
-"Held back by" names the limit, or the quiet hours, whose lifting would help the campaign most. That
-needn't be what took longest: without the hourly limit, School fees would be done on Safaricom
-before the night began.
+School fees will be ten minutes late. "Time spent" says where its time goes. "Held back by" names the
+limit, or the quiet hours, whose lifting would help it most. That needn't be what takes longest:
+without the hourly limit, School fees would be done before the night began.
 
-Each of those is lifted alone, with one exception. Where a carrier limits both parts and messages for
-the same period, that pair is also lifted together. If that helps more than any single lifting, one of
-the pair is named, though lifting it alone may not help. No other combinations are tried.
+| Option | What it does |
+|-|-|
+| `--schedule` | It also lists each period of sending. |
+| `--json` | It prints the report as JSON. |
+| `--rescue NAME` | It also says what would get that campaign on time. |
 
-`--schedule` also lists each period of sending, and `--json` prints the report as JSON. With no
-file, the plan is read from standard input. The exit code is 0 for a forecast, even a late one, 1
-for a mistake in the plan, 2 for a wrong option or an unreadable file, and 3 if output was lost. If
-its reader goes away, as with `| head`, it ends quietly with 141.
+With no file, the plan is read from standard input. The exit code is 0 for a forecast, even a late
+one, 1 for a mistake in the plan, 2 for a wrong option or an unreadable file, and 3 if output was
+lost. If its reader goes away, as with `| head`, the program ends quietly with 141.
+
+## Writing a plan
+The table lists every field, and [examples/reminders.json](examples/reminders.json) is a plan with two
+carriers. Fields with a `?` may be left out, and unknown ones are refused. Counts and limits go up to
+a trillion.
+
+| In | Field | Meaning |
+|-|-|-|
+| the plan | `time_zone` | Such as `Africa/Nairobi`. The report uses it too. |
+| | `start` | When the forecast begins. |
+| | `sending_hours` | Such as `["07:00-12:00", "14:00-19:00"]`, or `["00:00-24:00"]` for all day. Other hours are quiet. |
+| | `part_sizes`? | Characters in a lone part, and in each of several, which can't be more. The default is `{"gsm": {"single": 160, "multi": 153}, "unicode": {"single": 70, "multi": 67}}`. |
+| | `look_ahead_days`? | How far to go past the last start or deadline. The default is 366. |
+| | `carriers`, `campaigns` | Lists of the following. |
+| a carrier | `name`, `limits` | It needs a limit per second. Hourly and daily ones are optional. |
+| | `time_zone`? | For its hours and days, if it isn't the plan's. |
+| a limit | `max`, `unit`, `per` | `unit` is `parts` or `messages`, and `per` is `second`, `hour` or `day`. |
+| | `used`? | How much is already spent, in the hour or day in which the forecast begins. |
+| a campaign | `name`, `recipients` | `recipients` is a list of groups. |
+| | `text` or `parts` | The message, or its number of parts, up to 255. |
+| | `start`?, `deadline`? | It starts with the plan by default. |
+| | `expires`? | If it's `true`, what's left at the deadline is never sent, so it needs a `deadline` with a time of day. The default is `false`. |
+| | `priority`? | Higher goes first, and the default is 0. Among equals, the earlier start does. |
+| | `sending_hours`? | In place of the plan's. |
+| a group | `carrier`, `count` | The messages that are still to be sent through that carrier. |
+| | `time_zone`?, `sending_hours`? | In place of the plan's zone, and the campaign's hours. |
+
+Times look like `2027-01-08 17:00`, and are in the plan's zone unless they have an offset. A date
+alone means the midnight at its start, so a deadline of `2027-01-08` leaves none of that day. For a
+campaign that expires, such a deadline is refused. A carrier's hour is a clock hour, and its day is a
+calendar day.
+
+A campaign that isn't finished when the forecast ends has no finishing time, and its report says how
+many messages are left.
 
 ## Campaigns that expire
 A campaign usually goes on sending past its deadline. With `"expires": true` it's cut off there, on
 all of its carriers, and the next in the queue takes over. A message that couldn't end by the deadline
 isn't started. Those that are left have expired: they're never sent, and use none of any limit. If
-there are any, the campaign is late, and its report says:
+there are any, the campaign is late, and its report has a line like this:
 
       Finishes      never, with 6,000 sent and 9,000 expired
 
 In JSON, `finishes` is then null, and `waiting` counts the expired messages. "Time spent" stops at the
-deadline. Campaigns also expire in whatever "Held back by" and `--rescue` try.
+deadline. Campaigns also expire in every lifting and remedy that the program tries.
 
 ## Getting a late campaign on time
-`--rescue NAME` adds that campaign's remedies after the report. For `--rescue "School fees"`:
+`--rescue NAME` prints the usual report, and then the remedies for that campaign. With the plan above,
+`tmp/finish-times --rescue "School fees" tmp/plan.json` adds these:
 
     To get School fees on time, any one of these is enough:
       Go first      with priority 1
@@ -77,38 +150,19 @@ With `--json`, the report's last field is `rescue`, with `campaign` and `remedie
 each `campaign` with its extra `messages`. `remedies` is empty if none is needed or found. If no
 campaign has exactly that name, or it has no deadline, there's no report and the exit code is 2.
 
-## The plan
-A plan is a JSON file, like [examples/reminders.json](examples/reminders.json). Fields with a `?`
-may be left out, and unknown ones are refused. Times look like `2027-01-08 17:00`, and are in the
-plan's zone unless they have an offset. A date alone means the midnight at its start, so a deadline of
-`2027-01-08` leaves none of that day. For a campaign that expires, such a deadline is refused. Counts
-and limits go up to a trillion.
+## How "Held back by" is found
+The program forecasts the carrier again with each of its limits lifted alone, and once without quiet
+hours. Where a carrier limits both parts and messages for the same period, that pair is also lifted
+together. If that helps more than any single lifting, one of the pair is named, though lifting it alone
+may not help. No other combinations are tried.
 
-| In | Field | Meaning |
-|-|-|-|
-| the plan | `time_zone` | Such as `Africa/Nairobi`. The report uses it too. |
-| | `start` | When the forecast begins. |
-| | `sending_hours` | Such as `["07:00-12:00", "14:00-19:00"]`, or `["00:00-24:00"]` for all day. Other hours are quiet. |
-| | `part_sizes`? | Characters in a lone part, and in each of several, which can't be more. The default is `{"gsm": {"single": 160, "multi": 153}, "unicode": {"single": 70, "multi": 67}}`. |
-| | `look_ahead_days`? | How far to go past the last start or deadline. The default is 366. |
-| | `carriers`, `campaigns` | Lists of the following. |
-| a carrier | `name`, `limits` | It needs a limit per second. Hourly and daily ones are optional. |
-| | `time_zone`? | For its hours and days, if it isn't the plan's. |
-| a limit | `max`, `unit`, `per` | `unit` is `parts` or `messages`, and `per` is `second`, `hour` or `day`. |
-| | `used`? | How much is already spent, in the hour or day in which the forecast begins. |
-| a campaign | `name`, `recipients` | `recipients` is a list of groups. |
-| | `text` or `parts` | The message, or its number of parts, up to 255. |
-| | `start`?, `deadline`? | It starts with the plan by default. |
-| | `expires`? | If it's `true`, what's left at the deadline is never sent, so it needs a `deadline` with a time of day. The default is `false`. |
-| | `priority`? | Higher goes first, and the default is 0. Among equals, the earlier start does. |
-| | `sending_hours`? | In place of the plan's. |
-| a group | `carrier`, `count` | The messages that are still to be sent through that carrier. |
-| | `time_zone`?, `sending_hours`? | In place of the plan's zone, and the campaign's hours. |
-
-[NOTES.md](NOTES.md) has the finer rules, and what the forecast assumes about the gateway.
+[NOTES.md](NOTES.md) has the finer rules, such as how ties are settled, and what the forecast assumes
+about the gateway.
 
 ## What's proved, and what's tested
-These are proved of every plan that's accepted, from its decoded JSON to its forecast.
+The compiler proves the following of every plan that's accepted, from its decoded JSON to its
+forecast. In short, the schedule keeps to every limit and to quiet hours, and the counts and finishing
+times are that schedule's. "Held back by" and "Time spent" are only tested.
 
 **The plan is used as it's written.**
 - Each campaign has its own start, deadline, `expires`, priority and parts, and one that expires has
@@ -172,27 +226,36 @@ writing each into the JSON, and then the figure that should just fall short.
 It isn't proved that the program never crashes. It checks for overflow, bad indexes and its own
 assumptions as it runs, and stops without a report if a check fails.
 
-Time and memory grow with the number of sending periods, and not of messages. Each carrier is also
-forecast again for each limit, each pair, and once without quiet hours. With all six limits, 50,000
-campaigns with the same hours and zone took about a second, or 7 seconds with messages of all 255
-sizes. 200,000 took 5 seconds and 400 MB. 50,000 that expire at different times took 1 to 5 seconds on
-one carrier with all 255 sizes. With varied hours or 450 zones, but only a few waiting at once, they
-took under a second. Three shapes of plan are slow:
-- A campaign that was still sending 12 times a day in the year 9999 took a minute and 9 GB, with two
-  limits.
-- One far-off deadline lengthens the whole forecast, which is slow if any message is stuck, as one
-  that's larger than an hourly limit is. With a deadline in 9999, one such message in another campaign
-  took 12 seconds with two limits, and 70 with six.
-- Each period takes time for every different mix of parts, zone and hours that's waiting. So with
-  nearly every campaign different, and all waiting at once, 2,000 took 0.3 seconds and 20,000 took
-  20, with two limits. With six and a long queue, they took 1.5 and 225. Campaigns with the same hours
-  are slow too, if they're all waiting at once in many zones.
+`stet prove --thorough` checks the proofs, and `stet test --thorough --scripts` runs all of the tests.
 
-A rescue forecasts a carrier with all six limits some 150 more times, as far as the deadline. It
-settles different carriers' limits on different cores, and these times are for four. With the same
-hours and one to four parts, a rescue among 1,000 campaigns took 0.2 seconds. Among 50,000 it took 5
-seconds and 150 MB with each on three carriers, and 26 seconds with each on 20. It's slower when many
-different campaigns wait for months. Among 1,000, that took 2 seconds with all 255 sizes. With
-different hours and three carriers it took 7, of which the usual report took 4.
+## How long it takes
+Time and memory grow with the number of campaigns and of sending periods, and not of messages. These
+figures are from a machine with four cores, and its slower runs took up to twice as long.
 
-Those times are from the quicker runs. Others on the same machine took up to twice as long.
+A plan like the one above takes a few milliseconds. On a carrier with all six limits, 50,000 campaigns
+with the same hours and zone take about a second and 100 MB, whether or not they expire. With messages
+of all 255 sizes, they take up to 5 seconds. A rescue forecasts each carrier many more times. With
+three such carriers, it takes 0.2 seconds among 1,000 campaigns, and about 10 among 50,000.
+
+Three shapes of plan are slow, and more limits make them slower:
+- **Many different campaigns all wait at once.** Each period takes time for every mix of parts, zone
+  and hours that's waiting. With six limits and nearly every campaign different, 2,000 take a second,
+  and 20,000 take over two minutes. 50,000 with the same hours in 450 zones take about 50 seconds. A
+  rescue among 1,000 different campaigns that wait for weeks takes 12.
+- **A message is stuck, and some deadline is far off.** A message that's larger than an hourly limit
+  waits until the forecast ends, which is after the last deadline. With a deadline in the year 9999,
+  that takes 10 seconds with two limits, and 50 with six.
+- **A campaign sends for centuries.** One that's still sending 12 times a day in the year 9999 takes
+  nearly two minutes and 9 GB, with two limits.
+
+## Finding your way in the code
+| In src/ | Its job |
+|-|-|
+| plan.stet, lineup.stet | They read the plan, and sort its groups into a queue for each carrier. |
+| queue.stet, schedule.stet | The queue chooses who sends next, and the schedule keeps each choice to the rules. |
+| time_spent.stet, waits.stet | They watch the queue, and keep the accounts for "Time spent". |
+| held_back.stet | It decides "Held back by". |
+| forecast.stet | It gathers each campaign's outcome from all of its carriers. |
+| rescue.stet, trial.stet, edits.stet | They find the remedies. |
+| text_report.stet, json_report.stet | They write the reports. |
+| written_plan.tests, drawn_plan.tests | They make plans for the tests, by hand and at random. |
